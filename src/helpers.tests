@@ -1,0 +1,25 @@
+// Short ways to write actions, and a small shop to try them in.
+import ./actions { Action, NewListing, NewPrice, Removal, Revision }
+import ./market { Market }
+import ./terms { GarmentId, Price }
+
+pub fn list(garment: GarmentId, price: Price) -> Action {
+  :list(NewListing { garment, price, size: "M", condition: "good" })
+}
+
+pub fn reprice(garment: GarmentId, price: Price) -> Action { :reprice(NewPrice { garment, price }) }
+
+pub fn revise(garment: GarmentId, size: Text? = none, condition: Text? = none) -> Action {
+  :revise(Revision { garment, size, condition })
+}
+
+pub fn delist(garment: GarmentId) -> Action { :delist(Removal { garment }) }
+
+// Sam sells a coat for 100 and a scarf for 20, and Tia sells boots for 60.
+pub fn shop() -> Market {
+  var market = Market.new()
+  market.act("sam", list("coat", 100))
+  market.act("sam", list("scarf", 20))
+  market.act("tia", list("boots", 60))
+  market
+}
