@@ -1,7 +1,15 @@
 // What people ask the market to do, and why it may refuse.
-import ./terms { GarmentId, Price }
+import ./terms { GarmentId, OfferId, Price, PriceRange, Status }
 
-pub type Action = list(NewListing) | reprice(NewPrice) | revise(Revision) | delist(Removal)
+pub type Action =
+  | list(NewListing)
+  | reprice(NewPrice)
+  | revise(Revision)
+  | delist(Removal)
+  | offer(Bid)
+  | counter(Counter)
+  | decline(Reply)
+  | withdraw(Reply)
 
 pub data NewListing { garment: GarmentId, price: Price, size: Text, condition: Text }
 pub data NewPrice { garment: GarmentId, price: Price }
@@ -10,11 +18,28 @@ pub data Removal { garment: GarmentId }
 // What's left out stays as it was.
 pub data Revision { garment: GarmentId, size: Text? = none, condition: Text? = none }
 
+// One price for all of the garments, which have to come from one seller.
+pub data Bid { id: OfferId, garments: List<GarmentId>, price: Price }
+pub data Counter { id: OfferId, offer: OfferId, price: Price }
+pub data Reply { offer: OfferId }
+
 pub type Refusal =
   | garment_id_taken(GarmentId)
   | unknown_garment(GarmentId)
   | not_for_sale(GarmentId)
   | not_the_seller(GarmentId)
+  | no_garments
+  | repeated_garment(GarmentId)
+  | several_sellers
+  | own_garments
+  | total_too_large
+  | offer_id_taken(OfferId)
+  | unknown_offer(OfferId)
+  | not_yours(OfferId)
+  | not_live(OfferId, Status)
+  | already_haggling(OfferId)
+  | out_of_range(PriceRange)
+  | no_room_to_haggle
 
 pub Refusal is Shown {
   fn text(self) -> Text {
@@ -23,6 +48,18 @@ pub Refusal is Shown {
       :unknown_garment(garment) => "there's no garment {garment}"
       :not_for_sale(garment) => "{garment} isn't for sale"
       :not_the_seller(garment) => "only its seller can change {garment}"
+      :no_garments => "no garments are named"
+      :repeated_garment(garment) => "{garment} is named twice"
+      :several_sellers => "a bundle has to come from one seller"
+      :own_garments => "nobody can buy their own garments"
+      :total_too_large => "the asking prices add up to more than a price can hold"
+      :offer_id_taken(offer) => "the id {offer} has been used before"
+      :unknown_offer(offer) => "there's no offer {offer}"
+      :not_yours(offer) => "that move on {offer} is someone else's to make"
+      :not_live(offer, status) => "{offer} is no longer live ({status})"
+      :already_haggling(offer) => "{offer} is still live for the same goods"
+      :out_of_range(range) => "the price has to be from {range.low} to {range.high}"
+      :no_room_to_haggle => "no price is left to offer"
     }
   }
 }

@@ -1,7 +1,7 @@
 // Short ways to write actions, and a small shop to try them in.
-import ./actions { Action, NewListing, NewPrice, Removal, Revision }
+import ./actions { Action, Bid, Counter, NewListing, NewPrice, Removal, Reply, Revision }
 import ./market { Market }
-import ./terms { GarmentId, Price }
+import ./terms { GarmentId, OfferId, Price, PriceRange, Status }
 
 pub fn list(garment: GarmentId, price: Price) -> Action {
   :list(NewListing { garment, price, size: "M", condition: "good" })
@@ -14,6 +14,21 @@ pub fn revise(garment: GarmentId, size: Text? = none, condition: Text? = none) -
 }
 
 pub fn delist(garment: GarmentId) -> Action { :delist(Removal { garment }) }
+
+pub fn offer(id: OfferId, garments: [GarmentId], price: Price) -> Action {
+  :offer(Bid { id, garments, price })
+}
+
+pub fn counter(id: OfferId, answered: OfferId, price: Price) -> Action {
+  :counter(Counter { id, offer: answered, price })
+}
+
+pub fn decline(id: OfferId) -> Action { :decline(Reply { offer: id }) }
+pub fn withdraw(id: OfferId) -> Action { :withdraw(Reply { offer: id }) }
+
+pub fn between(low: Price, high: Price) -> PriceRange { PriceRange { low, high } }
+
+pub fn status(market: Market, id: OfferId) -> Status { market.book.offers[id].status }
 
 // Sam sells a coat for 100 and a scarf for 20, and Tia sells boots for 60.
 pub fn shop() -> Market {

@@ -1,15 +1,24 @@
 // The library's front door. A Market takes each person's actions in turn, and refuses those that
 // the rules don't allow.
-import ./actions { Action, Refusal }
+import ./actions { Action, Bid, Counter, Refusal }
 import ./book { Book }
-import ./terms { Description, GarmentId, Person }
+import ./terms { Description, GarmentId, Notice, OfferId, Person, Price, PriceRange, Terms, Topic }
 
-pub type Market { pub readonly book: Book }
+const cent: Price = 0.01
+
+pub type Market {
+  pub readonly book: Book,
+  // The newest offer on each topic, which is the only one that can be live.
+  latest: Map<Topic, OfferId> = Map(),
+}
 
 pub fn Market.new() -> Market { Market { book: Book.new() } }
 
-// Does what a person asks, or fails with the reason and changes nothing.
-pub fn Market.act(edit self, person: Person, action: Action) fails Refusal {
+// Does what a person asks and returns what that did to offers, or fails with the reason and changes
+// nothing.
+pub fn Market.act(edit self, person: Person, action: Action) -> ignorable List<Notice>
+    fails Refusal {
+  var notices = List<Notice>()
   match action {
     :list(item) => {
       if @book.listings.has(item.garment) { fail :garment_id_taken(item.garment) }
@@ -31,11 +40,100 @@ pub fn Market.act(edit self, person: Person, action: Action) fails Refusal {
       @check_may_edit(person, removal.garment)
       @book.delist(removal.garment)
     }
+    :offer(bid) => @open(bid.id, @terms_of_bid(person, bid), edit notices)
+    :counter(counter) => @open(counter.id, @terms_of_counter(person, counter), edit notices)
+    :decline(reply) => {
+      @check_may_answer(person, reply.offer)
+      @book.end(reply.offer, :declined, edit notices)
+    }
+    :withdraw(reply) => {
+      @check_may_withdraw(person, reply.offer)
+      @book.end(reply.offer, :withdrawn, edit notices)
+    }
   }
+
+  notices
+}
+
+fn Market.open(edit self, id: OfferId, terms: Terms, edit notices: List<Notice>) {
+  @book.open(id, terms, edit notices)
+  @latest[terms.topic] = id
 }
 
 fn Market.check_may_edit(self, person: Person, garment: GarmentId) fails Refusal {
   listing = @book.listings.get(garment) else fail :unknown_garment(garment)
   if listing.seller != person { fail :not_the_seller(garment) }
   if listing.availability is not :for_sale { fail :not_for_sale(garment) }
+}
+
+fn Market.check_may_answer(self, person: Person, id: OfferId) fails Refusal {
+  offer = @book.offers.get(id) else fail :unknown_offer(id)
+  if offer.terms.recipient() != person { fail :not_yours(id) }
+  if offer.status is not :live { fail :not_live(id, offer.status) }
+}
+
+fn Market.check_may_withdraw(self, person: Person, id: OfferId) fails Refusal {
+  offer = @book.offers.get(id) else fail :unknown_offer(id)
+  if offer.terms.maker() != person { fail :not_yours(id) }
+  if offer.status is not :live { fail :not_live(id, offer.status) }
+}
+
+fn Market.terms_of_bid(self, buyer: Person, bid: Bid) -> Terms fails Refusal {
+  if @book.offers.has(bid.id) { fail :offer_id_taken(bid.id) }
+  topic = @topic_for(buyer, bid.garments)
+  range = @opening_range(topic)
+  if not range.has(bid.price) { fail :out_of_range(range) }
+  Terms { topic, side: :buyer, price: bid.price }
+}
+
+fn Market.terms_of_counter(self, person: Person, counter: Counter) -> Terms fails Refusal {
+  if @book.offers.has(counter.id) { fail :offer_id_taken(counter.id) }
+  @check_may_answer(person, counter.offer)
+  answered = @book.offers[counter.offer].terms
+  range = @counter_range(answered)
+  if not range.has(counter.price) { fail :out_of_range(range) }
+  side = answered.side.other()
+  Terms { topic: answered.topic, side, price: counter.price, answers: counter.offer }
+}
+
+// Checks that these garments are ones that this person could buy together.
+fn Market.topic_for(self, buyer: Person, named: [GarmentId]) -> Topic fails Refusal {
+  garments = named.sorted()
+  first = garments.first() else fail :no_garments
+  seller = @book.listings.get(first)?.seller else fail :unknown_garment(first)
+  for index, garment in garments {
+    if index > 0 and garments[index - 1] == garment { fail :repeated_garment(garment) }
+    listing = @book.listings.get(garment) else fail :unknown_garment(garment)
+    if listing.availability is not :for_sale { fail :not_for_sale(garment) }
+    if listing.seller != seller { fail :several_sellers }
+  }
+
+  if seller == buyer { fail :own_garments }
+  Topic { buyer, seller, garments }
+}
+
+fn Market.asking_price(self, topic: Topic) -> Price fails Refusal {
+  @book.asking_price(topic.garments) else fail :total_too_large
+}
+
+// The prices that a buyer may open with. While an offer is live they have to answer or withdraw it,
+// or they could bid again and still hold the seller to a counteroffer.
+fn Market.opening_range(self, topic: Topic) -> PriceRange fails Refusal {
+  if @latest.get(topic) is some(id) and @book.is_live(id) { fail :already_haggling(id) }
+  PriceRange { low: cent, high: @asking_price(topic) }
+}
+
+// A seller counters with a higher price, and a buyer with a lower one.
+fn Market.counter_range(self, answered: Terms) -> PriceRange fails Refusal {
+  asking = @asking_price(answered.topic)
+  match answered.side {
+    :buyer => {
+      if answered.price >= asking { fail :no_room_to_haggle }
+      PriceRange { low: answered.price + cent, high: asking }
+    }
+    :seller => {
+      if answered.price <= cent { fail :no_room_to_haggle }
+      PriceRange { low: cent, high: answered.price - cent }
+    }
+  }
 }

@@ -1,5 +1,7 @@
-import ./helpers { delist, list, reprice, revise, shop }
-import ./terms { Listing }
+import ./helpers {
+  between, counter, decline, delist, list, offer, reprice, revise, shop, status, withdraw,
+}
+import ./terms { Listing, Money }
 
 test "a seller changes a listing's price, size and condition one at a time" {
   var market = shop()
@@ -24,4 +26,69 @@ test "a garment's id is never used again" {
   expect market.act("tia", list("coat", 5)) fails :garment_id_taken("coat")
   market.act("sam", delist("coat"))
   expect market.act("sam", list("coat", 5)) fails :garment_id_taken("coat")
+}
+
+test "a counteroffer ends the offer it answers" {
+  var market = shop()
+  market.act("ann", offer("a", ["coat"], 70))
+  expect market.act("sam", counter("b", "a", 90))
+    == [Notice { offer: "a", status: :countered("b") }, Notice { offer: "b", status: :live }]
+  expect market.act("sam", counter("c", "a", 85)) fails :not_live("a", :countered("b"))
+  market.act("ann", counter("c", "b", 80))
+  expect status(market, "b") == :countered("c") and status(market, "c") == :live
+  expect market.book.offers["c"].terms.maker() == "ann"
+}
+
+test "a counteroffer moves the price its maker's way, and never above the asking price" {
+  var market = shop()
+  market.act("ann", offer("a", ["coat"], 70))
+  expect market.act("sam", counter("b", "a", each(70, 100.01))) fails :out_of_range(
+    between(70.01, 100)
+  )
+  market.act("sam", counter("b", "a", 100))
+  expect market.act("ann", counter("c", "b", 100)) fails :out_of_range(between(0.01, 99.99))
+  market.act("bob", offer("full", ["coat"], 100))
+  expect market.act("sam", counter("d", "full", 100)) fails :no_room_to_haggle
+}
+
+test "only the recipient answers an offer, and only its maker withdraws it" {
+  var market = shop()
+  market.act("ann", offer("a", ["coat"], 70))
+  expect market.act(each("ann", "bob"), each(decline("a"), counter("b", "a", 90))) fails :not_yours(
+    "a"
+  )
+  expect market.act(each("sam", "bob"), withdraw("a")) fails :not_yours("a")
+  expect market.act("sam", decline("z")) fails :unknown_offer("z")
+  market.act("ann", withdraw("a"))
+  expect market.act("sam", decline("a")) fails :not_live("a", :withdrawn)
+}
+
+test "a bundle is some different garments from one other person" {
+  var market = shop()
+  expect market.act("ann", offer("a", [], 70)) fails :no_garments
+  expect market.act("ann", offer("a", ["coat", "scarf", "coat"], 70)) fails :repeated_garment(
+    "coat"
+  )
+  expect market.act("ann", offer("a", ["coat", "hat"], 70)) fails :unknown_garment("hat")
+  expect market.act("ann", offer("a", ["coat", "boots"], 70)) fails :several_sellers
+  expect market.act("sam", offer("a", ["coat"], 70)) fails :own_garments
+  market.act("sam", delist("scarf"))
+  expect market.act("ann", offer("a", ["coat", "scarf"], 70)) fails :not_for_sale("scarf")
+}
+
+test "a bundle whose total doesn't fit in a price is refused" {
+  var market = shop()
+  market.act("sam", list("crown", Money.units(Int.max_value())))
+  expect market.act("ann", offer("a", ["crown", "coat"], 70)) fails :total_too_large
+}
+
+test "a buyer haggles over a garment and a bundle at once, with one live offer on each" {
+  var market = shop()
+  market.act("ann", offer("a", ["coat"], 70))
+  market.act("ann", offer("b", ["scarf", "coat"], 110))
+  expect market.act("ann", offer("c", ["coat", "scarf"], 115)) fails :already_haggling("b")
+  market.act("sam", decline("b"))
+  expect market.act("ann", offer("b", ["coat", "scarf"], 115)) fails :offer_id_taken("b")
+  market.act("ann", offer("c", ["coat", "scarf"], 115))
+  expect status(market, "a") == :live
 }

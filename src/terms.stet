@@ -2,6 +2,7 @@
 
 pub type Person = distinct Text where not Str(it).is_empty(), "can't be empty"
 pub type GarmentId = distinct Text where not Str(it).is_empty(), "can't be empty"
+pub type OfferId = distinct Text where not Str(it).is_empty(), "can't be empty"
 
 pub type Money = Decimal(2)
 pub type Price = Money where it > 0, "must be more than 0"
@@ -17,3 +18,46 @@ pub data Listing {
   description: Description,
   availability: Availability = :for_sale,
 }
+
+pub type Side = buyer | seller
+
+pub fn Side.other(self) -> Side {
+  if self is :buyer { :seller } else { :buyer }
+}
+
+// One buyer's haggling over one garment or bundle. The garments are sorted, so the order in which
+// someone names them doesn't matter.
+pub data Topic { buyer: Person, seller: Person, garments: List<GarmentId> }
+
+pub fn Topic.person(self, side: Side) -> Person {
+  if side is :buyer { @buyer } else { @seller }
+}
+
+// What an offer says. This never changes once the offer is made.
+pub data Terms { topic: Topic, side: Side, price: Price, answers: OfferId? = none }
+
+pub fn Terms.maker(self) -> Person { @topic.person(@side) }
+pub fn Terms.recipient(self) -> Person { @topic.person(@side.other()) }
+
+pub type Status = live | countered(OfferId) | declined | withdrawn
+
+pub Status is Shown {
+  fn text(self) -> Text {
+    match self {
+      :live => "live"
+      :countered(answer) => "countered by {answer}"
+      :declined => "declined"
+      :withdrawn => "withdrawn"
+    }
+  }
+}
+
+pub data Offer { terms: Terms, status: Status }
+
+// Says that an offer was made or has a new status, so that the operator can tell both sides.
+pub data Notice { offer: OfferId, status: Status }
+
+// Both ends are included.
+pub data PriceRange { low: Price, high: Price }
+
+pub fn PriceRange.has(self, price: Price) -> Bool { @low <= price <= @high }
