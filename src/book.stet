@@ -1,13 +1,16 @@
 // The record of listings and offers. It keeps them consistent, and leaves it to the market to say
 // who may do what.
 import ./terms {
-  Description, GarmentId, Listing, Money, Notice, Offer, OfferId, Person, Price, Status, Terms,
+  Cause, Description, GarmentId, Listing, Money, Notice, Offer, OfferId, Person, Price, Status,
+  Terms,
 }
 
 pub type Book {
   pub readonly listings: Map<GarmentId, Listing> = Map(),
   // Every offer that was ever made, oldest first.
   pub readonly offers: Map<OfferId, Offer> = Map(),
+  // The offers that contain each garment. Those that have ended are dropped when it's next changed.
+  offers_on: Map<GarmentId, List<OfferId>> = Map(),
 }
 
 pub fn Book.new() -> Book { Book {} }
@@ -20,13 +23,6 @@ pub fn Book.is_live(self, id: OfferId) -> Bool {
   @offers.get(id) is some(offer) and offer.status is :live
 }
 
-// What these listed garments cost together, or none if that's more than a price can hold.
-pub fn Book.asking_price(self, garments: [GarmentId]) -> Price? {
-  var total: Money = 0
-  for garment in garments { total = try total.checked_add(@listings[garment].price) }
-  if total > 0 { total } else { none }
-}
-
 pub fn Book.list(
   edit self,
   garment: GarmentId,
@@ -37,23 +33,46 @@ pub fn Book.list(
   require not @listings.has(garment)
 
   @listings[garment] = Listing { seller, price, description }
+  @offers_on[garment] = []
 }
 
-pub fn Book.reprice(edit self, garment: GarmentId, price: Price) {
+// Offers that are now above the asking price are voided, and the rest stand.
+pub fn Book.reprice(edit self, garment: GarmentId, price: Price, edit notices: List<Notice>) {
   require @is_for_sale(garment)
 
   @listings[garment].price = price
+  var standing = List<OfferId>()
+  for id in @offers_on[garment] {
+    offer = @offers[id]
+    if offer.status is not :live { continue }
+    if is_above_asking(@listings, offer.terms) {
+      @offers[id].status = :voided(garment, :undercut)
+      notices.push(Notice { offer: id, status: :voided(garment, :undercut) })
+    } else {
+      standing.push(id)
+    }
+  }
+
+  @offers_on[garment] = standing
 }
 
-pub fn Book.revise(edit self, garment: GarmentId, description: Description) {
+pub fn Book.revise(
+  edit self,
+  garment: GarmentId,
+  description: Description,
+  edit notices: List<Notice>,
+) {
   require @is_for_sale(garment)
 
+  if description == @listings[garment].description { return }
+  @void_offers_on(garment, :changed, edit notices)
   @listings[garment].description = description
 }
 
-pub fn Book.delist(edit self, garment: GarmentId) {
+pub fn Book.delist(edit self, garment: GarmentId, edit notices: List<Notice>) {
   require @is_for_sale(garment)
 
+  @void_offers_on(garment, :delisted, edit notices)
   @listings[garment].availability = :delisted
 }
 
@@ -63,6 +82,7 @@ pub fn Book.open(edit self, id: OfferId, terms: Terms, edit notices: List<Notice
 
   if terms.answers is some(answered) { @end(answered, :countered(id), edit notices) }
   @offers[id] = Offer { terms, status: :live }
+  for garment in terms.topic.garments { @offers_on[garment].push(id) }
   notices.push(Notice { offer: id, status: :live })
 }
 
@@ -72,4 +92,23 @@ pub fn Book.end(edit self, id: OfferId, status: Status, edit notices: List<Notic
 
   @offers[id].status = status
   notices.push(Notice { offer: id, status })
+}
+
+fn Book.void_offers_on(edit self, garment: GarmentId, cause: Cause, edit notices: List<Notice>) {
+  for id in copy @offers_on[garment] {
+    if @is_live(id) { @end(id, :voided(garment, cause), edit notices) }
+  }
+
+  @offers_on[garment] = []
+}
+
+// What these listed garments cost together, or none if that's more than a price can hold.
+pub fn asking_price(listings: Map<GarmentId, Listing>, garments: [GarmentId]) -> Price? {
+  var total: Money = 0
+  for garment in garments { total = try total.checked_add(listings[garment].price) }
+  if total > 0 { total } else { none }
+}
+
+fn is_above_asking(listings: Map<GarmentId, Listing>, terms: Terms) -> Bool {
+  asking_price(listings, terms.topic.garments) is some(asking) and terms.price > asking
 }

@@ -38,3 +38,17 @@ pub fn shop() -> Market {
   market.act("tia", list("boots", 60))
   market
 }
+
+// Ann offers 70 for the coat, Bob offers 90 for the coat and the scarf, and Cat offers 15 for the
+// scarf.
+pub fn busy_shop() -> Market {
+  var market = shop()
+  market.act("ann", offer("coat", ["coat"], 70))
+  market.act("bob", offer("both", ["coat", "scarf"], 90))
+  market.act("cat", offer("scarf", ["scarf"], 15))
+  market
+}
+
+pub fn live_ids(market: Market) -> List<OfferId> {
+  market.book.offers.filter_map((id, offer) => if offer.status is :live { id } else { none })
+}

@@ -27,18 +27,18 @@ pub fn Market.act(edit self, person: Person, action: Action) -> ignorable List<N
     }
     :reprice(change) => {
       @check_may_edit(person, change.garment)
-      @book.reprice(change.garment, change.price)
+      @book.reprice(change.garment, change.price, edit notices)
     }
     :revise(change) => {
       @check_may_edit(person, change.garment)
       was = @book.listings[change.garment].description
       size = change.size else was.size
       condition = change.condition else was.condition
-      @book.revise(change.garment, Description { size, condition })
+      @book.revise(change.garment, Description { size, condition }, edit notices)
     }
     :delist(removal) => {
       @check_may_edit(person, removal.garment)
-      @book.delist(removal.garment)
+      @book.delist(removal.garment, edit notices)
     }
     :offer(bid) => @open(bid.id, @terms_of_bid(person, bid), edit notices)
     :counter(counter) => @open(counter.id, @terms_of_counter(person, counter), edit notices)
@@ -113,7 +113,7 @@ fn Market.topic_for(self, buyer: Person, named: [GarmentId]) -> Topic fails Refu
 }
 
 fn Market.asking_price(self, topic: Topic) -> Price fails Refusal {
-  @book.asking_price(topic.garments) else fail :total_too_large
+  book.asking_price(@book.listings, topic.garments) else fail :total_too_large
 }
 
 // The prices that a buyer may open with. While an offer is live they have to answer or withdraw it,

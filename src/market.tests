@@ -1,5 +1,6 @@
 import ./helpers {
-  between, counter, decline, delist, list, offer, reprice, revise, shop, status, withdraw,
+  between, busy_shop, live_ids, counter, decline, delist, list, offer, reprice, revise, shop,
+  status, withdraw,
 }
 import ./terms { Listing, Money }
 
@@ -91,4 +92,38 @@ test "a buyer haggles over a garment and a bundle at once, with one live offer o
   expect market.act("ann", offer("b", ["coat", "scarf"], 115)) fails :offer_id_taken("b")
   market.act("ann", offer("c", ["coat", "scarf"], 115))
   expect status(market, "a") == :live
+}
+
+test "changing size or condition voids every open offer with the garment, from either side" {
+  var market = busy_shop()
+  market.act("sam", counter("reply", "both", 110))
+  expect market.act("sam", each(revise("coat", size: "L"), revise("coat", condition: "torn"))) == [
+    Notice { offer: "coat", status: :voided("coat", :changed) },
+    Notice { offer: "reply", status: :voided("coat", :changed) },
+  ]
+  market.act("sam", revise("coat", size: "M", condition: "good"))
+  expect live_ids(market) == ["scarf"]
+}
+
+test "a revision that changes nothing voids nothing" {
+  var market = busy_shop()
+  expect market.act("sam", each(revise("coat"), revise("coat", size: "M", condition: "good"))) == []
+  expect live_ids(market) == ["coat", "both", "scarf"]
+}
+
+test "delisting a garment voids the bundles that it's in" {
+  var market = busy_shop()
+  market.act("sam", delist("scarf"))
+  expect live_ids(market) == ["coat"]
+  expect status(market, "both") == :voided("scarf", :delisted)
+}
+
+test "a price drop voids just the offers that are now above the asking price" {
+  var market = busy_shop()
+  expect market.act("sam", reprice("coat", 500)) == []
+  expect market.act("sam", reprice("coat", 70)) == []
+  expect market.act("sam", reprice("scarf", 19.99))
+    == [Notice { offer: "both", status: :voided("scarf", :undercut) }]
+  market.act("sam", reprice("coat", 69.99))
+  expect live_ids(market) == ["scarf"]
 }

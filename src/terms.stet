@@ -39,7 +39,15 @@ pub data Terms { topic: Topic, side: Side, price: Price, answers: OfferId? = non
 pub fn Terms.maker(self) -> Person { @topic.person(@side) }
 pub fn Terms.recipient(self) -> Person { @topic.person(@side.other()) }
 
-pub type Status = live | countered(OfferId) | declined | withdrawn
+// What happened to one of an offer's garments. An offer is undercut when the asking price drops
+// below it.
+pub table Cause | phrase: Str {
+  changed       | "changed size or condition"
+  delisted      | "was delisted"
+  undercut      | "dropped in price"
+}
+
+pub type Status = live | countered(OfferId) | declined | withdrawn | voided(GarmentId, Cause)
 
 pub Status is Shown {
   fn text(self) -> Text {
@@ -48,6 +56,7 @@ pub Status is Shown {
       :countered(answer) => "countered by {answer}"
       :declined => "declined"
       :withdrawn => "withdrawn"
+      :voided(garment, cause) => "voided because {garment} {cause.phrase}"
     }
   }
 }
