@@ -8,8 +8,11 @@ pub type Action =
   | delist(Removal)
   | offer(Bid)
   | counter(Counter)
+  | accept(Reply)
   | decline(Reply)
   | withdraw(Reply)
+  | buy(Bid)
+  | pay(Reply)
 
 pub data NewListing { garment: GarmentId, price: Price, size: Text, condition: Text }
 pub data NewPrice { garment: GarmentId, price: Price }
@@ -18,7 +21,8 @@ pub data Removal { garment: GarmentId }
 // What's left out stays as it was.
 pub data Revision { garment: GarmentId, size: Text? = none, condition: Text? = none }
 
-// One price for all of the garments, which have to come from one seller.
+// One price for all of the garments, which have to come from one seller. To buy outright, the price
+// has to be the asking price, so that nobody pays one that they haven't seen.
 pub data Bid { id: OfferId, garments: List<GarmentId>, price: Price }
 pub data Counter { id: OfferId, offer: OfferId, price: Price }
 pub data Reply { offer: OfferId }
@@ -40,6 +44,8 @@ pub type Refusal =
   | already_haggling(OfferId)
   | out_of_range(PriceRange)
   | no_room_to_haggle
+  | not_the_asking_price(Price)
+  | nothing_to_pay(OfferId, Status)
 
 pub Refusal is Shown {
   fn text(self) -> Text {
@@ -60,6 +66,8 @@ pub Refusal is Shown {
       :already_haggling(offer) => "{offer} is still live for the same goods"
       :out_of_range(range) => "the price has to be from {range.low} to {range.high}"
       :no_room_to_haggle => "no price is left to offer"
+      :not_the_asking_price(asking) => "the asking price is {asking}"
+      :nothing_to_pay(offer, status) => "{offer} isn't waiting for payment ({status})"
     }
   }
 }

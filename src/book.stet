@@ -1,5 +1,5 @@
-// The record of listings and offers. It keeps them consistent, and leaves it to the market to say
-// who may do what.
+// The record of listings, offers and deals. It keeps them consistent, and leaves it to the market
+// to say who may do what.
 import ./terms {
   Cause, Description, GarmentId, Listing, Money, Notice, Offer, OfferId, Person, Price, Status,
   Terms,
@@ -94,12 +94,37 @@ pub fn Book.end(edit self, id: OfferId, status: Status, edit notices: List<Notic
   notices.push(Notice { offer: id, status })
 }
 
-fn Book.void_offers_on(edit self, garment: GarmentId, cause: Cause, edit notices: List<Notice>) {
+// Turns a live offer into a deal, which reserves its garments and voids every other offer on them.
+pub fn Book.accept(edit self, id: OfferId, edit notices: List<Notice>) {
+  require @is_live(id)
+
+  notices.push(Notice { offer: id, status: :accepted })
+  garments = @offers[id].terms.topic.garments
+  for garment in garments { @void_offers_on(garment, :taken, edit notices, spared: id) }
+  for garment in garments { @listings[garment].availability = :reserved(id) }
+  @offers[id].status = :accepted
+}
+
+pub fn Book.pay(edit self, id: OfferId, edit notices: List<Notice>) {
+  require @offers.get(id) is some(deal) and deal.status is :accepted
+
+  for garment in @offers[id].terms.topic.garments { @listings[garment].availability = :sold(id) }
+  @offers[id].status = :paid
+  notices.push(Notice { offer: id, status: :paid })
+}
+
+fn Book.void_offers_on(
+  edit self,
+  garment: GarmentId,
+  cause: Cause,
+  edit notices: List<Notice>,
+  spared: OfferId? = none,
+) {
   for id in copy @offers_on[garment] {
-    if @is_live(id) { @end(id, :voided(garment, cause), edit notices) }
+    if id != spared and @is_live(id) { @end(id, :voided(garment, cause), edit notices) }
   }
 
-  @offers_on[garment] = []
+  @offers_on[garment].retain(id => id == spared)
 }
 
 // What these listed garments cost together, or none if that's more than a price can hold.

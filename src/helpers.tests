@@ -1,7 +1,7 @@
 // Short ways to write actions, and a small shop to try them in.
 import ./actions { Action, Bid, Counter, NewListing, NewPrice, Removal, Reply, Revision }
 import ./market { Market }
-import ./terms { GarmentId, OfferId, Price, PriceRange, Status }
+import ./terms { GarmentId, OfferId, Price, PriceRange, Status, Availability }
 
 pub fn list(garment: GarmentId, price: Price) -> Action {
   :list(NewListing { garment, price, size: "M", condition: "good" })
@@ -23,12 +23,22 @@ pub fn counter(id: OfferId, answered: OfferId, price: Price) -> Action {
   :counter(Counter { id, offer: answered, price })
 }
 
+pub fn buy(id: OfferId, garments: [GarmentId], price: Price) -> Action {
+  :buy(Bid { id, garments, price })
+}
+
+pub fn accept(id: OfferId) -> Action { :accept(Reply { offer: id }) }
+pub fn pay(id: OfferId) -> Action { :pay(Reply { offer: id }) }
 pub fn decline(id: OfferId) -> Action { :decline(Reply { offer: id }) }
 pub fn withdraw(id: OfferId) -> Action { :withdraw(Reply { offer: id }) }
 
 pub fn between(low: Price, high: Price) -> PriceRange { PriceRange { low, high } }
 
 pub fn status(market: Market, id: OfferId) -> Status { market.book.offers[id].status }
+
+pub fn availability(market: Market, garment: GarmentId) -> Availability {
+  market.book.listings[garment].availability
+}
 
 // Sam sells a coat for 100 and a scarf for 20, and Tia sells boots for 60.
 pub fn shop() -> Market {

@@ -42,6 +42,10 @@ pub fn Market.act(edit self, person: Person, action: Action) -> ignorable List<N
     }
     :offer(bid) => @open(bid.id, @terms_of_bid(person, bid), edit notices)
     :counter(counter) => @open(counter.id, @terms_of_counter(person, counter), edit notices)
+    :accept(reply) => {
+      @check_may_answer(person, reply.offer)
+      @book.accept(reply.offer, edit notices)
+    }
     :decline(reply) => {
       @check_may_answer(person, reply.offer)
       @book.end(reply.offer, :declined, edit notices)
@@ -49,6 +53,15 @@ pub fn Market.act(edit self, person: Person, action: Action) -> ignorable List<N
     :withdraw(reply) => {
       @check_may_withdraw(person, reply.offer)
       @book.end(reply.offer, :withdrawn, edit notices)
+    }
+    :buy(bid) => {
+      @open(bid.id, @terms_of_purchase(person, bid), edit notices)
+      notices.clear()  // The offer is accepted as it's made, so nobody is told that it was live.
+      @book.accept(bid.id, edit notices)
+    }
+    :pay(reply) => {
+      @check_may_pay(person, reply.offer)
+      @book.pay(reply.offer, edit notices)
     }
   }
 
@@ -78,6 +91,12 @@ fn Market.check_may_withdraw(self, person: Person, id: OfferId) fails Refusal {
   if offer.status is not :live { fail :not_live(id, offer.status) }
 }
 
+fn Market.check_may_pay(self, person: Person, id: OfferId) fails Refusal {
+  deal = @book.offers.get(id) else fail :unknown_offer(id)
+  if deal.terms.topic.buyer != person { fail :not_yours(id) }
+  if deal.status is not :accepted { fail :nothing_to_pay(id, deal.status) }
+}
+
 fn Market.terms_of_bid(self, buyer: Person, bid: Bid) -> Terms fails Refusal {
   if @book.offers.has(bid.id) { fail :offer_id_taken(bid.id) }
   topic = @topic_for(buyer, bid.garments)
@@ -94,6 +113,15 @@ fn Market.terms_of_counter(self, person: Person, counter: Counter) -> Terms fail
   if not range.has(counter.price) { fail :out_of_range(range) }
   side = answered.side.other()
   Terms { topic: answered.topic, side, price: counter.price, answers: counter.offer }
+}
+
+// The asking price is the seller's standing offer to everyone, and buying outright accepts it.
+fn Market.terms_of_purchase(self, buyer: Person, bid: Bid) -> Terms fails Refusal {
+  if @book.offers.has(bid.id) { fail :offer_id_taken(bid.id) }
+  topic = @topic_for(buyer, bid.garments)
+  asking = @asking_price(topic)
+  if bid.price != asking { fail :not_the_asking_price(asking) }
+  Terms { topic, side: :seller, price: asking }
 }
 
 // Checks that these garments are ones that this person could buy together.

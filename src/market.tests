@@ -1,6 +1,6 @@
 import ./helpers {
-  between, busy_shop, live_ids, counter, decline, delist, list, offer, reprice, revise, shop,
-  status, withdraw,
+  accept, availability, buy, pay, between, busy_shop, live_ids, counter, decline, delist, list,
+  offer, reprice, revise, shop, status, withdraw,
 }
 import ./terms { Listing, Money }
 
@@ -126,4 +126,68 @@ test "a price drop voids just the offers that are now above the asking price" {
     == [Notice { offer: "both", status: :voided("scarf", :undercut) }]
   market.act("sam", reprice("coat", 69.99))
   expect live_ids(market) == ["scarf"]
+}
+
+test "accepting a bundle reserves its garments and voids the other offers on them" {
+  var market = busy_shop()
+  expect market.act("sam", accept("both")) == [
+    Notice { offer: "both", status: :accepted },
+    Notice { offer: "coat", status: :voided("coat", :taken) },
+    Notice { offer: "scarf", status: :voided("scarf", :taken) },
+  ]
+  expect availability(market, each("coat", "scarf")) == :reserved("both")
+  expect market.act("sam", accept("coat")) fails :not_live("coat", :voided("coat", :taken))
+  expect market.act("sam", accept("both")) fails :not_live("both", :accepted)
+  expect market.act("bob", withdraw("both")) fails :not_live("both", :accepted)
+}
+
+test "selling one garment voids a bundle, and leaves the bundle's other garment on sale" {
+  var market = busy_shop()
+  market.act("sam", accept("coat"))
+  expect live_ids(market) == ["scarf"]
+  market.act("sam", accept("scarf"))
+}
+
+test "nobody accepts their own offer, or one that was countered" {
+  var market = busy_shop()
+  expect market.act(each("ann", "bob"), accept("coat")) fails :not_yours("coat")
+  market.act("sam", counter("reply", "coat", 85))
+  expect market.act("sam", accept("coat")) fails :not_live("coat", :countered("reply"))
+  expect market.act("sam", accept("reply")) fails :not_yours("reply")
+  market.act("ann", accept("reply"))
+  expect market.book.offers["reply"].terms.price == 85
+}
+
+test "a garment in a deal can't be changed, bid on or bought" {
+  var market = busy_shop()
+  market.act("sam", accept("coat"))
+  if each(false, true) { market.act("ann", pay("coat")) }
+  (person, action) = each(
+    (Person("sam"), reprice("coat", 1)),
+    (Person("sam"), revise("coat", size: "S")),
+    (Person("sam"), delist("coat")),
+    (Person("bob"), offer("x", ["coat"], 99)),
+    (Person("bob"), buy("x", ["coat"], 100)),
+  )
+  expect market.act(person, action) fails :not_for_sale("coat")
+}
+
+test "buying outright takes exactly the asking price, and voids the buyer's own offer too" {
+  var market = busy_shop()
+  expect market.act("ann", buy("x", ["coat"], each(99.99, 100.01))) fails :not_the_asking_price(100)
+  expect market.act("ann", buy("x", ["coat"], 100)) == [
+    Notice { offer: "x", status: :accepted },
+    Notice { offer: "coat", status: :voided("coat", :taken) },
+    Notice { offer: "both", status: :voided("coat", :taken) },
+  ]
+}
+
+test "a deal is paid for once, by its buyer" {
+  var market = busy_shop()
+  expect market.act("bob", pay("both")) fails :nothing_to_pay("both", :live)
+  market.act("sam", accept("both"))
+  expect market.act(each("sam", "ann"), pay("both")) fails :not_yours("both")
+  expect market.act("bob", pay("both")) == [Notice { offer: "both", status: :paid }]
+  expect availability(market, each("coat", "scarf")) == :sold("both")
+  expect market.act("bob", pay("both")) fails :nothing_to_pay("both", :paid)
 }

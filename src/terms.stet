@@ -10,7 +10,7 @@ pub type Price = Money where it > 0, "must be more than 0"
 // The operator chooses the words, which are compared exactly as they're written.
 pub data Description { size: Text, condition: Text }
 
-pub type Availability = for_sale | delisted
+pub type Availability = for_sale | reserved(OfferId) | sold(OfferId) | delisted
 
 pub data Listing {
   seller: Person,
@@ -45,9 +45,18 @@ pub table Cause | phrase: Str {
   changed       | "changed size or condition"
   delisted      | "was delisted"
   undercut      | "dropped in price"
+  taken         | "went to another deal"
 }
 
-pub type Status = live | countered(OfferId) | declined | withdrawn | voided(GarmentId, Cause)
+// A deal is an offer that has been accepted, and goes by the offer's id.
+pub type Status =
+  | live
+  | countered(OfferId)
+  | declined
+  | withdrawn
+  | voided(GarmentId, Cause)
+  | accepted
+  | paid
 
 pub Status is Shown {
   fn text(self) -> Text {
@@ -57,6 +66,8 @@ pub Status is Shown {
       :declined => "declined"
       :withdrawn => "withdrawn"
       :voided(garment, cause) => "voided because {garment} {cause.phrase}"
+      :accepted => "accepted"
+      :paid => "paid"
     }
   }
 }
