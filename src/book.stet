@@ -1,19 +1,23 @@
 // The record of listings, offers and deals. It keeps them consistent, and leaves it to the market
 // to say who may do what.
+import sorted { SortedMap }
 import ./terms {
   Cause, Description, GarmentId, Listing, Money, Notice, Offer, OfferId, Person, Price, Status,
   Terms,
 }
 
 pub type Book {
+  pub readonly now: Moment,
   pub readonly listings: Map<GarmentId, Listing> = Map(),
   // Every offer that was ever made, oldest first.
   pub readonly offers: Map<OfferId, Offer> = Map(),
   // The offers that contain each garment. Those that have ended are dropped when it's next changed.
   offers_on: Map<GarmentId, List<OfferId>> = Map(),
+  // Each deadline that hasn't passed. One that no longer applies is skipped when its time comes.
+  deadlines: SortedMap<(Moment, OfferId), ()> = SortedMap.new(),
 }
 
-pub fn Book.new() -> Book { Book {} }
+pub fn Book.new(now: Moment) -> Book { Book { now } }
 
 pub fn Book.is_for_sale(self, garment: GarmentId) -> Bool {
   @listings.get(garment) is some(listing) and listing.availability is :for_sale
@@ -47,7 +51,7 @@ pub fn Book.reprice(edit self, garment: GarmentId, price: Price, edit notices: L
     if offer.status is not :live { continue }
     if is_above_asking(@listings, offer.terms) {
       @offers[id].status = :voided(garment, :undercut)
-      notices.push(Notice { offer: id, status: :voided(garment, :undercut) })
+      notices.push(Notice { at: @now, offer: id, status: :voided(garment, :undercut) })
     } else {
       standing.push(id)
     }
@@ -78,12 +82,13 @@ pub fn Book.delist(edit self, garment: GarmentId, edit notices: List<Notice>) {
 
 // Makes an offer, and ends the one that it answers.
 pub fn Book.open(edit self, id: OfferId, terms: Terms, edit notices: List<Notice>) {
-  require not @offers.has(id)
+  require not @offers.has(id), terms.expires > @now
 
   if terms.answers is some(answered) { @end(answered, :countered(id), edit notices) }
   @offers[id] = Offer { terms, status: :live }
   for garment in terms.topic.garments { @offers_on[garment].push(id) }
-  notices.push(Notice { offer: id, status: :live })
+  _ = @deadlines.put((terms.expires, id), ())
+  notices.push(Notice { at: @now, offer: id, status: :live })
 }
 
 // Ends a live offer without a deal.
@@ -91,26 +96,50 @@ pub fn Book.end(edit self, id: OfferId, status: Status, edit notices: List<Notic
   require @is_live(id)
 
   @offers[id].status = status
-  notices.push(Notice { offer: id, status })
+  notices.push(Notice { at: @now, offer: id, status })
 }
 
 // Turns a live offer into a deal, which reserves its garments and voids every other offer on them.
-pub fn Book.accept(edit self, id: OfferId, edit notices: List<Notice>) {
-  require @is_live(id)
+pub fn Book.accept(edit self, id: OfferId, due: Moment, edit notices: List<Notice>) {
+  require @is_live(id), due > @now
 
-  notices.push(Notice { offer: id, status: :accepted })
+  notices.push(Notice { at: @now, offer: id, status: :accepted(due) })
   garments = @offers[id].terms.topic.garments
   for garment in garments { @void_offers_on(garment, :taken, edit notices, spared: id) }
   for garment in garments { @listings[garment].availability = :reserved(id) }
-  @offers[id].status = :accepted
+  @offers[id].status = :accepted(due)
+  _ = @deadlines.put((due, id), ())
 }
 
 pub fn Book.pay(edit self, id: OfferId, edit notices: List<Notice>) {
-  require @offers.get(id) is some(deal) and deal.status is :accepted
+  require @offers.get(id) is some(deal) and deal.status is :accepted(_)
 
   for garment in @offers[id].terms.topic.garments { @listings[garment].availability = :sold(id) }
   @offers[id].status = :paid
-  notices.push(Notice { offer: id, status: :paid })
+  notices.push(Notice { at: @now, offer: id, status: :paid })
+}
+
+// Moves the clock on. Each offer that runs out on the way expires, and each deal that does so puts
+// its garments back on sale.
+pub fn Book.advance(edit self, to: Moment, edit notices: List<Notice>) {
+  require to >= @now
+
+  while @deadlines.first() is some(next) and next.key.0 <= to {
+    (at, id) = copy next.key
+    _ = @deadlines.pop_first()
+    edit offer = @offers[id]
+    if offer.deadline() != at { continue }
+    if offer.status is :live {
+      offer.status = :expired
+    } else {
+      offer.status = :unpaid
+      for garment in offer.terms.topic.garments { @listings[garment].availability = :for_sale }
+    }
+
+    notices.push(Notice { at, offer: id, status: offer.status })
+  }
+
+  @now = to
 }
 
 fn Book.void_offers_on(

@@ -1,7 +1,8 @@
 // Short ways to write actions, and a small shop to try them in.
 import ./actions { Action, Bid, Counter, NewListing, NewPrice, Removal, Reply, Revision }
 import ./market { Market }
-import ./terms { GarmentId, OfferId, Price, PriceRange, Status, Availability }
+import ./policy { Policy }
+import ./terms { Notice, GarmentId, OfferId, Price, PriceRange, Status, Availability }
 
 pub fn list(garment: GarmentId, price: Price) -> Action {
   :list(NewListing { garment, price, size: "M", condition: "good" })
@@ -40,9 +41,21 @@ pub fn availability(market: Market, garment: GarmentId) -> Availability {
   market.book.listings[garment].availability
 }
 
+pub fn hour(count: Int) -> Moment { Moment.epoch() + count * 1h }
+
+pub fn notice(id: OfferId, status: Status, at: Moment = hour(0)) -> Notice {
+  Notice { at, offer: id, status }
+}
+
+pub const lenient = Policy {
+  buyer_offer_lifetime: 24h,
+  seller_offer_lifetime: 12h,
+  payment_window: 48h,
+}
+
 // Sam sells a coat for 100 and a scarf for 20, and Tia sells boots for 60.
-pub fn shop() -> Market {
-  var market = Market.new()
+pub fn shop(policy: Policy = lenient) -> Market {
+  var market = Market.new(policy, hour(0))
   market.act("sam", list("coat", 100))
   market.act("sam", list("scarf", 20))
   market.act("tia", list("boots", 60))

@@ -2,17 +2,36 @@
 // the rules don't allow.
 import ./actions { Action, Bid, Counter, Refusal }
 import ./book { Book }
-import ./terms { Description, GarmentId, Notice, OfferId, Person, Price, PriceRange, Terms, Topic }
+import ./policy { Policy }
+import ./terms {
+  Description, GarmentId, Notice, OfferId, Person, Price, PriceRange, Side, Terms, Topic,
+}
 
 const cent: Price = 0.01
 
 pub type Market {
+  pub readonly policy: Policy,
   pub readonly book: Book,
   // The newest offer on each topic, which is the only one that can be live.
   latest: Map<Topic, OfferId> = Map(),
 }
 
-pub fn Market.new() -> Market { Market { book: Book.new() } }
+pub data TimeWentBack { from: Moment, to: Moment }
+
+pub TimeWentBack is Shown {
+  fn text(self) -> Text { "time goes back from {@from} to {@to}" }
+}
+
+pub fn Market.new(policy: Policy, now: Moment) -> Market { Market { policy, book: Book.new(now) } }
+
+// Moves the clock on, and returns the offers and deals that ran out, earliest first. Call this
+// before each action or question, since the market has no other way to tell the time.
+pub fn Market.advance(edit self, to: Moment) -> ignorable List<Notice> fails TimeWentBack {
+  if to < @book.now { fail TimeWentBack { from: @book.now, to } }
+  var notices = List<Notice>()
+  @book.advance(to, edit notices)
+  notices
+}
 
 // Does what a person asks and returns what that did to offers, or fails with the reason and changes
 // nothing.
@@ -44,7 +63,7 @@ pub fn Market.act(edit self, person: Person, action: Action) -> ignorable List<N
     :counter(counter) => @open(counter.id, @terms_of_counter(person, counter), edit notices)
     :accept(reply) => {
       @check_may_answer(person, reply.offer)
-      @book.accept(reply.offer, edit notices)
+      @book.accept(reply.offer, @payment_due(), edit notices)
     }
     :decline(reply) => {
       @check_may_answer(person, reply.offer)
@@ -57,7 +76,7 @@ pub fn Market.act(edit self, person: Person, action: Action) -> ignorable List<N
     :buy(bid) => {
       @open(bid.id, @terms_of_purchase(person, bid), edit notices)
       notices.clear()  // The offer is accepted as it's made, so nobody is told that it was live.
-      @book.accept(bid.id, edit notices)
+      @book.accept(bid.id, @payment_due(), edit notices)
     }
     :pay(reply) => {
       @check_may_pay(person, reply.offer)
@@ -72,6 +91,9 @@ fn Market.open(edit self, id: OfferId, terms: Terms, edit notices: List<Notice>)
   @book.open(id, terms, edit notices)
   @latest[terms.topic] = id
 }
+
+fn Market.expiry(self, side: Side) -> Moment { @book.now + @policy.lifetime(side) }
+fn Market.payment_due(self) -> Moment { @book.now + @policy.payment_window }
 
 fn Market.check_may_edit(self, person: Person, garment: GarmentId) fails Refusal {
   listing = @book.listings.get(garment) else fail :unknown_garment(garment)
@@ -94,7 +116,7 @@ fn Market.check_may_withdraw(self, person: Person, id: OfferId) fails Refusal {
 fn Market.check_may_pay(self, person: Person, id: OfferId) fails Refusal {
   deal = @book.offers.get(id) else fail :unknown_offer(id)
   if deal.terms.topic.buyer != person { fail :not_yours(id) }
-  if deal.status is not :accepted { fail :nothing_to_pay(id, deal.status) }
+  if deal.status is not :accepted(_) { fail :nothing_to_pay(id, deal.status) }
 }
 
 fn Market.terms_of_bid(self, buyer: Person, bid: Bid) -> Terms fails Refusal {
@@ -102,7 +124,7 @@ fn Market.terms_of_bid(self, buyer: Person, bid: Bid) -> Terms fails Refusal {
   topic = @topic_for(buyer, bid.garments)
   range = @opening_range(topic)
   if not range.has(bid.price) { fail :out_of_range(range) }
-  Terms { topic, side: :buyer, price: bid.price }
+  Terms { topic, side: :buyer, price: bid.price, expires: @expiry(:buyer) }
 }
 
 fn Market.terms_of_counter(self, person: Person, counter: Counter) -> Terms fails Refusal {
@@ -112,7 +134,13 @@ fn Market.terms_of_counter(self, person: Person, counter: Counter) -> Terms fail
   range = @counter_range(answered)
   if not range.has(counter.price) { fail :out_of_range(range) }
   side = answered.side.other()
-  Terms { topic: answered.topic, side, price: counter.price, answers: counter.offer }
+  Terms {
+    topic: answered.topic,
+    side,
+    price: counter.price,
+    expires: @expiry(side),
+    answers: counter.offer,
+  }
 }
 
 // The asking price is the seller's standing offer to everyone, and buying outright accepts it.
@@ -121,7 +149,7 @@ fn Market.terms_of_purchase(self, buyer: Person, bid: Bid) -> Terms fails Refusa
   topic = @topic_for(buyer, bid.garments)
   asking = @asking_price(topic)
   if bid.price != asking { fail :not_the_asking_price(asking) }
-  Terms { topic, side: :seller, price: asking }
+  Terms { topic, side: :seller, price: asking, expires: @expiry(:seller) }
 }
 
 // Checks that these garments are ones that this person could buy together.

@@ -1,6 +1,6 @@
 import ./helpers {
-  accept, availability, buy, pay, between, busy_shop, live_ids, counter, decline, delist, list,
-  offer, reprice, revise, shop, status, withdraw,
+  accept, hour, lenient, notice, availability, buy, pay, between, busy_shop, live_ids, counter,
+  decline, delist, list, offer, reprice, revise, shop, status, withdraw,
 }
 import ./terms { Listing, Money }
 
@@ -16,7 +16,7 @@ test "a seller changes a listing's price, size and condition one at a time" {
 test "only its seller changes a listing, and only while it's for sale" {
   var market = shop()
   change = each(reprice("coat", 1), revise("coat", size: "S"), delist("coat"))
-  expect Market.new().act("sam", change) fails :unknown_garment("coat")
+  expect Market.new(lenient, hour(0)).act("sam", change) fails :unknown_garment("coat")
   expect market.act("tia", change) fails :not_the_seller("coat")
   market.act("sam", delist("coat"))
   expect market.act("sam", change) fails :not_for_sale("coat")
@@ -33,7 +33,7 @@ test "a counteroffer ends the offer it answers" {
   var market = shop()
   market.act("ann", offer("a", ["coat"], 70))
   expect market.act("sam", counter("b", "a", 90))
-    == [Notice { offer: "a", status: :countered("b") }, Notice { offer: "b", status: :live }]
+    == [notice("a", :countered("b")), notice("b", :live)]
   expect market.act("sam", counter("c", "a", 85)) fails :not_live("a", :countered("b"))
   market.act("ann", counter("c", "b", 80))
   expect status(market, "b") == :countered("c") and status(market, "c") == :live
@@ -97,10 +97,8 @@ test "a buyer haggles over a garment and a bundle at once, with one live offer o
 test "changing size or condition voids every open offer with the garment, from either side" {
   var market = busy_shop()
   market.act("sam", counter("reply", "both", 110))
-  expect market.act("sam", each(revise("coat", size: "L"), revise("coat", condition: "torn"))) == [
-    Notice { offer: "coat", status: :voided("coat", :changed) },
-    Notice { offer: "reply", status: :voided("coat", :changed) },
-  ]
+  expect market.act("sam", each(revise("coat", size: "L"), revise("coat", condition: "torn")))
+    == [notice("coat", :voided("coat", :changed)), notice("reply", :voided("coat", :changed))]
   market.act("sam", revise("coat", size: "M", condition: "good"))
   expect live_ids(market) == ["scarf"]
 }
@@ -122,8 +120,7 @@ test "a price drop voids just the offers that are now above the asking price" {
   var market = busy_shop()
   expect market.act("sam", reprice("coat", 500)) == []
   expect market.act("sam", reprice("coat", 70)) == []
-  expect market.act("sam", reprice("scarf", 19.99))
-    == [Notice { offer: "both", status: :voided("scarf", :undercut) }]
+  expect market.act("sam", reprice("scarf", 19.99)) == [notice("both", :voided("scarf", :undercut))]
   market.act("sam", reprice("coat", 69.99))
   expect live_ids(market) == ["scarf"]
 }
@@ -131,14 +128,14 @@ test "a price drop voids just the offers that are now above the asking price" {
 test "accepting a bundle reserves its garments and voids the other offers on them" {
   var market = busy_shop()
   expect market.act("sam", accept("both")) == [
-    Notice { offer: "both", status: :accepted },
-    Notice { offer: "coat", status: :voided("coat", :taken) },
-    Notice { offer: "scarf", status: :voided("scarf", :taken) },
+    notice("both", :accepted(hour(48))),
+    notice("coat", :voided("coat", :taken)),
+    notice("scarf", :voided("scarf", :taken)),
   ]
   expect availability(market, each("coat", "scarf")) == :reserved("both")
   expect market.act("sam", accept("coat")) fails :not_live("coat", :voided("coat", :taken))
-  expect market.act("sam", accept("both")) fails :not_live("both", :accepted)
-  expect market.act("bob", withdraw("both")) fails :not_live("both", :accepted)
+  expect market.act("sam", accept("both")) fails :not_live("both", :accepted(hour(48)))
+  expect market.act("bob", withdraw("both")) fails :not_live("both", :accepted(hour(48)))
 }
 
 test "selling one garment voids a bundle, and leaves the bundle's other garment on sale" {
@@ -176,9 +173,9 @@ test "buying outright takes exactly the asking price, and voids the buyer's own 
   var market = busy_shop()
   expect market.act("ann", buy("x", ["coat"], each(99.99, 100.01))) fails :not_the_asking_price(100)
   expect market.act("ann", buy("x", ["coat"], 100)) == [
-    Notice { offer: "x", status: :accepted },
-    Notice { offer: "coat", status: :voided("coat", :taken) },
-    Notice { offer: "both", status: :voided("coat", :taken) },
+    notice("x", :accepted(hour(48))),
+    notice("coat", :voided("coat", :taken)),
+    notice("both", :voided("coat", :taken)),
   ]
 }
 
@@ -187,7 +184,52 @@ test "a deal is paid for once, by its buyer" {
   expect market.act("bob", pay("both")) fails :nothing_to_pay("both", :live)
   market.act("sam", accept("both"))
   expect market.act(each("sam", "ann"), pay("both")) fails :not_yours("both")
-  expect market.act("bob", pay("both")) == [Notice { offer: "both", status: :paid }]
+  expect market.act("bob", pay("both")) == [notice("both", :paid)]
   expect availability(market, each("coat", "scarf")) == :sold("both")
   expect market.act("bob", pay("both")) fails :nothing_to_pay("both", :paid)
+}
+
+test "an offer expires at the very moment that its side's lifetime ends" {
+  var market = shop()
+  market.act("ann", offer("a", ["coat"], 70))
+  market.act("bob", offer("b", ["coat"], 60))
+  market.advance(hour(1))
+  market.act("sam", counter("c", "b", 90))
+  expect market.advance(hour(13) - 1us) == []
+  expect market.advance(hour(13)) == [notice("c", :expired, hour(13))]
+  expect market.act("bob", accept("c")) fails :not_live("c", :expired)
+  expect market.advance(hour(99)) == [notice("a", :expired, hour(24))]
+}
+
+test "a deal that isn't paid for in time reopens its listings, but not the offers that it voided" {
+  var market = busy_shop()
+  market.act("sam", accept("both"))
+  expect market.advance(hour(48) - 1us) == []
+  expect market.advance(hour(48)) == [notice("both", :unpaid, hour(48))]
+  expect availability(market, each("coat", "scarf")) == :for_sale
+  expect live_ids(market) == []
+  market.act("cat", buy("x", ["scarf"], 20))
+  expect market.act("bob", pay("both")) fails :nothing_to_pay("both", :unpaid)
+  expect availability(market, "scarf") == :reserved("x")
+}
+
+test "a deal that's paid for never lapses" {
+  var market = busy_shop()
+  market.act("sam", accept("both"))
+  market.act("bob", pay("both"))
+  expect market.advance(hour(1_000_000)) == []
+  expect availability(market, "coat") == :sold("both")
+}
+
+test "a deal lapses once if payment falls due just as its offer would have expired" {
+  var market = shop(Policy { ..lenient, payment_window: 24h })
+  market.act("ann", offer("a", ["coat"], 70))
+  market.act("sam", accept("a"))
+  expect market.advance(hour(24)) == [notice("a", :unpaid, hour(24))]
+}
+
+test "the clock doesn't go back" {
+  var market = shop()
+  expect market.advance(hour(0)) == []
+  expect market.advance(hour(-1)) fails TimeWentBack { from: hour(0), to: hour(-1) }
 }

@@ -34,7 +34,7 @@ pub fn Topic.person(self, side: Side) -> Person {
 }
 
 // What an offer says. This never changes once the offer is made.
-pub data Terms { topic: Topic, side: Side, price: Price, answers: OfferId? = none }
+pub data Terms { topic: Topic, side: Side, price: Price, expires: Moment, answers: OfferId? = none }
 
 pub fn Terms.maker(self) -> Person { @topic.person(@side) }
 pub fn Terms.recipient(self) -> Person { @topic.person(@side.other()) }
@@ -55,8 +55,10 @@ pub type Status =
   | declined
   | withdrawn
   | voided(GarmentId, Cause)
-  | accepted
+  | expired
+  | accepted(due: Moment)
   | paid
+  | unpaid
 
 pub Status is Shown {
   fn text(self) -> Text {
@@ -66,16 +68,27 @@ pub Status is Shown {
       :declined => "declined"
       :withdrawn => "withdrawn"
       :voided(garment, cause) => "voided because {garment} {cause.phrase}"
-      :accepted => "accepted"
+      :expired => "expired"
+      :accepted(due) => "accepted, to be paid before {due}"
       :paid => "paid"
+      :unpaid => "not paid in time"
     }
   }
 }
 
 pub data Offer { terms: Terms, status: Status }
 
+// When the offer expires, or its deal lapses, unless someone acts first.
+pub fn Offer.deadline(self) -> Moment? {
+  match @status {
+    :live => @terms.expires
+    :accepted(due) => due
+    :countered(_) | :declined | :withdrawn | :voided(_, _) | :expired | :paid | :unpaid => none
+  }
+}
+
 // Says that an offer was made or has a new status, so that the operator can tell both sides.
-pub data Notice { offer: OfferId, status: Status }
+pub data Notice { at: Moment, offer: OfferId, status: Status }
 
 // Both ends are included.
 pub data PriceRange { low: Price, high: Price }
