@@ -43,6 +43,7 @@ pub type Refusal =
   | not_live(OfferId, Status)
   | already_haggling(OfferId)
   | out_of_range(PriceRange)
+  | too_many_lowballs(PriceRange)
   | no_room_to_haggle
   | not_the_asking_price(Price)
   | nothing_to_pay(OfferId, Status)
@@ -65,6 +66,7 @@ pub Refusal is Shown {
       :not_live(offer, status) => "{offer} is no longer live ({status})"
       :already_haggling(offer) => "{offer} is still live for the same goods"
       :out_of_range(range) => "the price has to be from {range.low} to {range.high}"
+      :too_many_lowballs(range) => "too many lowball bids, so the least for now is {range.low}"
       :no_room_to_haggle => "no price is left to offer"
       :not_the_asking_price(asking) => "the asking price is {asking}"
       :nothing_to_pay(offer, status) => "{offer} isn't waiting for payment ({status})"

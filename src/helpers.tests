@@ -1,7 +1,7 @@
 // Short ways to write actions, and a small shop to try them in.
 import ./actions { Action, Bid, Counter, NewListing, NewPrice, Removal, Reply, Revision }
 import ./market { Market }
-import ./policy { Policy }
+import ./policy { LowballLimit, Policy }
 import ./terms { Notice, GarmentId, OfferId, Price, PriceRange, Status, Availability }
 
 pub fn list(garment: GarmentId, price: Price) -> Action {
@@ -51,6 +51,16 @@ pub const lenient = Policy {
   buyer_offer_lifetime: 24h,
   seller_offer_lifetime: 12h,
   payment_window: 48h,
+  floor_price: 0.01,
+  floor_percent: 0,
+  lowballs: LowballLimit { below_percent: 0, max_bids: 0, window: 1h },
+}
+
+pub const strict = Policy {
+  ..lenient,
+  floor_price: 12,
+  floor_percent: 50,
+  lowballs: LowballLimit { below_percent: 70, max_bids: 2, window: 10h },
 }
 
 // Sam sells a coat for 100 and a scarf for 20, and Tia sells boots for 60.

@@ -2,9 +2,10 @@
 // the rules don't allow.
 import ./actions { Action, Bid, Counter, Refusal }
 import ./book { Book }
+import ./lowballs { Lowballs }
 import ./policy { Policy }
 import ./terms {
-  Description, GarmentId, Notice, OfferId, Person, Price, PriceRange, Side, Terms, Topic,
+  Description, GarmentId, Money, Notice, OfferId, Person, Price, PriceRange, Side, Terms, Topic,
 }
 
 const cent: Price = 0.01
@@ -12,6 +13,7 @@ const cent: Price = 0.01
 pub type Market {
   pub readonly policy: Policy,
   pub readonly book: Book,
+  lowballs: Lowballs,
   // The newest offer on each topic, which is the only one that can be live.
   latest: Map<Topic, OfferId> = Map(),
 }
@@ -22,7 +24,9 @@ pub TimeWentBack is Shown {
   fn text(self) -> Text { "time goes back from {@from} to {@to}" }
 }
 
-pub fn Market.new(policy: Policy, now: Moment) -> Market { Market { policy, book: Book.new(now) } }
+pub fn Market.new(policy: Policy, now: Moment) -> Market {
+  Market { policy, book: Book.new(now), lowballs: Lowballs.new(policy.lowballs) }
+}
 
 // Moves the clock on, and returns the offers and deals that ran out, earliest first. Call this
 // before each action or question, since the market has no other way to tell the time.
@@ -90,6 +94,15 @@ pub fn Market.act(edit self, person: Person, action: Action) -> ignorable List<N
 fn Market.open(edit self, id: OfferId, terms: Terms, edit notices: List<Notice>) {
   @book.open(id, terms, edit notices)
   @latest[terms.topic] = id
+  if @is_lowball(terms) {
+    @lowballs.record(terms.topic.buyer, terms.topic.seller, @book.now)
+  }
+}
+
+fn Market.is_lowball(self, terms: Terms) -> Bool {
+  asking = book.asking_price(@book.listings, terms.topic.garments)
+    else panic("an offer is only made on goods that have an asking price")
+  terms.side is :buyer and terms.price < @policy.lowballs.threshold(asking)
 }
 
 fn Market.expiry(self, side: Side) -> Moment { @book.now + @policy.lifetime(side) }
@@ -122,8 +135,7 @@ fn Market.check_may_pay(self, person: Person, id: OfferId) fails Refusal {
 fn Market.terms_of_bid(self, buyer: Person, bid: Bid) -> Terms fails Refusal {
   if @book.offers.has(bid.id) { fail :offer_id_taken(bid.id) }
   topic = @topic_for(buyer, bid.garments)
-  range = @opening_range(topic)
-  if not range.has(bid.price) { fail :out_of_range(range) }
+  @check_price(topic, bid.price, @opening_range(topic), :buyer)
   Terms { topic, side: :buyer, price: bid.price, expires: @expiry(:buyer) }
 }
 
@@ -131,9 +143,8 @@ fn Market.terms_of_counter(self, person: Person, counter: Counter) -> Terms fail
   if @book.offers.has(counter.id) { fail :offer_id_taken(counter.id) }
   @check_may_answer(person, counter.offer)
   answered = @book.offers[counter.offer].terms
-  range = @counter_range(answered)
-  if not range.has(counter.price) { fail :out_of_range(range) }
   side = answered.side.other()
+  @check_price(answered.topic, counter.price, @counter_range(answered), side)
   Terms {
     topic: answered.topic,
     side,
@@ -176,7 +187,8 @@ fn Market.asking_price(self, topic: Topic) -> Price fails Refusal {
 // or they could bid again and still hold the seller to a counteroffer.
 fn Market.opening_range(self, topic: Topic) -> PriceRange fails Refusal {
   if @latest.get(topic) is some(id) and @book.is_live(id) { fail :already_haggling(id) }
-  PriceRange { low: cent, high: @asking_price(topic) }
+  asking = @asking_price(topic)
+  range_of(@least_bid(topic, asking), asking)
 }
 
 // A seller counters with a higher price, and a buyer with a lower one.
@@ -185,11 +197,27 @@ fn Market.counter_range(self, answered: Terms) -> PriceRange fails Refusal {
   match answered.side {
     :buyer => {
       if answered.price >= asking { fail :no_room_to_haggle }
-      PriceRange { low: answered.price + cent, high: asking }
+      range_of(max(@policy.floor(asking), answered.price + cent), asking)
     }
-    :seller => {
-      if answered.price <= cent { fail :no_room_to_haggle }
-      PriceRange { low: cent, high: answered.price - cent }
-    }
+    :seller => range_of(@least_bid(answered.topic, asking), answered.price - cent)
   }
+}
+
+// The floor, or for a buyer who has used up their lowballs, the least price that isn't one.
+fn Market.least_bid(self, topic: Topic, asking: Price) -> Price {
+  floor = @policy.floor(asking)
+  if @lowballs.has_room(topic.buyer, topic.seller, @book.now) { return floor }
+  max(floor, @policy.lowballs.threshold(asking))
+}
+
+fn range_of(low: Price, high: Money) -> PriceRange fails Refusal {
+  if low > high { fail :no_room_to_haggle }
+  PriceRange { low, high }
+}
+
+fn Market.check_price(self, topic: Topic, price: Price, range: PriceRange, side: Side)
+    fails Refusal {
+  if range.has(price) { return }
+  is_only_a_lowball = side is :buyer and @policy.floor(@asking_price(topic)) <= price < range.low
+  fail if is_only_a_lowball { :too_many_lowballs(range) } else { :out_of_range(range) }
 }

@@ -1,6 +1,6 @@
 import ./helpers {
   accept, hour, lenient, notice, availability, buy, pay, between, busy_shop, live_ids, counter,
-  decline, delist, list, offer, reprice, revise, shop, status, withdraw,
+  decline, delist, list, offer, reprice, revise, shop, status, strict, withdraw,
 }
 import ./terms { Listing, Money }
 
@@ -232,4 +232,59 @@ test "the clock doesn't go back" {
   var market = shop()
   expect market.advance(hour(0)) == []
   expect market.advance(hour(-1)) fails TimeWentBack { from: hour(0), to: hour(-1) }
+}
+
+test "the floor is a share of the asking price, rounded up, and never under the fixed floor" {
+  var market = shop(strict)
+  market.act("sam", reprice("coat", 99.99))
+  expect market.act("ann", offer("a", ["coat"], 49.99)) fails :out_of_range(between(50, 99.99))
+  expect market.act("ann", offer("a", ["scarf"], 11.99)) fails :out_of_range(between(12, 20))
+  expect market.act("ann", offer("a", ["coat", "scarf"], 59.99)) fails :out_of_range(
+    between(60, 119.99)
+  )
+  market.act("ann", offer("a", ["coat"], 50))
+}
+
+test "a garment that's priced under the fixed floor can only be bought outright" {
+  var market = shop(strict)
+  market.act("sam", reprice("scarf", 11))
+  expect market.act("ann", offer("a", ["scarf"], 11)) fails :no_room_to_haggle
+  market.act("ann", buy("a", ["scarf"], 11))
+}
+
+test "lowballs count against one seller, even if withdrawn, countered or in a bundle" {
+  var market = shop(strict)
+  market.act("ann", offer("a", ["coat"], 50))
+  market.act("sam", counter("b", "a", 90))
+  market.act("ann", counter("c", "b", 69.99))
+  market.act("ann", withdraw("c"))
+  expect market.act("ann", offer("d", ["coat", "scarf"], 83.99)) fails :too_many_lowballs(
+    between(84, 120)
+  )
+  market.act("ann", offer("d", ["coat", "scarf"], 84))
+  market.act("ann", offer("e", ["boots"], 30))
+  market.act("bob", offer("f", ["coat"], 50))
+}
+
+test "a lowball stops counting when its window has passed, and a refused one never counts" {
+  var market = shop(strict)
+  market.act("ann", offer("a", ["coat"], 50))
+  market.advance(hour(1))
+  market.act("ann", offer("b", ["scarf"], 12))
+  bundle = offer("c", ["coat", "scarf"], 60)
+  market.advance(hour(10) - 1us)
+  expect market.act("ann", bundle) fails :too_many_lowballs(_)
+  market.advance(hour(10))
+  market.act("ann", bundle)
+  market.act("ann", withdraw("a"))
+  expect market.act("ann", offer("d", ["coat"], 50)) fails :too_many_lowballs(_)
+}
+
+test "a buyer with no lowballs left can still accept a seller's low counteroffer" {
+  var market = shop(strict)
+  market.act("ann", offer("a", ["scarf"], 12))
+  market.act("ann", offer("b", ["coat"], 50))
+  market.act("sam", counter("c", "b", 60))
+  expect market.act("ann", counter("d", "c", 55)) fails :no_room_to_haggle
+  market.act("ann", accept("c"))
 }
