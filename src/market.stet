@@ -1,5 +1,7 @@
 // The library's front door. A Market takes each person's actions in turn, and refuses those that
 // the rules don't allow.
+part moves
+
 import ./actions { Action, Bid, Counter, Refusal }
 import ./book { Book }
 import ./lowballs { Lowballs }
@@ -16,7 +18,11 @@ pub type Market {
   lowballs: Lowballs,
   // The newest offer on each topic, which is the only one that can be live.
   latest: Map<Topic, OfferId> = Map(),
+  dealings: Map<Person, Dealings> = Map(),
 }
+
+// What one person has listed or haggled over, so that finding their moves needs no search.
+type Dealings { garments: List<GarmentId> = [], topics: List<Topic> = [] }
 
 pub data TimeWentBack { from: Moment, to: Moment }
 
@@ -47,6 +53,7 @@ pub fn Market.act(edit self, person: Person, action: Action) -> ignorable List<N
       if @book.listings.has(item.garment) { fail :garment_id_taken(item.garment) }
       description = Description { size: item.size, condition: item.condition }
       @book.list(item.garment, person, item.price, description)
+      @dealings.get_or_insert(person, Dealings {}).garments.push(item.garment)
     }
     :reprice(change) => {
       @check_may_edit(person, change.garment)
@@ -93,7 +100,11 @@ pub fn Market.act(edit self, person: Person, action: Action) -> ignorable List<N
 
 fn Market.open(edit self, id: OfferId, terms: Terms, edit notices: List<Notice>) {
   @book.open(id, terms, edit notices)
-  @latest[terms.topic] = id
+  if @latest.put(terms.topic, id) is none {
+    @dealings.get_or_insert(terms.topic.buyer, Dealings {}).topics.push(terms.topic)
+    @dealings.get_or_insert(terms.topic.seller, Dealings {}).topics.push(terms.topic)
+  }
+
   if @is_lowball(terms) {
     @lowballs.record(terms.topic.buyer, terms.topic.seller, @book.now)
   }

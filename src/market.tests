@@ -288,3 +288,34 @@ test "a buyer with no lowballs left can still accept a seller's low counteroffer
   expect market.act("ann", counter("d", "c", 55)) fails :no_room_to_haggle
   market.act("ann", accept("c"))
 }
+
+test "each side's moves follow a negotiation from the first offer to payment" {
+  var market = shop(strict)
+  listings: List<Move> = [:edit_listing("coat"), :edit_listing("scarf")]
+  expect market.moves("ann") == [] and market.moves("sam") == listings
+
+  market.act("ann", offer("a", ["coat"], 70))
+  expect market.moves("ann") == [:withdraw("a"), :buy(["coat"], 100)]
+  expect market.moves("sam")
+    == listings + [:accept("a"), :counter("a", between(70.01, 100)), :decline("a")]
+
+  market.act("sam", counter("b", "a", 90))
+  expect market.moves("ann")
+    == [:accept("b"), :counter("b", between(50, 89.99)), :decline("b"), :buy(["coat"], 100)]
+  expect market.moves("sam") == listings + [:withdraw("b")]
+
+  market.act("ann", accept("b"))
+  expect market.moves("ann") == [:pay("b")] and market.moves("sam") == [:edit_listing("scarf")]
+
+  market.advance(hour(48))
+  expect market.moves("ann") == [:offer(["coat"], between(50, 100)), :buy(["coat"], 100)]
+  expect market.people() == ["sam", "tia", "ann"]
+}
+
+test "a newcomer's moves on any bundle" {
+  market = shop(strict)
+  expect market.moves_on_goods("dee", ["scarf", "coat"])
+    == [:offer(["coat", "scarf"], between(60, 120)), :buy(["coat", "scarf"], 120)]
+  expect market.moves_on_goods("dee", ["boots", "coat"]) == []
+  expect market.moves_on_goods("sam", ["coat"]) == []
+}

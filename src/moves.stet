@@ -1,0 +1,70 @@
+// What each person may do now. These ask the same checks that `act` does.
+part of market
+
+pub type Move =
+  | edit_listing(GarmentId)  // Reprice, revise or delist it.
+  | offer(List<GarmentId>, PriceRange)
+  | buy(List<GarmentId>, Price)
+  | accept(OfferId)
+  | counter(OfferId, PriceRange)
+  | decline(OfferId)
+  | withdraw(OfferId)
+  | pay(OfferId)
+
+// Everyone who has listed a garment or made an offer, in the order that they first did.
+pub fn Market.people(self) -> List<Person> { @dealings.keys() }
+
+// A person's moves on their own listings, and on all the goods that they've haggled over. Anyone
+// may also list a garment, or start on other goods, for which there's `moves_on_goods`.
+pub fn Market.moves(self, person: Person) -> List<Move> {
+  dealings = @dealings.get(person) else return []
+  var moves = List<Move>()
+  for garment in dealings.garments {
+    if @book.is_for_sale(garment) { moves.push(:edit_listing(garment)) }
+  }
+
+  for topic in dealings.topics {
+    moves.append(@moves_on_offer(person, @latest[topic]))
+    moves.append(@moves_on_goods(person, topic.garments))
+  }
+
+  moves
+}
+
+// The ways that a person may answer, withdraw or pay for one offer.
+pub fn Market.moves_on_offer(self, person: Person, id: OfferId) -> List<Move> {
+  var moves = List<Move>()
+  if passes(() => @check_may_answer(person, id)) {
+    moves.push(:accept(id))
+    if allowed(() => @counter_range(@book.offers[id].terms)) is some(range) {
+      moves.push(:counter(id, range))
+    }
+
+    moves.push(:decline(id))
+  }
+
+  if passes(() => @check_may_withdraw(person, id)) { moves.push(:withdraw(id)) }
+  if passes(() => @check_may_pay(person, id)) { moves.push(:pay(id)) }
+  moves
+}
+
+// The ways that a person may bid on or buy a garment, or any bundle.
+pub fn Market.moves_on_goods(self, person: Person, garments: [GarmentId]) -> List<Move> {
+  topic = allowed(() => @topic_for(person, garments)) else return []
+  var moves = List<Move>()
+  if allowed(() => @opening_range(topic)) is some(range) {
+    moves.push(:offer(topic.garments, range))
+  }
+
+  if allowed(() => @asking_price(topic)) is some(price) { moves.push(:buy(topic.garments, price)) }
+  moves
+}
+
+fn allowed<T: Owned>(ask: fn() -> T fails Refusal) -> T? {
+  ask() catch _ { return none }
+}
+
+fn passes(rule: fn() fails Refusal) -> Bool {
+  rule() catch _ { return false }
+  true
+}
