@@ -1,4 +1,5 @@
 // What people ask the market to do, and why it may refuse.
+import json { Json }
 import ./terms { GarmentId, OfferId, Price, PriceRange, Status }
 
 pub type Action =
@@ -13,6 +14,8 @@ pub type Action =
   | withdraw(Reply)
   | buy(Bid)
   | pay(Reply)
+
+pub Action is Json { tag = :member("type") }
 
 pub data NewListing { garment: GarmentId, price: Price, size: Text, condition: Text }
 pub data NewPrice { garment: GarmentId, price: Price }

@@ -1,0 +1,48 @@
+// Plays a log of events, one line of JSON for each, through a market.
+import format
+import json { Json }
+import time
+import ./actions { Action, Refusal }
+import ./market { Market, TimeWentBack }
+import ./policy { Policy }
+import ./terms { Notice, Person }
+
+pub data Event is Json { at: Moment, by: Person, action: format.Flat<Action> }
+
+pub type Outcome = done(List<Notice>) | refused(Refusal)
+
+// `lapsed` has what ran out between the previous event and this one.
+pub data Step { lapsed: List<Notice>, event: Event, outcome: Outcome }
+
+pub type Replay { pub readonly market: Market, until: Moment?, last_read: Moment }
+
+const earliest = time.parse("0000-01-01T00:00:00Z") else panic("that's a time")
+
+// The replay stops at `until`, or if that's none, at the last event.
+pub fn Replay.new(policy: Policy, until: Moment? = none) -> Replay {
+  start = min(earliest, until else earliest)
+  Replay { market: Market.new(policy, start), until, last_read: start }
+}
+
+// Plays one line, or returns none if it's blank or later than `until`. Later lines are still
+// checked, since an event that's out of order among them could be one that should have been played.
+pub fn Replay.play(edit self, line: [u8]) -> Step? fails json.Error | TimeWentBack {
+  if line.trim().is_empty() { return none }
+  event = json.decode_strict<Event>(line)
+  if event.at < @last_read { fail TimeWentBack { from: @last_read, to: event.at } }
+  @last_read = event.at
+  if @until is some(until) and event.at > until { return none }
+
+  lapsed = @market.advance(event.at)
+  notices = @market.act(event.by, event.action.value) catch refusal {
+    return Step { lapsed, event, outcome: :refused(refusal) }
+  }
+
+  Step { lapsed, event, outcome: :done(notices) }
+}
+
+// Moves the clock on to `until`, and returns what ran out after the last event.
+pub fn Replay.finish(edit self) -> List<Notice> {
+  until = @until else return []
+  @market.advance(until) catch _ { panic("no event after `until` is played") }
+}

@@ -1,0 +1,58 @@
+import ./helpers { hour, lenient, list, notice, offer, status }
+
+const listing = `{"at":"1970-01-01T00:00:00Z","by":"sam","type":"list","garment":"coat","price":100,"size":"M","condition":"good"}`
+const bid = `{"at":"1970-01-01T02:00:00+01:00","by":"ann","type":"offer","id":"a","garments":["coat"],"price":70.5}`
+const acceptance = `{"at":"1970-01-03T00:00:00Z","by":"sam","type":"accept","offer":"a"}`
+
+test "a line is read as an action at a time" {
+  var replay = Replay.new(lenient)
+  expect replay.play(listing)?.event.action.value == list("coat", 100)
+  expect replay.play("  ") is none
+  step = replay.play(bid) else panic("it's played")
+  expect step.event.action.value == offer("a", ["coat"], 70.50)
+  expect step.outcome == :done([notice("a", :live, hour(1))])
+}
+
+test "time passes even if the event is refused" {
+  var replay = Replay.new(lenient)
+  for line in [listing, bid] { _ = replay.play(line) }
+  step = replay.play(acceptance) else panic("it's played")
+  expect step.lapsed == [notice("a", :expired, hour(25))]
+  expect step.outcome == :refused(:not_live("a", :expired))
+}
+
+test "a replay includes events at `until`, and still checks the order of later ones" {
+  var replay = Replay.new(lenient, hour(1))
+  for line in [listing, bid] { expect replay.play(line) is not none }
+  expect replay.play(acceptance) is none
+  expect replay.play(bid) fails TimeWentBack { from: hour(48), to: hour(1) }
+  expect replay.finish() == [] and status(replay.market, "a") == :live
+}
+
+test "offers go on expiring after the last event" {
+  var replay = Replay.new(lenient, hour(30))
+  for line in [listing, bid] { _ = replay.play(line) }
+  expect replay.finish() == [notice("a", :expired, hour(25))]
+}
+
+test "a price is a positive whole number of cents" {
+  var replay = Replay.new(lenient)
+  price = each("0", "-5", "70.505", "1e30", `"cheap"`, "null")
+  expect replay.play(bid.replace("70.5", price)) fails json.Error { path: "price", .. }
+}
+
+test "an empty name, an unknown type or a misspelled field is an error" {
+  var replay = Replay.new(lenient)
+  (good, bad) = each((`"sam"`, `""`), (`"coat"`, `""`), ("list", "lend"), ("size", "sise"))
+  expect replay.play(listing.replace(good, bad)) fails json.Error { .. }
+  revision = `{"at":"1970-01-01T00:00:00Z","by":"sam","type":"revise","garment":"coat","sise":"L"}`
+  expect replay.play(revision) fails json.Error { .. }
+}
+
+test "a damaged line never panics" (position: u8, new_byte: u8?) {
+  var replay = Replay.new(lenient), line = copy bid.bytes
+  _ = replay.play(listing)
+  index = Int(position) % line.size
+  if new_byte is some(byte) { line[index] = byte } else { line.truncate(index) }
+  _ = replay.play(line) catch _ {}
+}
