@@ -8,6 +8,7 @@ import ./lowballs { Lowballs }
 import ./policy { Policy }
 import ./terms {
   Description, GarmentId, Money, Notice, OfferId, Person, Price, PriceRange, Side, Terms, Topic,
+  time_text,
 }
 
 const cent: Price = 0.01
@@ -27,7 +28,7 @@ type Dealings { garments: List<GarmentId> = [], topics: List<Topic> = [] }
 pub data TimeWentBack { from: Moment, to: Moment }
 
 pub TimeWentBack is Shown {
-  fn text(self) -> Text { "time goes back from {@from} to {@to}" }
+  fn text(self) -> Text { "time goes back from {time_text(@from)} to {time_text(@to)}" }
 }
 
 pub fn Market.new(policy: Policy, now: Moment) -> Market {

@@ -1,4 +1,5 @@
 // The rules that the operator chooses.
+import json { Json }
 import time
 import ./terms { Money, Price, Side }
 
@@ -18,6 +19,14 @@ pub data Policy {
   floor_price: Price,
   floor_percent: Percent,
   lowballs: LowballLimit,
+}
+
+pub LowballLimit is Json { window as "window_seconds" }
+
+pub Policy is Json {
+  buyer_offer_lifetime as "buyer_offer_seconds"
+  seller_offer_lifetime as "seller_offer_seconds"
+  payment_window as "payment_seconds"
 }
 
 pub fn Policy.lifetime(self, side: Side) -> Period {

@@ -1,5 +1,7 @@
 // The names and amounts that the rest of the library is written in.
 
+import time
+
 pub type Person = distinct Text where not Str(it).is_empty(), "can't be empty"
 pub type GarmentId = distinct Text where not Str(it).is_empty(), "can't be empty"
 pub type OfferId = distinct Text where not Str(it).is_empty(), "can't be empty"
@@ -69,7 +71,7 @@ pub Status is Shown {
       :withdrawn => "withdrawn"
       :voided(garment, cause) => "voided because {garment} {cause.phrase}"
       :expired => "expired"
-      :accepted(due) => "accepted, to be paid before {due}"
+      :accepted(due) => "accepted, to be paid before {time_text(due)}"
       :paid => "paid"
       :unpaid => "not paid in time"
     }
@@ -94,3 +96,10 @@ pub data Notice { at: Moment, offer: OfferId, status: Status }
 pub data PriceRange { low: Price, high: Price }
 
 pub fn PriceRange.has(self, price: Price) -> Bool { @low <= price <= @high }
+
+pub fn goods_text(garments: [GarmentId]) -> Text {
+  garments.map(garment => Text(garment)).join(" + ")
+}
+
+// RFC 3339 in UTC, with a fraction of a second only if there is one.
+pub fn time_text(moment: Moment) -> Text { time.Timestamp.of(moment).text() }

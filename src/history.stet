@@ -1,0 +1,52 @@
+// Words a replay's steps for people to read.
+import ./actions { Action }
+import ./book { Book }
+import ./replay { Step }
+import ./terms { Notice, goods_text, time_text }
+
+// One line for each thing that happened, with what an event caused indented below it.
+pub fn step_lines(book: Book, step: Step) -> List<Text> {
+  var lines = lapse_lines(book, step.lapsed)
+  event = step.event
+  lines.push("{time_text(event.at)} {event.by} {action_text(event.action.value)}")
+  match step.outcome {
+    :done(notices) => for notice in notices { lines.push("  {notice_text(book, notice)}") }
+    :refused(refusal) => lines.push("  refused: {refusal}")
+  }
+
+  lines
+}
+
+pub fn lapse_lines(book: Book, lapsed: [Notice]) -> List<Text> {
+  lapsed.map(notice => "{time_text(notice.at)} {notice_text(book, notice)}")
+}
+
+fn action_text(action: Action) -> Text {
+  match action {
+    :list(item) => "lists {item.garment} ({item.size}, {item.condition}) for {item.price}"
+    :reprice(change) => "reprices {change.garment} to {change.price}"
+    :revise(change) => {
+      var text = "revises {change.garment}"
+      if change.size is some(size) { text.add(", size: {size}") }
+      if change.condition is some(condition) { text.add(", condition: {condition}") }
+      text
+    }
+    :delist(removal) => "delists {removal.garment}"
+    :offer(bid) => "offers {bid.price} for {goods_text(bid.garments)}"
+    :counter(counter) => "counters {counter.offer} with {counter.price}"
+    :accept(reply) => "accepts {reply.offer}"
+    :decline(reply) => "declines {reply.offer}"
+    :withdraw(reply) => "withdraws {reply.offer}"
+    :buy(bid) => "buys {goods_text(bid.garments)} for {bid.price}"
+    :pay(reply) => "pays for {reply.offer}"
+  }
+}
+
+fn notice_text(book: Book, notice: Notice) -> Text {
+  terms = book.offers[notice.offer].terms
+  var text =
+    "{notice.offer} ({terms.price} for {goods_text(terms.topic.garments)}): {notice.status}"
+  if notice.status is :live { text.add(" until {time_text(terms.expires)}") }
+  if notice.status is :unpaid { text.add(", so the goods are back on sale") }
+  text
+}
