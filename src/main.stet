@@ -5,9 +5,11 @@ import json
 import printf
 import system
 import time
+import ./board
 import ./history
 import ./policy { Policy }
 import ./replay { Replay, Step }
+import ./terms { GarmentId, Person }
 
 // Replays haggling over secondhand clothes.
 data Options {
@@ -19,6 +21,11 @@ data Options {
 
 type Command =
   | history  // show what each event did
+  | board    // show the listings, live offers and deals, and everyone's moves
+  // show one person's moves, or how they may bid on these
+  | moves(person: Name, garments: List<Name>)
+
+type Name = Text where not it.is_empty(), "can't be empty"
 
 Options is cli.Cli {
   policy as "--policy FILE"
@@ -53,13 +60,19 @@ fn print_lines(lines: [Text]) {
 fn run(options: Options) {
   var replay = Replay.new(read_policy(options.policy), options.at?.moment())
   play_log(edit replay, options.events, (so_far, step) => {
-    print_lines(history.step_lines(so_far.market.book, step))
+    if options.command is :history { print_lines(history.step_lines(so_far.market.book, step)) }
   })
 
   lapsed = replay.finish()
-  match options.command {
-    :history => print_lines(history.lapse_lines(replay.market.book, lapsed))
-  }
+  market = replay.market
+  print_lines(match options.command {
+    :history => history.lapse_lines(market.book, lapsed)
+    :board => board.board_lines(market)
+    :moves(person, []) => board.move_lines(market.moves(Person(person)))
+    :moves(person, garments) => {
+      board.move_lines(market.moves_on_goods(Person(person), garments.map(name => GarmentId(name))))
+    }
+  })
 }
 
 fn main() -> u8 {

@@ -4,6 +4,7 @@ import server/scenarios { CommandResult, run_command }
 const demo_policy: [u8] = embed "../demo/policy.json"
 const demo_events: [u8] = embed "../demo/events.jsonl"
 const demo_history: [u8] = embed "../demo/history.txt"
+const demo_board: [u8] = embed "../demo/board.txt"
 
 const listing = `{"at":"2027-01-04T09:00:00Z","by":"sam","type":"list","garment":"coat","price":100,"size":"M","condition":"good"}`
 
@@ -30,6 +31,24 @@ test "a history goes on to the time that's asked for" with scenarios {
   with_tool(() => {
     expect on_demo("history --at 2027-01-07T05:30:00Z").stdout
       == demo_history.utf8_lossy() + "2027-01-07T05:30:00Z s2 (72.50 for coat): expired\n"
+  })
+}
+
+test "the demo's board" with scenarios {
+  with_tool(() => {
+    expect on_demo("board") == CommandResult { stdout: demo_board.utf8_lossy() }
+    expect on_input("board", []) == CommandResult { stdout: "Nothing has been listed.\n" }
+  })
+}
+
+test "one person's moves, now or at another time" with scenarios {
+  with_tool(() => {
+    expect on_demo("moves bob --at 2027-01-04T13:00:00Z").stdout == "pay for b1\n"
+    expect on_demo("moves cat --at 2027-02-01T00:00:00Z").stdout
+      == "offer 30.00 to 60.00 for boots\nbuy boots for 60.00\n"
+    expect on_demo("moves dee").stdout == "no moves\n"
+    expect on_demo("moves ann scarf").stdout
+      == "offer 14.00 to 20.00 for scarf\nbuy scarf for 20.00\n"
   })
 }
 

@@ -1,0 +1,82 @@
+// Words the state of a market for people to read.
+import ./market { Market, Move }
+import ./terms { GarmentId, Listing, OfferId, PriceRange, Terms, goods_text, time_text }
+
+// The listings, the prices that are still binding, and everyone's moves.
+pub fn board_lines(market: Market) -> List<Text> {
+  if market.book.listings.is_empty() { return ["Nothing has been listed."] }
+  var live = List<Text>(), deals = List<Text>()
+  for id, offer in market.book.offers {
+    if offer.status is :live { live.push(offer_text(id, offer.terms)) }
+    if offer.status is :accepted(_) | :paid {
+      deals.push("{deal_text(id, offer.terms)}, {offer.status}")
+    }
+  }
+
+  var lines: List<Text> = ["As of {time_text(market.book.now)}"]
+  add_section(
+    edit lines,
+    "Listings",
+    market.book.listings.map((id, item) => listing_text(id, item)),
+  )
+  add_section(edit lines, "Live offers", live)
+  add_section(edit lines, "Deals", deals)
+  for person in market.people() {
+    add_section(edit lines, "{person} may", market.moves(person).map(move_text))
+  }
+
+  lines
+}
+
+pub fn move_lines(moves: [Move]) -> List<Text> {
+  if moves.is_empty() { ["no moves"] } else { moves.map(move_text) }
+}
+
+// A section with nothing in it is left out.
+fn add_section(edit lines: List<Text>, title: Str, items: [Text]) {
+  if items.is_empty() { return }
+  lines.push("")
+  lines.push(title)
+  for item in items { lines.push("  {item}") }
+}
+
+fn listing_text(garment: GarmentId, listing: Listing) -> Text {
+  state: Text = match listing.availability {
+    :for_sale => "for sale at {listing.price}"
+    :reserved(deal) => "reserved for {deal}"
+    :sold(deal) => "sold in {deal}"
+    :delisted => "delisted"
+  }
+
+  description = listing.description
+  "{garment} ({description.size}, {description.condition}) from {listing.seller}: {state}"
+}
+
+fn offer_text(id: OfferId, terms: Terms) -> Text {
+  verb = if terms.side is :buyer { "offers" } else { "asks" }
+  goods = goods_text(terms.topic.garments)
+  until = time_text(terms.expires)
+  "{id}: {terms.maker()} {verb} {terms.recipient()} {terms.price} for {goods}, until {until}"
+}
+
+fn deal_text(id: OfferId, terms: Terms) -> Text {
+  topic = terms.topic
+  "{id}: {topic.buyer} buys {goods_text(topic.garments)} from {topic.seller} for {terms.price}"
+}
+
+fn move_text(move: Move) -> Text {
+  match move {
+    :edit_listing(garment) => "reprice, revise or delist {garment}"
+    :offer(garments, range) => "offer {range_text(range)} for {goods_text(garments)}"
+    :buy(garments, price) => "buy {goods_text(garments)} for {price}"
+    :accept(id) => "accept {id}"
+    :counter(id, range) => "counter {id} with {range_text(range)}"
+    :decline(id) => "decline {id}"
+    :withdraw(id) => "withdraw {id}"
+    :pay(id) => "pay for {id}"
+  }
+}
+
+fn range_text(range: PriceRange) -> Text {
+  if range.low == range.high { "{range.low}" } else { "{range.low} to {range.high}" }
+}
