@@ -1,0 +1,194 @@
+// Has three people haggle at random, in the real market and in the model. Prices are a few cents
+// and times are whole hours, so that they often land exactly on a limit.
+import random { Rng }
+import ./actions { Action }
+import ./helpers {
+  accept, buy, counter, decline, delist, hour, list, offer, pay, reprice, revise, withdraw,
+}
+import ./market { Market, Move }
+import ./model { Model }
+import ./policy { LowballLimit, Policy }
+import ./terms { GarmentId, Money, OfferId, Person, Price, Status }
+
+const people: List<Person> = ["sam", "ann", "bob"]
+const max_cents = 8
+
+fn cents(count: Int) -> Price { Money.units(count) }
+
+fn pick<T: Copy + Owned>(edit rng: Rng, choices: [T]) -> T { choices[rng.below(choices.size)] }
+
+fn random_policy(edit rng: Rng) -> Policy {
+  Policy {
+    buyer_offer_lifetime: (1 + rng.below(6)) * 1h,
+    seller_offer_lifetime: (1 + rng.below(6)) * 1h,
+    payment_window: (1 + rng.below(3)) * 1h,
+    floor_price: cents(1 + rng.below(3)),
+    floor_percent: pick(edit rng, [0, 25, 33, 50, 100]),
+    lowballs: LowballLimit {
+      below_percent: pick(edit rng, [0, 50, 75, 100]),
+      max_bids: rng.below(4),
+      window: (1 + rng.below(6)) * 1h,
+    },
+  }
+}
+
+// This favors recent garments and offers, which are the likeliest to still be in play.
+fn random_action(edit rng: Rng, model: Model) -> Action {
+  listed = model.items.size
+  garment = GarmentId("g{listed - 1 - rng.below(4)}")
+  other = GarmentId("g{listed - 1 - rng.below(4)}")
+  goods: List<GarmentId> = if rng.below(2) == 0 { [garment] } else { [garment, other] }
+  price = cents(1 + rng.below(max_cents))
+  total = cents(1 + rng.below(max_cents * goods.size))
+  recent = OfferId("o{model.offers.size - 1 - rng.below(3)}")
+  id = if rng.below(20) == 0 { recent } else { OfferId("o{model.offers.size}") }
+  match rng.below(50) {
+    0 => list(garment, price)
+    1 => list(GarmentId("g{listed}"), cents(max_cents - rng.below(3)))
+    2..=4 => reprice(garment, price)
+    5 => revise(garment, size: pick(edit rng, ["M", "L"]))
+    6 => revise(garment, condition: pick(edit rng, ["good", "worn"]))
+    7 => delist(garment)
+    8..=11 => accept(recent)
+    12 => decline(recent)
+    13 => withdraw(recent)
+    14..=15 => buy(id, goods, total)
+    16 => pay(recent)
+    17..=32 => counter(id, recent, price)
+    else => offer(id, goods, total)
+  }
+}
+
+// Calls `check` after each step, with the statuses that the notices so far have reported.
+fn haggle(seed: Int, steps: Int, check: fn(Market, Model, Map<OfferId, Status>)) {
+  var rng = random.new(seed)
+  policy = random_policy(edit rng)
+  var market = Market.new(policy, hour(0)), model = Model { policy, now: hour(0) }
+  var reported = Map<OfferId, Status>()
+  for step in 0..steps {
+    if rng.below(12) == 0 { model.now += (1 + rng.below(2)) * 1h }
+    var notices = market.advance(model.now)
+    person = if step < 3 { people[0] } else { pick(edit rng, people) }
+    action = if step < 3 {
+      list(GarmentId("g{step}"), cents(max_cents))
+    } else {
+      random_action(edit rng, model)
+    }
+
+    if model.allows(person, action) {
+      notices.append(market.act(person, action))
+      model.apply(person, action)
+    } else {
+      expect market.act(person, action) fails _
+    }
+
+    for notice in notices {
+      expect reported.put(notice.offer, notice.status) != notice.status
+    }
+
+    check(market, model, reported)
+  }
+}
+
+fn expect_same_state(market: Market, model: Model, reported: Map<OfferId, Status>) {
+  expect market.book.offers.keys() == model.offers.map(each => each.id)
+  for expected in model.offers {
+    actual = market.book.offers[expected.id]
+    terms = actual.terms
+    expect (terms.maker(), terms.recipient()) == (expected.from, expected.to)
+    expect terms.price.units == expected.cents and Set.of(terms.topic.garments) == expected.garments
+    expect (actual.status is :live) == model.is_open(expected)
+    expect (actual.status is :accepted(_)) == model.is_owed(expected)
+    expect (actual.status is :paid) == (expected.fate is :paid)
+    expect reported.get(expected.id) == actual.status
+  }
+
+  expect market.book.listings.keys() == model.items.map(item => item.id)
+  for item in model.items {
+    listing = market.book.listings[item.id]
+    expect (listing.availability is :for_sale) == model.is_on_sale(item.id)
+    expect listing.price.units == item.cents
+    expect (listing.description.size, listing.description.condition) == (item.size, item.condition)
+  }
+}
+
+test "the market and its notices agree with the model" (seed: Int) {
+  haggle(seed, 300, expect_same_state)
+}
+
+fn covers(move: Move, action: Action) -> Bool {
+  match (move, action) {
+    (:edit_listing(garment), :reprice(change)) => garment == change.garment
+    (:edit_listing(garment), :revise(change)) => garment == change.garment
+    (:edit_listing(garment), :delist(change)) => garment == change.garment
+    (:offer(garments, range), :offer(bid)) =>
+      garments == bid.garments.sorted() and range.low <= bid.price <= range.high
+    (:buy(garments, price), :buy(bid)) => garments == bid.garments.sorted() and price == bid.price
+    (:counter(id, range), :counter(reply)) =>
+      id == reply.offer and range.low <= reply.price <= range.high
+    (:accept(id), :accept(reply)) => id == reply.offer
+    (:decline(id), :decline(reply)) => id == reply.offer
+    (:withdraw(id), :withdraw(reply)) => id == reply.offer
+    (:pay(id), :pay(reply)) => id == reply.offer
+    else => false
+  }
+}
+
+// Each of these actions is shown once if the model allows it, and otherwise not at all.
+fn expect_shown(moves: [Move], model: Model, person: Person, actions: [Action]) {
+  for action in actions {
+    expected = if model.allows(person, action) { 1 } else { 0 }
+    expect moves.count(move => covers(move, action)) == expected
+  }
+}
+
+fn expect_legal_moves(market: Market, model: Model, person: Person) {
+  moves = market.moves(person)
+  prices = List.filled_by(2 * max_cents + 1, index => cents(index + 1))
+  for made in model.offers {
+    id = made.id
+    expect_shown(moves, model, person, [accept(id), decline(id), withdraw(id), pay(id)])
+    expect_shown(moves, model, person, prices.map(price => counter("new", id, price)))
+  }
+
+  for item in model.items {
+    expect_shown(moves, model, person, [reprice(item.id, 1), revise(item.id), delist(item.id)])
+    for other in model.items {
+      goods: List<GarmentId> = if other == item { [item.id] } else { [item.id, other.id] }
+      bids = prices.map(price => offer("new", goods, price))
+        + prices.map(price => buy("new", goods, price))
+      expect_shown(market.moves_on_goods(person, goods), model, person, bids)
+      if model.offers.any(made => made.buyer == person and made.garments == Set.of(goods)) {
+        expect_shown(moves, model, person, bids)
+      }
+    }
+  }
+}
+
+test "a person is shown every move that the model allows them, and no other" (seed: Int) {
+  var steps_taken = 0
+  haggle(seed, 100, (market, model, _) => {
+    steps_taken += 1
+    if steps_taken % 25 == 0 {
+      for person in people { expect_legal_moves(market, model, person) }
+    }
+  })
+}
+
+test "random haggling reaches every status" {
+  var seen = Set<Text>()
+  for seed in 0..30 {
+    haggle(seed, 300, (_, _, reported) => {
+      for _, status in reported {
+        seen.add(match status {
+          :countered(_) => "countered"
+          :accepted(_) => "accepted"
+          :voided(_, cause) => cause.name
+          else => "{status}"
+        })
+      }
+    })
+  }
+
+  expect seen.size == 12  // There are eight others, and four causes of being voided.
+}
