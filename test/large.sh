@@ -1,0 +1,51 @@
+#!/bin/sh
+# Replays a large log through each command. It has the shapes that would be slow without the indexes:
+# one garment with a crowd of bidders, one seller with many garments, and one huge bundle.
+set -eu
+count=${COUNT:-50000}
+
+cat > policy.json <<'END'
+{"buyer_offer_seconds": 86400, "seller_offer_seconds": 86400, "payment_seconds": 3600,
+ "floor_price": 1, "floor_percent": 50,
+ "lowballs": {"below_percent": 70, "max_bids": 2, "window_seconds": 86400}}
+END
+
+awk -v count="$count" '
+function event(hour, by, type, rest) {
+  printf "{\"at\":\"2027-01-04T%s:00:00Z\",\"by\":\"%s\",\"type\":\"%s\",%s}\n", hour, by, type, rest
+}
+function list(garment) {
+  event("09", "sam", "list", "\"garment\":\"" garment "\",\"price\":10,\"size\":\"M\",\"condition\":\"good\"")
+}
+BEGIN {
+  list("hot")
+  for (i = 0; i < count; i++) {
+    list("g" i)
+    event("09", "p" i, "offer", "\"id\":\"a" i "\",\"garments\":[\"hot\",\"g" i "\"],\"price\":12")
+    event("09", "sam", "counter", "\"id\":\"b" i "\",\"offer\":\"a" i "\",\"price\":18")
+    event("09", "p" i, "offer", "\"id\":\"c" i "\",\"garments\":[\"g" i "\"],\"price\":8")
+  }
+  event("10", "p0", "accept", "\"offer\":\"b0\"")
+  printf "{\"at\":\"2027-01-04T12:00:00Z\",\"by\":\"ann\",\"type\":\"offer\",\"id\":\"all\",\"garments\":[\"hot\""
+  for (i = 0; i < count; i++) printf ",\"g%d\"", i
+  printf "],\"price\":%d}\n", count * 9
+}' > events.jsonl
+
+haggle() { "$PROGRAM" "$@" --policy policy.json --events events.jsonl > out; }
+expect_lines() {
+  found=$(grep -c -- "$2" out || true)
+  [ "$found" = "$1" ] || { echo "expected $1 lines with '$2', but found $found"; exit 1; }
+}
+
+haggle history --at 2027-02-01T00:00:00Z
+expect_lines 0 refused
+expect_lines "$count" 'went to another deal'
+expect_lines 1 'back on sale'
+expect_lines "$count" ': expired$'
+
+haggle board
+expect_lines "$count" ' offers sam '
+expect_lines $((count + 1)) 'for sale at'
+
+haggle moves sam
+expect_lines "$count" '^accept '
