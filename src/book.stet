@@ -2,8 +2,8 @@
 // to say who may do what.
 import sorted { SortedMap }
 import ./terms {
-  Cause, Description, GarmentId, Listing, Money, Notice, Offer, OfferId, Person, Price, Status,
-  Terms,
+  Availability, Cause, Description, GarmentId, Listing, Money, Notice, Offer, OfferId, Person,
+  Price, Status, Terms,
 }
 
 pub type Book {
@@ -15,6 +15,79 @@ pub type Book {
   offers_on: Map<GarmentId, List<OfferId>> = Map(),
   // Each deadline that hasn't passed. One that no longer applies is skipped when its time comes.
   deadlines: SortedMap<(Moment, OfferId), ()> = SortedMap.new(),
+}
+  // A garment is never part of two accepted deals at once.
+  claim every id, deal in @offers {
+    every other_id, other in @offers {
+      if id != other_id and deal.status.is_deal() and other.status.is_deal() {
+        every garment in deal.terms.topic.garments { not other.terms.topic.garments.has(garment) }
+      }
+    }
+  }
+  // A live offer's garments are for sale, and a deal's are set aside for it.
+  claim every id, offer in @offers {
+    every garment in offer.terms.topic.garments {
+      @listings.get(garment) is some(listing) and suits(listing.availability, id, offer.status)
+    }
+  }
+  // A garment is only reserved while its deal is waiting for payment.
+  claim every garment, listing in @listings {
+    if listing.availability is :reserved(id) {
+      @offers.get(id) is some(deal)
+        and deal.status is :accepted(_)
+        and deal.terms.topic.garments.has(garment)
+    }
+  }
+  // No offer is live, and no deal is waiting for payment, once its time is up.
+  claim every _, offer in @offers {
+    (if offer.status is :live { @now < offer.terms.expires })
+      and (if offer.status is :accepted(due) { @now < due })
+  }
+  // The indexes leave nothing out.
+  claim every id, offer in @offers {
+    if offer.status is :live {
+      every garment in offer.terms.topic.garments { is_indexed(@offers_on, garment, id) }
+    }
+  }
+  claim every garment: GarmentId {
+    every id: OfferId {
+      if is_indexed(@offers_on, garment, id) {
+        @offers.get(id) is some(offer) and offer.terms.topic.garments.has(garment)
+      }
+    }
+  }
+  claim @deadlines.is_valid()
+  claim every id, offer in @offers {
+    if offer.deadline() is some(at) { @deadlines.has((at, id)) }
+  }
+
+spec fn suits(availability: Availability, id: OfferId, status: Status) -> Bool {
+  match status {
+    :live => availability is :for_sale
+    :accepted(_) => availability == :reserved(id)
+    :paid => availability == :sold(id)
+    else => true
+  }
+}
+
+spec fn is_indexed(
+  offers_on: Map<GarmentId, List<OfferId>>,
+  garment: GarmentId,
+  id: OfferId,
+) -> Bool {
+  offers_on.get(garment) is some(ids) and ids.has(id)
+}
+
+pub spec fn asking_cents(listings: Map<GarmentId, Listing>, garments: [GarmentId]) -> Int {
+  garments.sum(garment => if listings.get(garment) is some(listing) {
+    listing.price.units
+  } else {
+    0
+  })
+}
+
+pub spec fn is_too_high(listings: Map<GarmentId, Listing>, terms: Terms) -> Bool {
+  terms.price.units > asking_cents(listings, terms.topic.garments)
 }
 
 pub fn Book.new(now: Moment) -> Book { Book { now } }
@@ -43,21 +116,39 @@ pub fn Book.list(
 // Offers that are now above the asking price are voided, and the rest stand.
 pub fn Book.reprice(edit self, garment: GarmentId, price: Price, edit notices: List<Notice>) {
   require @is_for_sale(garment)
-
-  @listings[garment].price = price
-  var standing = List<OfferId>()
-  for id in @offers_on[garment] {
-    offer = @offers[id]
-    if offer.status is not :live { continue }
-    if is_above_asking(@listings, offer.terms) {
-      @offers[id].status = :voided(garment, :undercut)
-      notices.push(Notice { at: @now, offer: id, status: :voided(garment, :undercut) })
+  claim @now == old @now and @listings.get(garment)?.price == price
+  claim every id: OfferId {
+    if (old @offers).get(id) is some(was)
+        and was.is_live_on(garment)
+        and is_too_high(@listings, was.terms) {
+      @offers.get(id) == Offer { ..was, status: :voided(garment, :undercut) }
     } else {
-      standing.push(id)
+      @offers.get(id) == (old @offers).get(id)
     }
   }
 
-  @offers_on[garment] = standing
+  @listings[garment].price = price
+  ids = @offers_on[garment]
+  for index, id in ids {
+    invariant every other: OfferId {
+      if (old @offers).get(other) is some(was)
+          and was.status is :live
+          and ids[..index].has(other)
+          and is_too_high(@listings, was.terms) {
+        @offers.get(other) == Offer { ..was, status: :voided(garment, :undercut) }
+      } else {
+        @offers.get(other) == (old @offers).get(other)
+      }
+    }
+
+    edit offer = @offers[id]
+    if offer.status is :live and is_above_asking(@listings, offer.terms) {
+      offer.status = :voided(garment, :undercut)
+      notices.push(Notice { at: @now, offer: id, status: offer.status })
+    }
+  }
+
+  @offers_on[garment].retain(id => @offers[id].status is :live)
 }
 
 pub fn Book.revise(
@@ -83,17 +174,18 @@ pub fn Book.delist(edit self, garment: GarmentId, edit notices: List<Notice>) {
 // Makes an offer, and ends the one that it answers.
 pub fn Book.open(edit self, id: OfferId, terms: Terms, edit notices: List<Notice>) {
   require not @offers.has(id), terms.expires > @now
+  proved require every garment in terms.topic.garments { @is_for_sale(garment) }
 
   if terms.answers is some(answered) { @end(answered, :countered(id), edit notices) }
   @offers[id] = Offer { terms, status: :live }
-  for garment in terms.topic.garments { @offers_on[garment].push(id) }
+  add_to_index(edit @offers_on, terms.topic.garments, id)
   _ = @deadlines.put((terms.expires, id), ())
   notices.push(Notice { at: @now, offer: id, status: :live })
 }
 
 // Ends a live offer without a deal.
 pub fn Book.end(edit self, id: OfferId, status: Status, edit notices: List<Notice>) {
-  require @is_live(id)
+  require @is_live(id), status is :countered(_) | :declined | :withdrawn | :voided(_, _)
 
   @offers[id].status = status
   notices.push(Notice { at: @now, offer: id, status })
@@ -106,7 +198,7 @@ pub fn Book.accept(edit self, id: OfferId, due: Moment, edit notices: List<Notic
   notices.push(Notice { at: @now, offer: id, status: :accepted(due) })
   garments = @offers[id].terms.topic.garments
   for garment in garments { @void_offers_on(garment, :taken, edit notices, spared: id) }
-  for garment in garments { @listings[garment].availability = :reserved(id) }
+  set_availability(edit @listings, garments, :reserved(id))
   @offers[id].status = :accepted(due)
   _ = @deadlines.put((due, id), ())
 }
@@ -114,7 +206,7 @@ pub fn Book.accept(edit self, id: OfferId, due: Moment, edit notices: List<Notic
 pub fn Book.pay(edit self, id: OfferId, edit notices: List<Notice>) {
   require @offers.get(id) is some(deal) and deal.status is :accepted(_)
 
-  for garment in @offers[id].terms.topic.garments { @listings[garment].availability = :sold(id) }
+  set_availability(edit @listings, @offers[id].terms.topic.garments, :sold(id))
   @offers[id].status = :paid
   notices.push(Notice { at: @now, offer: id, status: :paid })
 }
@@ -133,7 +225,7 @@ pub fn Book.advance(edit self, to: Moment, edit notices: List<Notice>) {
       offer.status = :expired
     } else {
       offer.status = :unpaid
-      for garment in offer.terms.topic.garments { @listings[garment].availability = :for_sale }
+      set_availability(edit @listings, offer.terms.topic.garments, :for_sale)
     }
 
     notices.push(Notice { at, offer: id, status: offer.status })
@@ -149,20 +241,92 @@ fn Book.void_offers_on(
   edit notices: List<Notice>,
   spared: OfferId? = none,
 ) {
-  for id in copy @offers_on[garment] {
+  claim @now == old @now and identical(@listings, old @listings)
+  claim every id: OfferId {
+    if (old @offers).get(id) is some(was) and was.is_live_on(garment) and id != spared {
+      @offers.get(id) == Offer { ..was, status: :voided(garment, cause) }
+    } else {
+      @offers.get(id) == (old @offers).get(id)
+    }
+  }
+
+  ids = copy @offers_on[garment]
+  for index, id in ids {
+    invariant @now == old @now and identical(@listings, old @listings)
+    invariant identical(@offers_on, old @offers_on)
+    invariant every other: OfferId {
+      if (old @offers).get(other) is some(was)
+          and was.status is :live
+          and other != spared
+          and ids[..index].has(other) {
+        @offers.get(other) == Offer { ..was, status: :voided(garment, cause) }
+      } else {
+        @offers.get(other) == (old @offers).get(other)
+      }
+    }
+
     if id != spared and @is_live(id) { @end(id, :voided(garment, cause), edit notices) }
   }
 
   @offers_on[garment].retain(id => id == spared)
 }
 
+fn add_to_index(edit offers_on: Map<GarmentId, List<OfferId>>, garments: [GarmentId], id: OfferId) {
+  claim every garment: GarmentId {
+    every other: OfferId {
+      is_indexed(offers_on, garment, other)
+        == (is_indexed(old offers_on, garment, other) or (other == id and garments.has(garment)))
+    }
+  }
+
+  for index, garment in garments {
+    invariant every any_garment: GarmentId {
+      every other: OfferId {
+        is_indexed(offers_on, any_garment, other)
+          == (is_indexed(old offers_on, any_garment, other)
+            or (other == id and garments[..index].has(any_garment)))
+      }
+    }
+
+    offers_on[garment].push(id)
+  }
+}
+
+fn set_availability(
+  edit listings: Map<GarmentId, Listing>,
+  garments: [GarmentId],
+  availability: Availability,
+) {
+  claim every garment: GarmentId {
+    if (old listings).get(garment) is some(was) and garments.has(garment) {
+      listings.get(garment) == Listing { ..was, availability }
+    } else {
+      listings.get(garment) == (old listings).get(garment)
+    }
+  }
+
+  for garment in garments { listings[garment].availability = availability }
+}
+
 // What these listed garments cost together, or none if that's more than a price can hold.
 pub fn asking_price(listings: Map<GarmentId, Listing>, garments: [GarmentId]) -> Price? {
+  claim if result is some(asking) { asking.units == asking_cents(listings, garments) }
+  claim if result is none {
+    garments.is_empty() or asking_cents(listings, garments) > Int.max_value()
+  }
+
   var total: Money = 0
-  for garment in garments { total = try total.checked_add(listings[garment].price) }
+  for index, garment in garments {
+    invariant total.units == asking_cents(listings, garments[..index]) and total.units >= index
+
+    total = try total.checked_add(listings[garment].price)
+  }
+
   if total > 0 { total } else { none }
 }
 
 fn is_above_asking(listings: Map<GarmentId, Listing>, terms: Terms) -> Bool {
+  claim if not terms.topic.garments.is_empty() { result == is_too_high(listings, terms) }
+
   asking_price(listings, terms.topic.garments) is some(asking) and terms.price > asking
 }

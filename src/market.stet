@@ -100,6 +100,8 @@ pub fn Market.act(edit self, person: Person, action: Action) -> ignorable List<N
 }
 
 fn Market.open(edit self, id: OfferId, terms: Terms, edit notices: List<Notice>) {
+  proved require every garment in terms.topic.garments { @book.is_for_sale(garment) }
+
   @book.open(id, terms, edit notices)
   if @latest.put(terms.topic, id) is none {
     @dealings.get_or_insert(terms.topic.buyer, Dealings {}).topics.push(terms.topic)

@@ -62,6 +62,8 @@ pub type Status =
   | paid
   | unpaid
 
+pub spec fn Status.is_deal(self) -> Bool { self is :accepted(_) | :paid }
+
 pub Status is Shown {
   fn text(self) -> Text {
     match self {
@@ -79,6 +81,10 @@ pub Status is Shown {
 }
 
 pub data Offer { terms: Terms, status: Status }
+
+pub spec fn Offer.is_live_on(self, garment: GarmentId) -> Bool {
+  @status is :live and @terms.topic.garments.has(garment)
+}
 
 // When the offer expires, or its deal lapses, unless someone acts first.
 pub fn Offer.deadline(self) -> Moment? {
