@@ -43,6 +43,16 @@ pub type Book {
     (if offer.status is :live { @now < offer.terms.expires })
       and (if offer.status is :accepted(due) { @now < due })
   }
+  // No live offer is above what its garments would cost outright.
+  claim every _, offer in @offers {
+    if offer.status is :live { not is_too_high(@listings, offer.terms) }
+  }
+  // An offer that has been answered is over.
+  claim every id, offer in @offers {
+    if offer.terms.answers is some(answered) { @offers.get(answered)?.status == :countered(id) }
+  }
+  // An offer's terms never change, and one that has ended never comes back.
+  claim every method { only_moves_on(old @offers, @offers) }
   // The indexes leave nothing out.
   claim every id, offer in @offers {
     if offer.status is :live {
@@ -60,6 +70,14 @@ pub type Book {
   claim every id, offer in @offers {
     if offer.deadline() is some(at) { @deadlines.has((at, id)) }
   }
+
+pub spec fn only_moves_on(before: Map<OfferId, Offer>, after: Map<OfferId, Offer>) -> Bool {
+  every id, was in before {
+    after.get(id) is some(offer)
+      and offer.terms == was.terms
+      and was.status.may_become(offer.status)
+  }
+}
 
 spec fn suits(availability: Availability, id: OfferId, status: Status) -> Bool {
   match status {
@@ -175,6 +193,7 @@ pub fn Book.delist(edit self, garment: GarmentId, edit notices: List<Notice>) {
 pub fn Book.open(edit self, id: OfferId, terms: Terms, edit notices: List<Notice>) {
   require not @offers.has(id), terms.expires > @now
   proved require every garment in terms.topic.garments { @is_for_sale(garment) }
+  proved require not is_too_high(@listings, terms)
 
   if terms.answers is some(answered) { @end(answered, :countered(id), edit notices) }
   @offers[id] = Offer { terms, status: :live }

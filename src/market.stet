@@ -101,6 +101,7 @@ pub fn Market.act(edit self, person: Person, action: Action) -> ignorable List<N
 
 fn Market.open(edit self, id: OfferId, terms: Terms, edit notices: List<Notice>) {
   proved require every garment in terms.topic.garments { @book.is_for_sale(garment) }
+  proved require not book.is_too_high(@book.listings, terms)
 
   @book.open(id, terms, edit notices)
   if @latest.put(terms.topic, id) is none {

@@ -64,6 +64,10 @@ pub type Status =
 
 pub spec fn Status.is_deal(self) -> Bool { self is :accepted(_) | :paid }
 
+pub spec fn Status.may_become(self, next: Status) -> Bool {
+  next == self or self is :live or (self is :accepted(_) and next is :paid | :unpaid)
+}
+
 pub Status is Shown {
   fn text(self) -> Text {
     match self {
