@@ -3,7 +3,7 @@
 import sorted { SortedMap }
 import ./terms {
   Availability, Cause, Description, GarmentId, Listing, Money, Notice, Offer, OfferId, Person,
-  Price, Status, Terms,
+  Price, Status, Terms, Topic,
 }
 
 pub type Book {
@@ -43,6 +43,7 @@ pub type Book {
     (if offer.status is :live { @now < offer.terms.expires })
       and (if offer.status is :accepted(due) { @now < due })
   }
+  claim every _, offer in @offers { is_between_owner_and_other(@listings, offer.terms.topic) }
   // No live offer is above what its garments would cost outright.
   claim every _, offer in @offers {
     if offer.status is :live { not is_too_high(@listings, offer.terms) }
@@ -106,6 +107,16 @@ pub spec fn asking_cents(listings: Map<GarmentId, Listing>, garments: [GarmentId
 
 pub spec fn is_too_high(listings: Map<GarmentId, Listing>, terms: Terms) -> Bool {
   terms.price.units > asking_cents(listings, terms.topic.garments)
+}
+
+// The seller is the one who listed the garments, and the buyer is someone else.
+pub spec fn is_between_owner_and_other(listings: Map<GarmentId, Listing>, topic: Topic) -> Bool {
+  topic.buyer != topic.seller
+    and every garment in topic.garments { listings.get(garment)?.seller == topic.seller }
+}
+
+pub spec fn Book.is_deal(self, id: OfferId) -> Bool {
+  @offers.get(id) is some(offer) and offer.status.is_deal()
 }
 
 pub fn Book.new(now: Moment) -> Book { Book { now } }
@@ -194,6 +205,12 @@ pub fn Book.open(edit self, id: OfferId, terms: Terms, edit notices: List<Notice
   require not @offers.has(id), terms.expires > @now
   proved require every garment in terms.topic.garments { @is_for_sale(garment) }
   proved require not is_too_high(@listings, terms)
+  proved require is_between_owner_and_other(@listings, terms.topic)
+  claim @now == old @now and identical(@listings, old @listings)
+  claim @offers.get(id) == Offer { terms, status: :live }
+  claim every other: OfferId {
+    if other != id and other != terms.answers { @offers.get(other) == (old @offers).get(other) }
+  }
 
   if terms.answers is some(answered) { @end(answered, :countered(id), edit notices) }
   @offers[id] = Offer { terms, status: :live }
@@ -213,6 +230,11 @@ pub fn Book.end(edit self, id: OfferId, status: Status, edit notices: List<Notic
 // Turns a live offer into a deal, which reserves its garments and voids every other offer on them.
 pub fn Book.accept(edit self, id: OfferId, due: Moment, edit notices: List<Notice>) {
   require @is_live(id), due > @now
+  claim @offers.get(id)?.status == :accepted(due)
+  claim every other, offer in @offers {
+    (old @offers).get(other) is some(was)
+      and (other == id or offer.status == was.status or offer.status is :voided(_, :taken))
+  }
 
   notices.push(Notice { at: @now, offer: id, status: :accepted(due) })
   garments = @offers[id].terms.topic.garments

@@ -48,6 +48,52 @@ pub fn Market.advance(edit self, to: Moment) -> ignorable List<Notice> fails Tim
 // nothing.
 pub fn Market.act(edit self, person: Person, action: Action) -> ignorable List<Notice>
     fails Refusal {
+  spec before = old @book
+  claim if fails { identical(self, old self) }
+
+  // An offer is only ever made by the person who acts, at the price that they named.
+  claim every id, offer in @book.offers {
+    if not before.offers.has(id) { is_asked_for(before, person, action, id, offer.terms) }
+  }
+
+  // A deal is only ever struck by the person that its price was offered to.
+  claim every id, offer in @book.offers {
+    if offer.status.is_deal() and not before.is_deal(id) {
+      person == offer.terms.recipient() and person != offer.terms.maker() and match action {
+        :accept(reply) => reply.offer == id and before.is_live(id)
+        :buy(bid) => bid.id == id and not before.offers.has(id)
+        else => false
+      }
+    }
+  }
+
+  // A live offer is binding: its recipient can always accept it.
+  claim if action is :accept(reply) and before.offers.get(reply.offer) is some(offer) {
+    if offer.status is :live and offer.terms.recipient() == person {
+      succeeds and @book.is_deal(reply.offer)
+    }
+  }
+
+  // A counteroffer ends the offer it answers.
+  claim if succeeds and action is :counter(counter) {
+    @book.offers.get(counter.offer)?.status == :countered(counter.id) and @book.is_live(counter.id)
+  }
+
+  // Changing a garment's size or condition voids all open offers containing it.
+  claim every garment, was in before.listings {
+    if @book.listings.get(garment)?.description != was.description {
+      every id, offer in before.offers {
+        if offer.is_live_on(garment) { @book.offers.get(id)?.status == :voided(garment, :changed) }
+      }
+    }
+  }
+
+  claim if succeeds and action is :revise(change) {
+    @book.listings.get(change.garment) is some(listing)
+      and (change.size is none or change.size == listing.description.size)
+      and (change.condition is none or change.condition == listing.description.condition)
+  }
+
   var notices = List<Notice>()
   match action {
     :list(item) => {
@@ -99,9 +145,39 @@ pub fn Market.act(edit self, person: Person, action: Action) -> ignorable List<N
   notices
 }
 
+// Whether a new offer is the one that this person's action calls for. In an outright purchase,
+// that's the seller's own asking price.
+spec fn is_asked_for(
+  before: Book,
+  person: Person,
+  action: Action,
+  id: OfferId,
+  terms: Terms,
+) -> Bool {
+  match action {
+    :offer(bid) => id == bid.id
+      and terms.maker() == person
+      and terms.price == bid.price
+      and is_permutation(terms.topic.garments, bid.garments)
+    :counter(counter) => id == counter.id
+      and terms.maker() == person
+      and terms.price == counter.price
+      and before.offers.get(counter.offer) is some(answered)
+      and terms.topic == answered.terms.topic
+      and terms.recipient() == answered.terms.maker()
+    :buy(bid) => id == bid.id
+      and terms.topic.buyer == person
+      and terms.price == bid.price
+      and is_permutation(terms.topic.garments, bid.garments)
+      and terms.price.units == book.asking_cents(before.listings, terms.topic.garments)
+    else => false
+  }
+}
+
 fn Market.open(edit self, id: OfferId, terms: Terms, edit notices: List<Notice>) {
   proved require every garment in terms.topic.garments { @book.is_for_sale(garment) }
   proved require not book.is_too_high(@book.listings, terms)
+  proved require book.is_between_owner_and_other(@book.listings, terms.topic)
 
   @book.open(id, terms, edit notices)
   if @latest.put(terms.topic, id) is none {
