@@ -115,6 +115,36 @@ pub spec fn is_between_owner_and_other(listings: Map<GarmentId, Listing>, topic:
     and every garment in topic.garments { listings.get(garment)?.seller == topic.seller }
 }
 
+// Just the offers and deals whose time is up have ended, and an unpaid deal's garments are for
+// sale.
+pub spec fn has_run_down(before: Book, after: Book) -> Bool {
+  every id, was in before.offers {
+    after.offers.get(id) is some(offer)
+      and if was.deadline() is some(at) and at <= after.now {
+        has_lapsed(was, offer, after.listings, after.now)
+      } else {
+        offer == was
+      }
+  }
+}
+
+spec fn has_lapsed(
+  was: Offer,
+  offer: Offer,
+  listings: Map<GarmentId, Listing>,
+  now: Moment,
+) -> Bool {
+  offer.terms == was.terms and match was.status {
+    :live => was.terms.expires <= now and offer.status is :expired
+    :accepted(due) => due <= now
+      and offer.status is :unpaid
+      and every garment in was.terms.topic.garments {
+        listings.get(garment)?.availability == :for_sale
+      }
+    else => false
+  }
+}
+
 pub spec fn Book.is_deal(self, id: OfferId) -> Bool {
   @offers.get(id) is some(offer) and offer.status.is_deal()
 }
@@ -256,8 +286,13 @@ pub fn Book.pay(edit self, id: OfferId, edit notices: List<Notice>) {
 // its garments back on sale.
 pub fn Book.advance(edit self, to: Moment, edit notices: List<Notice>) {
   require to >= @now
+  claim @now == to and has_run_down(old self, self)
 
   while @deadlines.first() is some(next) and next.key.0 <= to {
+    invariant every id, was in old @offers {
+      @offers.get(id) is some(offer) and (offer == was or has_lapsed(was, offer, @listings, to))
+    }
+
     (at, id) = copy next.key
     _ = @deadlines.pop_first()
     edit offer = @offers[id]

@@ -38,6 +38,9 @@ pub fn Market.new(policy: Policy, now: Moment) -> Market {
 // Moves the clock on, and returns the offers and deals that ran out, earliest first. Call this
 // before each action or question, since the market has no other way to tell the time.
 pub fn Market.advance(edit self, to: Moment) -> ignorable List<Notice> fails TimeWentBack {
+  claim fails == (to < old @book.now)
+  claim if succeeds { @book.now == to and book.has_run_down(old @book, @book) }
+
   if to < @book.now { fail TimeWentBack { from: @book.now, to } }
   var notices = List<Notice>()
   @book.advance(to, edit notices)
