@@ -7,6 +7,25 @@ pub type Lowballs {
   // When each buyer sent one to each seller, oldest first.
   pub readonly sent: Map<(Person, Person), List<Moment>> = Map(),
 }
+  // No window of time holds more of one buyer's lowballs to one seller than the limit allows.
+  claim every _, times in @sent {
+    every index in @limit.max_bids..times.size {
+      times[index] - times[index - @limit.max_bids] >= @limit.window
+    }
+  }
+  claim every _, times in @sent {
+    every index in 1..times.size { times[index - 1] <= times[index] }
+  }
+
+pub spec fn Lowballs.times(self, pair: (Person, Person)) -> [Moment] {
+  if @sent.get(pair) is some(times) { times } else { [] }
+}
+
+pub spec fn Lowballs.has_none_after(self, now: Moment) -> Bool {
+  every _, times in @sent {
+    every time in times { time <= now }
+  }
+}
 
 pub fn Lowballs.new(limit: LowballLimit) -> Lowballs { Lowballs { limit } }
 
@@ -18,6 +37,16 @@ pub fn Lowballs.has_room(self, buyer: Person, seller: Person, now: Moment) -> Bo
 
 pub fn Lowballs.record(edit self, buyer: Person, seller: Person, now: Moment) {
   require @has_room(buyer, seller, now)
+  proved require @has_none_after(now)
+  claim @limit == old @limit and @has_none_after(now)
+  claim every pair: (Person, Person) {
+    @times(pair)
+      == if pair == (buyer, seller) {
+        (old self).times(pair) + [now]
+      } else {
+        (old self).times(pair)
+      }
+  }
 
   @sent.get_or_insert((buyer, seller), []).push(now)
 }

@@ -21,6 +21,13 @@ pub type Market {
   latest: Map<Topic, OfferId> = Map(),
   dealings: Map<Person, Dealings> = Map(),
 }
+  claim @lowballs.limit == @policy.lowballs and @lowballs.has_none_after(@book.now)
+  // A lowball that has been counted is never forgotten.
+  claim every method {
+    every pair: (Person, Person) {
+      (old @lowballs).times(pair).is_prefix_of(@lowballs.times(pair))
+    }
+  }
 
 // What one person has listed or haggled over, so that finding their moves needs no search.
 type Dealings { garments: List<GarmentId> = [], topics: List<Topic> = [] }
@@ -95,6 +102,19 @@ pub fn Market.act(edit self, person: Person, action: Action) -> ignorable List<N
     @book.listings.get(change.garment) is some(listing)
       and (change.size is none or change.size == listing.description.size)
       and (change.condition is none or change.condition == listing.description.condition)
+  }
+
+  // No offer is made below the floor, and every lowball is counted.
+  claim if succeeds and new_offer(action) is some(id) {
+    @book.offers.get(id) is some(offer) and meets_floor(old @policy, before, offer.terms)
+  }
+
+  claim if succeeds and new_offer(action) is some(id) and @book.offers.get(id) is some(offer) {
+    if offer.terms.side is :buyer
+        and is_below(old @policy.lowballs.below_percent, before, offer.terms) {
+      @lowballs.times((person, offer.terms.topic.seller))
+        == (old @lowballs).times((person, offer.terms.topic.seller)) + [before.now]
+    }
   }
 
   var notices = List<Notice>()
@@ -175,6 +195,22 @@ spec fn is_asked_for(
       and terms.price.units == book.asking_cents(before.listings, terms.topic.garments)
     else => false
   }
+}
+
+spec fn new_offer(action: Action) -> OfferId? {
+  match action {
+    :offer(bid) => bid.id
+    :counter(counter) => counter.id
+    else => none
+  }
+}
+
+spec fn meets_floor(policy: Policy, before: Book, terms: Terms) -> Bool {
+  terms.price >= policy.floor_price and not is_below(policy.floor_percent, before, terms)
+}
+
+spec fn is_below(percent: Int, before: Book, terms: Terms) -> Bool {
+  terms.price.units * 100 < book.asking_cents(before.listings, terms.topic.garments) * percent
 }
 
 fn Market.open(edit self, id: OfferId, terms: Terms, edit notices: List<Notice>) {

@@ -46,5 +46,7 @@ pub fn LowballLimit.threshold(self, asking: Price) -> Money { share_of(asking, @
 
 // This rounds up, so a price is below the result just when it's below the exact share.
 fn share_of(asking: Price, percent: Percent) -> Money {
+  claim (result.units - 1) * 100 < asking.units * percent <= result.units * 100
+
   Money.mul_div(asking, percent, 100, :up) else panic("a share is no more than the whole")
 }
