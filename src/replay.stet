@@ -16,7 +16,8 @@ pub data Step { lapsed: List<Notice>, event: Event, outcome: Outcome }
 
 pub type Replay { pub readonly market: Market, until: Moment?, last_read: Moment }
 
-const earliest = time.parse("0000-01-01T00:00:00Z") else panic("that's a time")
+// No event can be earlier, whatever its offset from UTC.
+const earliest = (time.parse("0000-01-01T00:00:00Z") else panic("that's a time")) - 24h
 
 // The replay stops at `until`, or if that's none, at the last event.
 pub fn Replay.new(policy: Policy, until: Moment? = none) -> Replay {

@@ -35,6 +35,12 @@ test "offers go on expiring after the last event" {
   expect replay.finish() == [notice("a", :expired, hour(25))]
 }
 
+test "the first event may be at the earliest time that can be written" {
+  var replay = Replay.new(lenient)
+  expect replay.play(listing.replace("1970-01-01T00:00:00Z", "0000-01-01T00:00:00+23:59"))
+    is not none
+}
+
 test "a price is a positive whole number of cents" {
   var replay = Replay.new(lenient)
   price = each("0", "-5", "70.505", "1e30", `"cheap"`, "null")
