@@ -269,6 +269,10 @@ pub fn Book.accept(edit self, id: OfferId, due: Moment, edit notices: List<Notic
   notices.push(Notice { at: @now, offer: id, status: :accepted(due) })
   garments = @offers[id].terms.topic.garments
   for garment in garments { @void_offers_on(garment, :taken, edit notices, spared: id) }
+  prove every other, offer in @offers {
+    every garment in garments { other == id or not offer.is_live_on(garment) }
+  }
+
   set_availability(edit @listings, garments, :reserved(id))
   @offers[id].status = :accepted(due)
   _ = @deadlines.put((due, id), ())

@@ -20,6 +20,7 @@ pub type Market {
   dealings: Map<Person, Dealings> = Map(),
 }
   claim @lowballs.limit == @policy.lowballs and @lowballs.has_none_after(@book.now)
+  claim every method { @policy == old @policy }
   // A lowball that has been counted is never forgotten.
   claim every method {
     every pair: (Person, Person) {
@@ -68,7 +69,7 @@ pub fn Market.act(edit self, person: Person, action: Action) -> ignorable List<N
   claim every id, offer in @book.offers {
     if offer.status.is_deal() and not before.is_deal(id) {
       person == offer.terms.recipient() and person != offer.terms.maker() and match action {
-        :accept(reply) => reply.offer == id and before.is_live(id)
+        :accept(reply) => reply.offer == id and before.offers.get(id)?.status == :live
         :buy(bid) => bid.id == id and not before.offers.has(id)
         else => false
       }
@@ -84,7 +85,8 @@ pub fn Market.act(edit self, person: Person, action: Action) -> ignorable List<N
 
   // A counteroffer ends the offer it answers.
   claim if succeeds and action is :counter(counter) {
-    @book.offers.get(counter.offer)?.status == :countered(counter.id) and @book.is_live(counter.id)
+    @book.offers.get(counter.offer)?.status == :countered(counter.id)
+      and @book.offers.get(counter.id)?.status == :live
   }
 
   // Changing a garment's size or condition voids all open offers containing it.
@@ -177,6 +179,7 @@ spec fn is_asked_for(
 ) -> Bool {
   match action {
     :offer(bid) => id == bid.id
+      and terms.side is :buyer
       and terms.maker() == person
       and terms.price == bid.price
       and is_permutation(terms.topic.garments, bid.garments)

@@ -38,8 +38,17 @@ pub fn Topic.person(self, side: Side) -> Person {
 // What an offer says. This never changes once the offer is made.
 pub data Terms { topic: Topic, side: Side, price: Price, expires: Moment, answers: OfferId? = none }
 
-pub fn Terms.maker(self) -> Person { @topic.person(@side) }
-pub fn Terms.recipient(self) -> Person { @topic.person(@side.other()) }
+pub fn Terms.maker(self) -> Person {
+  claim result == if @side is :buyer { @topic.buyer } else { @topic.seller }
+
+  @topic.person(@side)
+}
+
+pub fn Terms.recipient(self) -> Person {
+  claim result == if @side is :buyer { @topic.seller } else { @topic.buyer }
+
+  @topic.person(@side.other())
+}
 
 // What happened to one of an offer's garments. An offer is undercut when the asking price drops
 // below it.
