@@ -11,6 +11,8 @@ SPEC.md is a short brief. These are the places where another reading is just as 
   while the deal stands. Cancelling a deal and refunds are left to the operator.
 - **What are lowball bids counted against?** Here they're counted for each buyer and seller, and not
   for each garment, so a buyer can't get round the limit by moving on to a bundle.
+- **Is there a penalty for not paying?** Here there's none, so a buyer can keep a garment off sale by
+  buying it again each time that their deal lapses. The operator gets a notice of each lapse.
 
 ## Rules that must always hold
 1. A garment is never part of two accepted deals at once.
@@ -21,3 +23,26 @@ SPEC.md is a short brief. These are the places where another reading is just as 
    price.
 6. A buyer who doesn't pay in time loses the deal, and its garments go back on sale.
 7. The moves that a person is shown are legal, and no bid gets past the floor or the lowball limit.
+
+## Other rules
+- A deadline is missed at its very moment, so an offer or a payment that arrives just then is late.
+- Events with the same time happen in the order of the log. Deadlines with the same time pass in the
+  order of their offers' ids.
+- A bundle is different garments from one seller, and its asking price is the sum of theirs. It's
+  refused if that's too large for a price, at about 92 quadrillion.
+- Only a buyer opens a negotiation, and never on their own garments.
+- A buyer has one live offer at most on the same set of garments, counting the seller's
+  counteroffer. They may haggle over sets that overlap, and may buy outright at any time.
+- A seller's counteroffer has to be higher than the bid it answers, and a buyer's lower. Each has a
+  fresh lifetime.
+- Floors are rounded up to a cent, and apply to both sides. They're judged when an offer is made, so
+  raising the asking price leaves open offers standing.
+- A garment that's priced under `floor_price` can still be bought outright.
+- A lowball still counts after it has ended. A refused bid doesn't count, and nor does accepting a
+  seller's low counteroffer.
+- Other offers on a garment are voided as soon as a deal is accepted, and stay void if it isn't paid.
+- A garment that's reserved, sold or delisted can't be repriced, revised or delisted.
+- Sizes, conditions and names are compared exactly, so "M" to "m" is a change. A revision that changes
+  nothing voids nothing.
+- A garment's or an offer's id is never used again, though a refused action doesn't use one up.
+- Reports give times in UTC, and show a deadline after the year 9999 as the end of that year.
