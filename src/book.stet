@@ -44,6 +44,8 @@ pub type Book {
       and (if offer.status is :accepted(due) { @now < due })
   }
   claim every _, offer in @offers { is_between_owner_and_other(@listings, offer.terms.topic) }
+  // No offer is for nothing, and none charges for a garment twice.
+  claim every _, offer in @offers { offer.terms.topic.is_tidy() }
   // No live offer is above what its garments would cost outright.
   claim every _, offer in @offers {
     if offer.status is :live { not is_too_high(@listings, offer.terms) }
@@ -235,7 +237,7 @@ pub fn Book.open(edit self, id: OfferId, terms: Terms, edit notices: List<Notice
   require not @offers.has(id), terms.expires > @now
   proved require every garment in terms.topic.garments { @is_for_sale(garment) }
   proved require not is_too_high(@listings, terms)
-  proved require is_between_owner_and_other(@listings, terms.topic)
+  proved require is_between_owner_and_other(@listings, terms.topic) and terms.topic.is_tidy()
   claim @now == old @now and identical(@listings, old @listings)
   claim @offers.get(id) == Offer { terms, status: :live }
   claim every other: OfferId {

@@ -64,6 +64,8 @@ fn Market.terms_of_purchase(self, buyer: Person, bid: Bid) -> Terms fails Refusa
 
 // Checks that these garments are ones that this person could buy together.
 fn Market.topic_for(self, buyer: Person, named: [GarmentId]) -> Topic fails Refusal {
+  claim if succeeds { result.is_tidy() }
+
   garments = named.sorted()
   first = garments.first() else fail :no_garments
   seller = @book.listings.get(first)?.seller else fail :unknown_garment(first)

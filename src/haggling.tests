@@ -32,20 +32,29 @@ fn random_policy(edit rng: Rng) -> Policy {
   }
 }
 
-// This favors recent garments and offers, which are the likeliest to still be in play.
+// These favor recent garments and offers, which are the likeliest to still be in play.
+fn random_garment(edit rng: Rng, model: Model) -> GarmentId {
+  GarmentId("g{model.items.size - 1 - rng.below(4)}")
+}
+
+// Up to four garments, in any order, which may repeat.
+fn random_goods(edit rng: Rng, model: Model) -> List<GarmentId> {
+  count = pick(edit rng, [0, 1, 1, 1, 1, 1, 1, 2, 2, 2, 2, 3, 3, 3, 3, 4])
+  List.filled_by(count, _ => random_garment(edit rng, model))
+}
+
 fn random_action(edit rng: Rng, model: Model) -> Action {
   listed = model.items.size
-  garment = GarmentId("g{listed - 1 - rng.below(4)}")
-  other = GarmentId("g{listed - 1 - rng.below(4)}")
-  goods: List<GarmentId> = if rng.below(2) == 0 { [garment] } else { [garment, other] }
+  garment = random_garment(edit rng, model)
+  goods = random_goods(edit rng, model)
   price = cents(1 + rng.below(max_cents))
-  total = cents(1 + rng.below(max_cents * goods.size))
+  total = cents(1 + rng.below(max_cents * max(goods.size, 1)))
   recent = OfferId("o{model.offers.size - 1 - rng.below(3)}")
   id = if rng.below(20) == 0 { recent } else { OfferId("o{model.offers.size}") }
   match rng.below(50) {
     0 => list(garment, price)
-    1 => list(GarmentId("g{listed}"), cents(max_cents - rng.below(3)))
-    2..=4 => reprice(garment, price)
+    1..=2 => list(GarmentId("g{listed}"), cents(max_cents - rng.below(3)))
+    3..=4 => reprice(garment, price)
     5 => revise(garment, size: pick(edit rng, ["M", "L"]))
     6 => revise(garment, condition: pick(edit rng, ["good", "worn"]))
     7 => delist(garment)
@@ -53,9 +62,20 @@ fn random_action(edit rng: Rng, model: Model) -> Action {
     12 => decline(recent)
     13 => withdraw(recent)
     14..=15 => buy(id, goods, total)
-    16 => pay(recent)
-    17..=32 => counter(id, recent, price)
+    16..=17 => pay(model.offers.last_where(each => each.fate is :agreed(_))?.id else recent)
+    18..=32 => counter(id, recent, price)
     else => offer(id, goods, total)
+  }
+}
+
+// This favors someone who's allowed to, or few negotiations would get as far as payment.
+fn random_person(edit rng: Rng, model: Model, action: Action) -> Person {
+  if action is :list(_) and rng.below(4) > 0 { return people[0] }
+  allowed = people.filter(person => model.allows(person, action))
+  if allowed.is_empty() or rng.below(2) == 0 {
+    pick(edit rng, people)
+  } else {
+    pick(edit rng, allowed)
   }
 }
 
@@ -68,13 +88,13 @@ fn haggle(seed: Int, steps: Int, check: fn(Market, Model, Map<OfferId, Status>))
   for step in 0..steps {
     if rng.below(12) == 0 { model.now += (1 + rng.below(2)) * 1h }
     var notices = market.advance(model.now)
-    person = if step < 3 { people[0] } else { pick(edit rng, people) }
     action = if step < 3 {
       list(GarmentId("g{step}"), cents(max_cents))
     } else {
       random_action(edit rng, model)
     }
 
+    person = if step < 3 { people[0] } else { random_person(edit rng, model, action) }
     if model.allows(person, action) {
       notices.append(market.act(person, action))
       model.apply(person, action)
@@ -96,7 +116,8 @@ fn expect_same_state(market: Market, model: Model, reported: Map<OfferId, Status
     actual = market.book.offers[expected.id]
     terms = actual.terms
     expect (terms.maker(), terms.recipient()) == (expected.from, expected.to)
-    expect terms.price.units == expected.cents and Set.of(terms.topic.garments) == expected.garments
+    expect terms.price.units == expected.cents
+    expect terms.topic.garments == expected.garments.keys().sorted()
     expect (actual.status is :live) == model.is_open(expected)
     expect (actual.status is :accepted(_)) == model.is_owed(expected)
     expect (actual.status is :paid) == (expected.fate is :paid)
@@ -144,7 +165,7 @@ fn expect_shown(moves: [Move], model: Model, person: Person, actions: [Action]) 
 
 fn expect_legal_moves(market: Market, model: Model, person: Person) {
   moves = market.moves(person)
-  prices = List.filled_by(2 * max_cents + 1, index => cents(index + 1))
+  prices = List.filled_by(4 * max_cents + 1, index => cents(index + 1))
   for made in model.offers {
     id = made.id
     expect_shown(moves, model, person, [accept(id), decline(id), withdraw(id), pay(id)])
@@ -153,16 +174,34 @@ fn expect_legal_moves(market: Market, model: Model, person: Person) {
 
   for item in model.items {
     expect_shown(moves, model, person, [reprice(item.id, 1), revise(item.id), delist(item.id)])
-    for other in model.items {
-      goods: List<GarmentId> = if other == item { [item.id] } else { [item.id, other.id] }
-      bids = prices.map(price => offer("new", goods, price))
-        + prices.map(price => buy("new", goods, price))
-      expect_shown(market.moves_on_goods(person, goods), model, person, bids)
-      if model.offers.any(made => made.buyer == person and made.garments == Set.of(goods)) {
-        expect_shown(moves, model, person, bids)
-      }
+  }
+
+  for goods in goods_to_try(model) {
+    bids = prices.map(price => offer("new", goods, price))
+      + prices.map(price => buy("new", goods, price))
+    expect_shown(market.moves_on_goods(person, goods), model, person, bids)
+    if model.offers.any(made => made.buyer == person and made.garments == Set.of(goods)) {
+      expect_shown(moves, model, person, bids)
     }
   }
+}
+
+// Each garment and pair, and all that has been haggled over, as it was and with a garment repeated.
+fn goods_to_try(model: Model) -> Set<List<GarmentId>> {
+  var all = Set<List<GarmentId>>()
+  for item in model.items {
+    for other in model.items {
+      all.add(if other == item { [item.id] } else { [item.id, other.id] })
+    }
+  }
+
+  for made in model.offers {
+    goods = made.garments.keys()
+    all.add(goods)
+    for repeated in goods { all.add(goods + [repeated]) }
+  }
+
+  all
 }
 
 test "a person is shown every move that the model allows them, and no other" (seed: Int) {
@@ -175,10 +214,11 @@ test "a person is shown every move that the model allows them, and no other" (se
   })
 }
 
-test "random haggling reaches every status" {
-  var seen = Set<Text>()
+test "random haggling reaches every status, and bundles of more than two" {
+  var seen = Set<Text>(), largest_bundle = 0
   for seed in 0..30 {
-    haggle(seed, 300, (_, _, reported) => {
+    haggle(seed, 300, (_, model, reported) => {
+      largest_bundle = max(largest_bundle, model.offers.last()?.garments.size else 0)
       for _, status in reported {
         seen.add(match status {
           :countered(_) => "countered"
@@ -191,4 +231,5 @@ test "random haggling reaches every status" {
   }
 
   expect seen.size == 12  // There are eight others, and four causes of being voided.
+  expect largest_bundle >= 3
 }

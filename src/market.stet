@@ -218,6 +218,7 @@ fn Market.open(edit self, id: OfferId, terms: Terms, edit notices: List<Notice>)
   proved require every garment in terms.topic.garments { @book.is_for_sale(garment) }
   proved require not book.is_too_high(@book.listings, terms)
   proved require book.is_between_owner_and_other(@book.listings, terms.topic)
+  proved require terms.topic.is_tidy()
 
   @book.open(id, terms, edit notices)
   if @latest.put(terms.topic, id) is none {

@@ -77,6 +77,18 @@ test "a bundle is some different garments from one other person" {
   expect market.act("ann", offer("a", ["coat", "scarf"], 70)) fails :not_for_sale("scarf")
 }
 
+test "a garment that's named twice is refused, wherever it comes in the bundle" {
+  var market = shop()
+  market.act("sam", list("hat", 10))
+  twice: GarmentId = each("coat", "hat", "scarf")
+  var goods: List<GarmentId> = ["scarf", "coat", "hat"]
+  goods.insert(each(0..=3), twice)
+  total = 130 + market.book.listings[twice].price
+  action = each(offer("a", goods, 70), buy("a", goods, total))
+  expect market.act("ann", action) fails :repeated_garment(twice)
+  expect market.moves_on_goods("ann", goods) == []
+}
+
 test "a bundle whose total doesn't fit in a price is refused" {
   var market = shop()
   market.act("sam", list("crown", Money.units(Int.max_value())))

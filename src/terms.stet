@@ -31,6 +31,11 @@ pub fn Side.other(self) -> Side {
 // someone names them doesn't matter.
 pub data Topic { buyer: Person, seller: Person, garments: List<GarmentId> }
 
+// There's at least one garment, and they're in order with no repeats.
+pub spec fn Topic.is_tidy(self) -> Bool {
+  @garments.size > 0 and @garments.strictly_sorted((a, b) => a < b)
+}
+
 pub fn Topic.person(self, side: Side) -> Person {
   if side is :buyer { @buyer } else { @seller }
 }
