@@ -56,6 +56,9 @@ pub type Book {
   }
   // An offer's terms never change, and one that has ended never comes back.
   claim every method { only_moves_on(old @offers, @offers) }
+  // A listing keeps its seller, and can only be altered while it's for sale. Selling or delisting
+  // it is final.
+  claim every method { keeps_listings(old @listings, @listings) }
   // The indexes leave nothing out.
   claim every id, offer in @offers {
     if offer.status is :live {
@@ -79,6 +82,63 @@ pub spec fn only_moves_on(before: Map<OfferId, Offer>, after: Map<OfferId, Offer
     after.get(id) is some(offer)
       and offer.terms == was.terms
       and was.status.may_become(offer.status)
+  }
+}
+
+pub spec fn keeps_listings(
+  before: Map<GarmentId, Listing>,
+  after: Map<GarmentId, Listing>,
+) -> Bool {
+  every garment, was in before {
+    after.get(garment) is some(listing) and match was.availability {
+      :for_sale => listing.seller == was.seller
+      :reserved(_) => listing.has_terms_of(was)
+      :sold(_) | :delisted => listing == was
+    }
+  }
+}
+
+// One entry has this value, and the rest are as they were.
+pub spec fn sets_only<K: Key + Owned, V: Equal + Copy + Owned>(
+  before: Map<K, V>,
+  after: Map<K, V>,
+  key: K,
+  value: V,
+) -> Bool {
+  after.get(key) == value
+    and every other: K { other == key or after.get(other) == before.get(other) }
+}
+
+// The live offers on a garment, apart from any that's spared, are void. The rest are as they were.
+pub spec fn voids_only(
+  before: Map<OfferId, Offer>,
+  after: Map<OfferId, Offer>,
+  garment: GarmentId,
+  cause: Cause,
+  spared: OfferId?,
+) -> Bool {
+  every id: OfferId {
+    if before.get(id) is some(was) and was.is_live_on(garment) and id != spared {
+      after.get(id) == Offer { ..was, status: :voided(garment, cause) }
+    } else {
+      after.get(id) == before.get(id)
+    }
+  }
+}
+
+// These garments have this availability, and nothing else about any listing has changed.
+pub spec fn marks_only(
+  before: Map<GarmentId, Listing>,
+  after: Map<GarmentId, Listing>,
+  garments: [GarmentId],
+  availability: Availability,
+) -> Bool {
+  every garment: GarmentId {
+    if before.get(garment) is some(was) and garments.has(garment) {
+      after.get(garment) == Listing { ..was, availability }
+    } else {
+      after.get(garment) == before.get(garment)
+    }
   }
 }
 
@@ -117,6 +177,16 @@ pub spec fn is_between_owner_and_other(listings: Map<GarmentId, Listing>, topic:
     and every garment in topic.garments { listings.get(garment)?.seller == topic.seller }
 }
 
+// No listing has been added, or changed except to go from reserved to for sale.
+pub spec fn only_reopens(before: Map<GarmentId, Listing>, after: Map<GarmentId, Listing>) -> Bool {
+  every garment: GarmentId {
+    after.get(garment) == before.get(garment)
+      or (before.get(garment) is some(was)
+        and was.availability is :reserved(_)
+        and after.get(garment) == Listing { ..was, availability: :for_sale })
+  }
+}
+
 // Just the offers and deals whose time is up have ended, and an unpaid deal's garments are for
 // sale.
 pub spec fn has_run_down(before: Book, after: Book) -> Bool {
@@ -147,6 +217,14 @@ spec fn has_lapsed(
   }
 }
 
+// Whether an offer on these terms would be consistent with the listings.
+pub spec fn Book.can_hold(self, terms: Terms) -> Bool {
+  terms.topic.is_tidy()
+    and is_between_owner_and_other(@listings, terms.topic)
+    and not is_too_high(@listings, terms)
+    and every garment in terms.topic.garments { @is_for_sale(garment) }
+}
+
 pub spec fn Book.is_deal(self, id: OfferId) -> Bool {
   @offers.get(id) is some(offer) and offer.status.is_deal()
 }
@@ -169,6 +247,8 @@ pub fn Book.list(
   description: Description,
 ) {
   require not @listings.has(garment)
+  claim @now == old @now and identical(@offers, old @offers)
+  claim sets_only(old @listings, @listings, garment, Listing { seller, price, description })
 
   @listings[garment] = Listing { seller, price, description }
   @offers_on[garment] = []
@@ -177,7 +257,8 @@ pub fn Book.list(
 // Offers that are now above the asking price are voided, and the rest stand.
 pub fn Book.reprice(edit self, garment: GarmentId, price: Price, edit notices: List<Notice>) {
   require @is_for_sale(garment)
-  claim @now == old @now and @listings.get(garment)?.price == price
+  claim @now == old @now
+  claim sets_only(old @listings, @listings, garment, Listing { ..old @listings[garment], price })
   claim every id: OfferId {
     if (old @offers).get(id) is some(was)
         and was.is_live_on(garment)
@@ -219,6 +300,14 @@ pub fn Book.revise(
   edit notices: List<Notice>,
 ) {
   require @is_for_sale(garment)
+  spec was = old @listings[garment]
+  claim @now == old @now
+  claim sets_only(old @listings, @listings, garment, Listing { ..was, description })
+  claim if description == was.description {
+    identical(@offers, old @offers)
+  } else {
+    voids_only(old @offers, @offers, garment, :changed, none)
+  }
 
   if description == @listings[garment].description { return }
   @void_offers_on(garment, :changed, edit notices)
@@ -227,6 +316,9 @@ pub fn Book.revise(
 
 pub fn Book.delist(edit self, garment: GarmentId, edit notices: List<Notice>) {
   require @is_for_sale(garment)
+  spec was = old @listings[garment]
+  claim @now == old @now and voids_only(old @offers, @offers, garment, :delisted, none)
+  claim sets_only(old @listings, @listings, garment, Listing { ..was, availability: :delisted })
 
   @void_offers_on(garment, :delisted, edit notices)
   @listings[garment].availability = :delisted
@@ -235,9 +327,7 @@ pub fn Book.delist(edit self, garment: GarmentId, edit notices: List<Notice>) {
 // Makes an offer, and ends the one that it answers.
 pub fn Book.open(edit self, id: OfferId, terms: Terms, edit notices: List<Notice>) {
   require not @offers.has(id), terms.expires > @now
-  proved require every garment in terms.topic.garments { @is_for_sale(garment) }
-  proved require not is_too_high(@listings, terms)
-  proved require is_between_owner_and_other(@listings, terms.topic) and terms.topic.is_tidy()
+  proved require @can_hold(terms)
   claim @now == old @now and identical(@listings, old @listings)
   claim @offers.get(id) == Offer { terms, status: :live }
   claim every other: OfferId {
@@ -254,6 +344,8 @@ pub fn Book.open(edit self, id: OfferId, terms: Terms, edit notices: List<Notice
 // Ends a live offer without a deal.
 pub fn Book.end(edit self, id: OfferId, status: Status, edit notices: List<Notice>) {
   require @is_live(id), status is :countered(_) | :declined | :withdrawn | :voided(_, _)
+  claim @now == old @now and identical(@listings, old @listings)
+  claim sets_only(old @offers, @offers, id, Offer { ..old @offers[id], status })
 
   @offers[id].status = status
   notices.push(Notice { at: @now, offer: id, status })
@@ -262,7 +354,8 @@ pub fn Book.end(edit self, id: OfferId, status: Status, edit notices: List<Notic
 // Turns a live offer into a deal, which reserves its garments and voids every other offer on them.
 pub fn Book.accept(edit self, id: OfferId, due: Moment, edit notices: List<Notice>) {
   require @is_live(id), due > @now
-  claim @offers.get(id)?.status == :accepted(due)
+  claim @now == old @now and @offers.get(id)?.status == :accepted(due)
+  claim marks_only(old @listings, @listings, old @offers[id].terms.topic.garments, :reserved(id))
   claim every other, offer in @offers {
     (old @offers).get(other) is some(was)
       and (other == id or offer.status == was.status or offer.status is :voided(_, :taken))
@@ -282,6 +375,9 @@ pub fn Book.accept(edit self, id: OfferId, due: Moment, edit notices: List<Notic
 
 pub fn Book.pay(edit self, id: OfferId, edit notices: List<Notice>) {
   require @offers.get(id) is some(deal) and deal.status is :accepted(_)
+  spec was = old @offers[id]
+  claim @now == old @now and sets_only(old @offers, @offers, id, Offer { ..was, status: :paid })
+  claim marks_only(old @listings, @listings, was.terms.topic.garments, :sold(id))
 
   set_availability(edit @listings, @offers[id].terms.topic.garments, :sold(id))
   @offers[id].status = :paid
@@ -293,27 +389,49 @@ pub fn Book.pay(edit self, id: OfferId, edit notices: List<Notice>) {
 pub fn Book.advance(edit self, to: Moment, edit notices: List<Notice>) {
   require to >= @now
   claim @now == to and has_run_down(old self, self)
+  claim only_reopens(old @listings, @listings)
+  claim every id: OfferId { @offers.has(id) == (old @offers).has(id) }
 
   while @deadlines.first() is some(next) and next.key.0 <= to {
+    invariant only_reopens(old @listings, @listings)
+    invariant every id: OfferId { @offers.has(id) == (old @offers).has(id) }
     invariant every id, was in old @offers {
       @offers.get(id) is some(offer) and (offer == was or has_lapsed(was, offer, @listings, to))
     }
 
     (at, id) = copy next.key
-    _ = @deadlines.pop_first()
-    edit offer = @offers[id]
-    if offer.deadline() != at { continue }
-    if offer.status is :live {
-      offer.status = :expired
-    } else {
-      offer.status = :unpaid
-      set_availability(edit @listings, offer.terms.topic.garments, :for_sale)
-    }
+    @pass_first_deadline(at, id, edit notices)
+  }
 
-    notices.push(Notice { at, offer: id, status: offer.status })
+  prove every _, offer in @offers {
+    if offer.deadline() is some(at) { to < at }
   }
 
   @now = to
+}
+
+fn Book.pass_first_deadline(edit self, at: Moment, id: OfferId, edit notices: List<Notice>) {
+  proved require @deadlines.first() is some(next) and next.key == (at, id)
+  claim @now == old @now and only_reopens(old @listings, @listings)
+  claim every other: OfferId {
+    other == id or @offers.get(other) == (old @offers).get(other)
+  }
+
+  claim (old @offers).get(id) is some(was)
+    and @offers.get(id) is some(offer)
+    and (offer == was or has_lapsed(was, offer, @listings, at))
+
+  _ = @deadlines.pop_first()
+  edit offer = @offers[id]
+  if offer.deadline() != at { return }
+  if offer.status is :live {
+    offer.status = :expired
+  } else {
+    offer.status = :unpaid
+    set_availability(edit @listings, offer.terms.topic.garments, :for_sale)
+  }
+
+  notices.push(Notice { at, offer: id, status: offer.status })
 }
 
 fn Book.void_offers_on(
@@ -324,13 +442,7 @@ fn Book.void_offers_on(
   spared: OfferId? = none,
 ) {
   claim @now == old @now and identical(@listings, old @listings)
-  claim every id: OfferId {
-    if (old @offers).get(id) is some(was) and was.is_live_on(garment) and id != spared {
-      @offers.get(id) == Offer { ..was, status: :voided(garment, cause) }
-    } else {
-      @offers.get(id) == (old @offers).get(id)
-    }
-  }
+  claim voids_only(old @offers, @offers, garment, cause, spared)
 
   ids = copy @offers_on[garment]
   for index, id in ids {
@@ -379,13 +491,7 @@ fn set_availability(
   garments: [GarmentId],
   availability: Availability,
 ) {
-  claim every garment: GarmentId {
-    if (old listings).get(garment) is some(was) and garments.has(garment) {
-      listings.get(garment) == Listing { ..was, availability }
-    } else {
-      listings.get(garment) == (old listings).get(garment)
-    }
-  }
+  claim marks_only(old listings, listings, garments, availability)
 
   for garment in garments { listings[garment].availability = availability }
 }

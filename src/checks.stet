@@ -32,6 +32,10 @@ fn Market.check_may_pay(self, person: Person, id: OfferId) fails Refusal {
 }
 
 fn Market.terms_of_bid(self, buyer: Person, bid: Bid) -> Terms fails Refusal {
+  claim if succeeds {
+    @book.can_hold(result) and is_asked_for(@book, buyer, :offer(bid), bid.id, result)
+  }
+
   if @book.offers.has(bid.id) { fail :offer_id_taken(bid.id) }
   topic = @topic_for(buyer, bid.garments)
   @check_price(topic, bid.price, @opening_range(topic), :buyer)
@@ -39,6 +43,10 @@ fn Market.terms_of_bid(self, buyer: Person, bid: Bid) -> Terms fails Refusal {
 }
 
 fn Market.terms_of_counter(self, person: Person, counter: Counter) -> Terms fails Refusal {
+  claim if succeeds {
+    @book.can_hold(result) and is_asked_for(@book, person, :counter(counter), counter.id, result)
+  }
+
   if @book.offers.has(counter.id) { fail :offer_id_taken(counter.id) }
   @check_may_answer(person, counter.offer)
   answered = @book.offers[counter.offer].terms
@@ -55,6 +63,10 @@ fn Market.terms_of_counter(self, person: Person, counter: Counter) -> Terms fail
 
 // The asking price is the seller's standing offer to everyone, and buying outright accepts it.
 fn Market.terms_of_purchase(self, buyer: Person, bid: Bid) -> Terms fails Refusal {
+  claim if succeeds {
+    @book.can_hold(result) and is_asked_for(@book, buyer, :buy(bid), bid.id, result)
+  }
+
   if @book.offers.has(bid.id) { fail :offer_id_taken(bid.id) }
   topic = @topic_for(buyer, bid.garments)
   asking = @asking_price(topic)

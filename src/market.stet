@@ -7,8 +7,8 @@ import ./book { Book }
 import ./lowballs { Lowballs }
 import ./policy { Policy }
 import ./terms {
-  Description, GarmentId, Money, Notice, OfferId, Person, Price, PriceRange, Side, Terms, Topic,
-  time_text,
+  Description, GarmentId, Listing, Money, Notice, OfferId, Person, Price, PriceRange, Side, Terms,
+  Topic, time_text,
 }
 
 pub type Market {
@@ -21,6 +21,9 @@ pub type Market {
 }
   claim @lowballs.limit == @policy.lowballs and @lowballs.has_none_after(@book.now)
   claim every method { @policy == old @policy }
+  // These hold of a whole action, and not only of each step that the book takes for it.
+  claim every method { book.only_moves_on(old @book.offers, @book.offers) }
+  claim every method { book.keeps_listings(old @book.listings, @book.listings) }
   // A lowball that has been counted is never forgotten.
   claim every method {
     every pair: (Person, Person) {
@@ -45,7 +48,10 @@ pub fn Market.new(policy: Policy, now: Moment) -> Market {
 // before each action or question, since the market has no other way to tell the time.
 pub fn Market.advance(edit self, to: Moment) -> ignorable List<Notice> fails TimeWentBack {
   claim fails == (to < old @book.now)
+  claim if fails { identical(self, old self) }
   claim if succeeds { @book.now == to and book.has_run_down(old @book, @book) }
+  claim book.only_reopens(old @book.listings, @book.listings)
+  claim every id: OfferId { @book.offers.has(id) == (old @book.offers).has(id) }
 
   if to < @book.now { fail TimeWentBack { from: @book.now, to } }
   var notices = List<Notice>()
@@ -59,6 +65,17 @@ pub fn Market.act(edit self, person: Person, action: Action) -> ignorable List<N
     fails Refusal {
   spec before = old @book
   claim if fails { identical(self, old self) }
+
+  // Only its seller sets a listing's price, size or condition, and to just what they named.
+  claim every garment, listing in @book.listings {
+    if before.listings.get(garment) is some(was) {
+      if not listing.has_terms_of(was) or (listing.availability is :delisted and listing != was) {
+        person == was.seller and is_edited_as_asked(action, garment, was, listing)
+      }
+    } else {
+      person == listing.seller and is_listed_as_asked(action, garment, listing)
+    }
+  }
 
   // An offer is only ever made by the person who acts, at the price that they named.
   claim every id, offer in @book.offers {
@@ -168,6 +185,33 @@ pub fn Market.act(edit self, person: Person, action: Action) -> ignorable List<N
   notices
 }
 
+spec fn is_listed_as_asked(action: Action, garment: GarmentId, listing: Listing) -> Bool {
+  action is :list(item)
+    and item.garment == garment
+    and listing.price == item.price
+    and listing.description == Description { size: item.size, condition: item.condition }
+    and listing.availability is :for_sale
+}
+
+spec fn is_edited_as_asked(
+  action: Action,
+  garment: GarmentId,
+  was: Listing,
+  listing: Listing,
+) -> Bool {
+  was.availability is :for_sale and match action {
+    :reprice(change) => change.garment == garment
+      and listing == Listing { ..was, price: change.price }
+    :revise(change) => change.garment == garment
+      and listing == Listing { ..was, description: listing.description }
+      and listing.description.size == (change.size else was.description.size)
+      and listing.description.condition == (change.condition else was.description.condition)
+    :delist(removal) => removal.garment == garment
+      and listing == Listing { ..was, availability: :delisted }
+    else => false
+  }
+}
+
 // Whether a new offer is the one that this person's action calls for. In an outright purchase,
 // that's the seller's own asking price.
 spec fn is_asked_for(
@@ -215,10 +259,7 @@ spec fn is_below(percent: Int, before: Book, terms: Terms) -> Bool {
 }
 
 fn Market.open(edit self, id: OfferId, terms: Terms, edit notices: List<Notice>) {
-  proved require every garment in terms.topic.garments { @book.is_for_sale(garment) }
-  proved require not book.is_too_high(@book.listings, terms)
-  proved require book.is_between_owner_and_other(@book.listings, terms.topic)
-  proved require terms.topic.is_tidy()
+  proved require @book.can_hold(terms)
 
   @book.open(id, terms, edit notices)
   if @latest.put(terms.topic, id) is none {

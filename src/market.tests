@@ -2,7 +2,7 @@ import ./helpers {
   accept, hour, lenient, notice, availability, buy, pay, between, busy_shop, live_ids, counter,
   decline, delist, list, offer, reprice, revise, shop, status, strict, withdraw,
 }
-import ./terms { Listing, Money }
+import ./terms { Money }
 
 test "a seller changes a listing's price, size and condition one at a time" {
   var market = shop()

@@ -21,6 +21,11 @@ pub data Listing {
   availability: Availability = :for_sale,
 }
 
+// Whether a listing is as it was, apart from being on or off sale.
+pub spec fn Listing.has_terms_of(self, was: Listing) -> Bool {
+  @seller == was.seller and @price == was.price and @description == was.description
+}
+
 pub type Side = buyer | seller
 
 pub fn Side.other(self) -> Side {
