@@ -126,6 +126,49 @@ pub spec fn voids_only(
   }
 }
 
+// There's a new live offer, which has ended any that it answers. The rest are as they were.
+pub spec fn adds_only(
+  before: Map<OfferId, Offer>,
+  after: Map<OfferId, Offer>,
+  id: OfferId,
+  terms: Terms,
+) -> Bool {
+  not before.has(id) and after.get(id) == Offer { terms, status: :live } and every other: OfferId {
+    if before.get(other) is some(was) and other == terms.answers {
+      was.status is :live and after.get(other) == Offer { ..was, status: :countered(id) }
+    } else {
+      other == id or after.get(other) == before.get(other)
+    }
+  }
+}
+
+// There's a deal on these terms, whose garments are reserved. Just the live offers that share one
+// of them are void.
+pub spec fn strikes_only(
+  before: Book,
+  after: Book,
+  id: OfferId,
+  terms: Terms,
+  due: Moment,
+) -> Bool {
+  after.offers.get(id) == Offer { terms, status: :accepted(due) }
+    and marks_only(before.listings, after.listings, terms.topic.garments, :reserved(id))
+    and every other: OfferId {
+      other == id
+        or is_kept_or_taken(before.offers.get(other), after.offers.get(other), terms.topic.garments)
+    }
+}
+
+spec fn is_kept_or_taken(before: Offer?, after: Offer?, garments: [GarmentId]) -> Bool {
+  after == before
+    or (before is some(was)
+      and after is some(offer)
+      and offer.terms == was.terms
+      and offer.status is :voided(garment, :taken)
+      and was.is_live_on(garment)
+      and garments.has(garment))
+}
+
 // These garments have this availability, and nothing else about any listing has changed.
 pub spec fn marks_only(
   before: Map<GarmentId, Listing>,
@@ -329,10 +372,7 @@ pub fn Book.open(edit self, id: OfferId, terms: Terms, edit notices: List<Notice
   require not @offers.has(id), terms.expires > @now
   proved require @can_hold(terms)
   claim @now == old @now and identical(@listings, old @listings)
-  claim @offers.get(id) == Offer { terms, status: :live }
-  claim every other: OfferId {
-    if other != id and other != terms.answers { @offers.get(other) == (old @offers).get(other) }
-  }
+  claim adds_only(old @offers, @offers, id, terms)
 
   if terms.answers is some(answered) { @end(answered, :countered(id), edit notices) }
   @offers[id] = Offer { terms, status: :live }
@@ -354,23 +394,38 @@ pub fn Book.end(edit self, id: OfferId, status: Status, edit notices: List<Notic
 // Turns a live offer into a deal, which reserves its garments and voids every other offer on them.
 pub fn Book.accept(edit self, id: OfferId, due: Moment, edit notices: List<Notice>) {
   require @is_live(id), due > @now
-  claim @now == old @now and @offers.get(id)?.status == :accepted(due)
-  claim marks_only(old @listings, @listings, old @offers[id].terms.topic.garments, :reserved(id))
-  claim every other, offer in @offers {
-    (old @offers).get(other) is some(was)
-      and (other == id or offer.status == was.status or offer.status is :voided(_, :taken))
-  }
+  claim @now == old @now and strikes_only(old self, self, id, old @offers[id].terms, due)
 
   notices.push(Notice { at: @now, offer: id, status: :accepted(due) })
   garments = @offers[id].terms.topic.garments
-  for garment in garments { @void_offers_on(garment, :taken, edit notices, spared: id) }
-  prove every other, offer in @offers {
-    every garment in garments { other == id or not offer.is_live_on(garment) }
+  for index, garment in garments {
+    invariant @now == old @now and identical(@listings, old @listings)
+    invariant @offers.get(id) == (old @offers).get(id)
+    invariant every other: OfferId {
+      is_kept_or_taken((old @offers).get(other), @offers.get(other), garments)
+    }
+
+    invariant every other, offer in @offers {
+      every done in garments[..index] { other == id or not offer.is_live_on(done) }
+    }
+
+    @void_offers_on(garment, :taken, edit notices, spared: id)
   }
 
   set_availability(edit @listings, garments, :reserved(id))
   @offers[id].status = :accepted(due)
   _ = @deadlines.put((due, id), ())
+}
+
+// Makes an offer and accepts it at once, so nobody is told that it was live.
+pub fn Book.buy(edit self, id: OfferId, terms: Terms, due: Moment, edit notices: List<Notice>) {
+  proved require @can_hold(terms) and terms.answers is none
+  claim @now == old @now and strikes_only(old self, self, id, terms, due)
+  claim not (old @offers).has(id)
+
+  var unsent = List<Notice>()
+  @open(id, terms, edit unsent)
+  @accept(id, due, edit notices)
 }
 
 pub fn Book.pay(edit self, id: OfferId, edit notices: List<Notice>) {

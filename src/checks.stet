@@ -36,6 +36,8 @@ fn Market.terms_of_bid(self, buyer: Person, bid: Bid) -> Terms fails Refusal {
     @book.can_hold(result) and is_asked_for(@book, buyer, :offer(bid), bid.id, result)
   }
 
+  claim if succeeds { result.expires == @book.now + lifetime_of(@policy, result) }
+
   if @book.offers.has(bid.id) { fail :offer_id_taken(bid.id) }
   topic = @topic_for(buyer, bid.garments)
   @check_price(topic, bid.price, @opening_range(topic), :buyer)
@@ -46,6 +48,8 @@ fn Market.terms_of_counter(self, person: Person, counter: Counter) -> Terms fail
   claim if succeeds {
     @book.can_hold(result) and is_asked_for(@book, person, :counter(counter), counter.id, result)
   }
+
+  claim if succeeds { result.expires == @book.now + lifetime_of(@policy, result) }
 
   if @book.offers.has(counter.id) { fail :offer_id_taken(counter.id) }
   @check_may_answer(person, counter.offer)
@@ -66,6 +70,8 @@ fn Market.terms_of_purchase(self, buyer: Person, bid: Bid) -> Terms fails Refusa
   claim if succeeds {
     @book.can_hold(result) and is_asked_for(@book, buyer, :buy(bid), bid.id, result)
   }
+
+  claim if succeeds { result.expires == @book.now + lifetime_of(@policy, result) }
 
   if @book.offers.has(bid.id) { fail :offer_id_taken(bid.id) }
   topic = @topic_for(buyer, bid.garments)
@@ -99,7 +105,7 @@ fn Market.asking_price(self, topic: Topic) -> Price fails Refusal {
 // The prices that a buyer may open with. While an offer is live they have to answer or withdraw it,
 // or they could bid again and still hold the seller to a counteroffer.
 fn Market.opening_range(self, topic: Topic) -> PriceRange fails Refusal {
-  if @latest.get(topic) is some(id) and @book.is_live(id) { fail :already_haggling(id) }
+  if @dealings.latest.get(topic) is some(id) and @book.is_live(id) { fail :already_haggling(id) }
   asking = @asking_price(topic)
   range_of(@least_bid(topic, asking), asking)
 }

@@ -4,6 +4,7 @@ part checks, moves
 
 import ./actions { Action, Bid, Counter, Refusal }
 import ./book { Book }
+import ./dealings { Dealings }
 import ./lowballs { Lowballs }
 import ./policy { Policy }
 import ./terms {
@@ -15,24 +16,25 @@ pub type Market {
   pub readonly policy: Policy,
   pub readonly book: Book,
   lowballs: Lowballs,
-  // The newest offer on each topic, which is the only one that can be live.
-  latest: Map<Topic, OfferId> = Map(),
-  dealings: Map<Person, Dealings> = Map(),
+  dealings: Dealings,
 }
   claim @lowballs.limit == @policy.lowballs and @lowballs.has_none_after(@book.now)
   claim every method { @policy == old @policy }
   // These hold of a whole action, and not only of each step that the book takes for it.
   claim every method { book.only_moves_on(old @book.offers, @book.offers) }
   claim every method { book.keeps_listings(old @book.listings, @book.listings) }
+  // Nobody is ever left waiting longer than the policy says, for an answer or for payment.
+  claim every _, offer in @book.offers {
+    (if offer.status is :live {
+      offer.terms.expires - @book.now <= lifetime_of(@policy, offer.terms)
+    }) and (if offer.status is :accepted(due) { due - @book.now <= @policy.payment_window })
+  }
   // A lowball that has been counted is never forgotten.
   claim every method {
     every pair: (Person, Person) {
       (old @lowballs).times(pair).is_prefix_of(@lowballs.times(pair))
     }
   }
-
-// What one person has listed or haggled over, so that finding their moves needs no search.
-type Dealings { garments: List<GarmentId> = [], topics: List<Topic> = [] }
 
 pub data TimeWentBack { from: Moment, to: Moment }
 
@@ -41,7 +43,15 @@ pub TimeWentBack is Shown {
 }
 
 pub fn Market.new(policy: Policy, now: Moment) -> Market {
-  Market { policy, book: Book.new(now), lowballs: Lowballs.new(policy.lowballs) }
+  claim result.policy == policy and result.book.now == now
+  claim result.book.listings.is_empty() and result.book.offers.is_empty()
+
+  Market {
+    policy,
+    book: Book.new(now),
+    lowballs: Lowballs.new(policy.lowballs),
+    dealings: Dealings.new(),
+  }
 }
 
 // Moves the clock on, and returns the offers and deals that ran out, earliest first. Call this
@@ -64,6 +74,7 @@ pub fn Market.advance(edit self, to: Moment) -> ignorable List<Notice> fails Tim
 pub fn Market.act(edit self, person: Person, action: Action) -> ignorable List<Notice>
     fails Refusal {
   spec before = old @book
+  claim @book.now == before.now
   claim if fails { identical(self, old self) }
 
   // Only its seller sets a listing's price, size or condition, and to just what they named.
@@ -75,11 +86,15 @@ pub fn Market.act(edit self, person: Person, action: Action) -> ignorable List<N
     } else {
       person == listing.seller and is_listed_as_asked(action, garment, listing)
     }
+  } by {
+    cases action
   }
 
   // An offer is only ever made by the person who acts, at the price that they named.
   claim every id, offer in @book.offers {
     if not before.offers.has(id) { is_asked_for(before, person, action, id, offer.terms) }
+  } by {
+    cases action
   }
 
   // A deal is only ever struck by the person that its price was offered to.
@@ -91,6 +106,25 @@ pub fn Market.act(edit self, person: Person, action: Action) -> ignorable List<N
         else => false
       }
     }
+  } by {
+    cases action
+  }
+
+  // An offer lasts for its side's lifetime, and a deal for the payment window.
+  claim every id, offer in @book.offers {
+    if not before.offers.has(id) {
+      offer.terms.expires == before.now + lifetime_of(old @policy, offer.terms)
+    }
+  } by {
+    cases action
+  }
+
+  claim every id, offer in @book.offers {
+    if offer.status is :accepted(due) and not before.is_deal(id) {
+      due == before.now + old @policy.payment_window
+    }
+  } by {
+    cases action
   }
 
   // A live offer is binding: its recipient can always accept it.
@@ -98,12 +132,16 @@ pub fn Market.act(edit self, person: Person, action: Action) -> ignorable List<N
     if offer.status is :live and offer.terms.recipient() == person {
       succeeds and @book.is_deal(reply.offer)
     }
+  } by {
+    cases action
   }
 
   // A counteroffer ends the offer it answers.
   claim if succeeds and action is :counter(counter) {
     @book.offers.get(counter.offer)?.status == :countered(counter.id)
       and @book.offers.get(counter.id)?.status == :live
+  } by {
+    cases action
   }
 
   // Changing a garment's size or condition voids all open offers containing it.
@@ -113,17 +151,23 @@ pub fn Market.act(edit self, person: Person, action: Action) -> ignorable List<N
         if offer.is_live_on(garment) { @book.offers.get(id)?.status == :voided(garment, :changed) }
       }
     }
+  } by {
+    cases action
   }
 
   claim if succeeds and action is :revise(change) {
     @book.listings.get(change.garment) is some(listing)
       and (change.size is none or change.size == listing.description.size)
       and (change.condition is none or change.condition == listing.description.condition)
+  } by {
+    cases action
   }
 
   // No offer is made below the floor, and every lowball is counted.
   claim if succeeds and new_offer(action) is some(id) {
     @book.offers.get(id) is some(offer) and meets_floor(old @policy, before, offer.terms)
+  } by {
+    cases action
   }
 
   claim if succeeds and new_offer(action) is some(id) and @book.offers.get(id) is some(offer) {
@@ -132,6 +176,8 @@ pub fn Market.act(edit self, person: Person, action: Action) -> ignorable List<N
       @lowballs.times((person, offer.terms.topic.seller))
         == (old @lowballs).times((person, offer.terms.topic.seller)) + [before.now]
     }
+  } by {
+    cases action
   }
 
   var notices = List<Notice>()
@@ -140,7 +186,7 @@ pub fn Market.act(edit self, person: Person, action: Action) -> ignorable List<N
       if @book.listings.has(item.garment) { fail :garment_id_taken(item.garment) }
       description = Description { size: item.size, condition: item.condition }
       @book.list(item.garment, person, item.price, description)
-      @dealings.get_or_insert(person, Dealings {}).garments.push(item.garment)
+      @dealings.add_listing(person, item.garment)
     }
     :reprice(change) => {
       @check_may_edit(person, change.garment)
@@ -172,9 +218,9 @@ pub fn Market.act(edit self, person: Person, action: Action) -> ignorable List<N
       @book.end(reply.offer, :withdrawn, edit notices)
     }
     :buy(bid) => {
-      @open(bid.id, @terms_of_purchase(person, bid), edit notices)
-      notices.clear()  // The offer is accepted as it's made, so nobody is told that it was live.
-      @book.accept(bid.id, @payment_due(), edit notices)
+      terms = @terms_of_purchase(person, bid)
+      @book.buy(bid.id, terms, @payment_due(), edit notices)
+      @dealings.add_offer(terms.topic, bid.id)
     }
     :pay(reply) => {
       @check_may_pay(person, reply.offer)
@@ -224,22 +270,30 @@ spec fn is_asked_for(
   match action {
     :offer(bid) => id == bid.id
       and terms.side is :buyer
+      and terms.answers is none
       and terms.maker() == person
       and terms.price == bid.price
       and is_permutation(terms.topic.garments, bid.garments)
     :counter(counter) => id == counter.id
       and terms.maker() == person
       and terms.price == counter.price
+      and terms.answers == counter.offer
       and before.offers.get(counter.offer) is some(answered)
       and terms.topic == answered.terms.topic
       and terms.recipient() == answered.terms.maker()
     :buy(bid) => id == bid.id
+      and terms.side is :seller
+      and terms.answers is none
       and terms.topic.buyer == person
       and terms.price == bid.price
       and is_permutation(terms.topic.garments, bid.garments)
       and terms.price.units == book.asking_cents(before.listings, terms.topic.garments)
     else => false
   }
+}
+
+spec fn lifetime_of(policy: Policy, terms: Terms) -> Duration {
+  if terms.side is :buyer { policy.buyer_offer_lifetime } else { policy.seller_offer_lifetime }
 }
 
 spec fn new_offer(action: Action) -> OfferId? {
@@ -260,13 +314,16 @@ spec fn is_below(percent: Int, before: Book, terms: Terms) -> Bool {
 
 fn Market.open(edit self, id: OfferId, terms: Terms, edit notices: List<Notice>) {
   proved require @book.can_hold(terms)
-
-  @book.open(id, terms, edit notices)
-  if @latest.put(terms.topic, id) is none {
-    @dealings.get_or_insert(terms.topic.buyer, Dealings {}).topics.push(terms.topic)
-    @dealings.get_or_insert(terms.topic.seller, Dealings {}).topics.push(terms.topic)
+  proved require terms.expires == @book.now + lifetime_of(@policy, terms)
+  claim @book.now == old @book.now and identical(@book.listings, old @book.listings)
+  claim book.adds_only(old @book.offers, @book.offers, id, terms)
+  claim if terms.side is :buyer and is_below(@policy.lowballs.below_percent, old @book, terms) {
+    @lowballs.times((terms.topic.buyer, terms.topic.seller))
+      == (old @lowballs).times((terms.topic.buyer, terms.topic.seller)) + [@book.now]
   }
 
+  @book.open(id, terms, edit notices)
+  @dealings.add_offer(terms.topic, id)
   if @is_lowball(terms) {
     @lowballs.record(terms.topic.buyer, terms.topic.seller, @book.now)
   }

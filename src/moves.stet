@@ -12,19 +12,19 @@ pub type Move =
   | pay(OfferId)
 
 // Everyone who has listed a garment or made an offer, in the order that they first did.
-pub fn Market.people(self) -> List<Person> { @dealings.keys() }
+pub fn Market.people(self) -> List<Person> { @dealings.by_person.keys() }
 
 // A person's moves on their own listings, and on all the goods that they've haggled over. Anyone
 // may also list a garment, or start on other goods, for which there's `moves_on_goods`.
 pub fn Market.moves(self, person: Person) -> List<Move> {
-  dealings = @dealings.get(person) else return []
+  own = @dealings.by_person.get(person) else return []
   var moves = List<Move>()
-  for garment in dealings.garments {
+  for garment in own.garments {
     if @book.is_for_sale(garment) { moves.push(:edit_listing(garment)) }
   }
 
-  for topic in dealings.topics {
-    moves.append(@moves_on_offer(person, @latest[topic]))
+  for topic in own.topics {
+    moves.append(@moves_on_offer(person, @dealings.latest[topic]))
     moves.append(@moves_on_goods(person, topic.garments))
   }
 

@@ -1,0 +1,23 @@
+// What each person has listed or haggled over, so that finding their moves needs no search.
+import ./terms { GarmentId, OfferId, Person, Topic }
+
+pub type Dealings {
+  // The newest offer on each topic, which is the only one that can be live.
+  pub readonly latest: Map<Topic, OfferId> = Map(),
+  pub readonly by_person: Map<Person, Interests> = Map(),
+}
+
+pub data Interests { garments: List<GarmentId> = [], topics: List<Topic> = [] }
+
+pub fn Dealings.new() -> Dealings { Dealings {} }
+
+pub fn Dealings.add_listing(edit self, seller: Person, garment: GarmentId) {
+  @by_person.get_or_insert(seller, Interests {}).garments.push(garment)
+}
+
+pub fn Dealings.add_offer(edit self, topic: Topic, id: OfferId) {
+  if @latest.put(topic, id) is none {
+    @by_person.get_or_insert(topic.buyer, Interests {}).topics.push(topic)
+    @by_person.get_or_insert(topic.seller, Interests {}).topics.push(topic)
+  }
+}
