@@ -38,6 +38,14 @@ pub type Book {
         and deal.terms.topic.garments.has(garment)
     }
   }
+  // A garment is only sold once its deal has been paid for.
+  claim every garment, listing in @listings {
+    if listing.availability is :sold(id) {
+      @offers.get(id) is some(deal)
+        and deal.status is :paid
+        and deal.terms.topic.garments.has(garment)
+    }
+  }
   // No offer is live, and no deal is waiting for payment, once its time is up.
   claim every _, offer in @offers {
     (if offer.status is :live { @now < offer.terms.expires })

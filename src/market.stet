@@ -2,14 +2,14 @@
 // the rules don't allow.
 part checks, moves
 
-import ./actions { Action, Bid, Counter, Refusal }
+import ./actions { Action, Bid, Counter, Refusal, Reply }
 import ./book { Book }
 import ./dealings { Dealings }
 import ./lowballs { Lowballs }
 import ./policy { Policy }
 import ./terms {
-  Description, GarmentId, Listing, Money, Notice, OfferId, Person, Price, PriceRange, Side, Terms,
-  Topic, time_text,
+  Description, GarmentId, Listing, Money, Notice, Offer, OfferId, Person, Price, PriceRange, Side,
+  Terms, Topic, time_text,
 }
 
 pub type Market {
@@ -136,6 +136,17 @@ pub fn Market.act(edit self, person: Person, action: Action) -> ignorable List<N
     cases action
   }
 
+  // Nor does an offer end, or a deal count as paid, except for the cause that its status gives.
+  claim every id, was in before.offers {
+    @book.offers.get(id) is some(offer)
+      and (offer == was or is_caused(before, @book, person, action, id, offer))
+  } by {
+    cases action
+  }
+
+  // An action that isn't refused is carried out.
+  claim if succeeds { is_done(@book, action) } by { cases action }
+
   // A counteroffer ends the offer it answers.
   claim if succeeds and action is :counter(counter) {
     @book.offers.get(counter.offer)?.status == :countered(counter.id)
@@ -151,14 +162,6 @@ pub fn Market.act(edit self, person: Person, action: Action) -> ignorable List<N
         if offer.is_live_on(garment) { @book.offers.get(id)?.status == :voided(garment, :changed) }
       }
     }
-  } by {
-    cases action
-  }
-
-  claim if succeeds and action is :revise(change) {
-    @book.listings.get(change.garment) is some(listing)
-      and (change.size is none or change.size == listing.description.size)
-      and (change.condition is none or change.condition == listing.description.condition)
   } by {
     cases action
   }
@@ -289,6 +292,58 @@ spec fn is_asked_for(
       and is_permutation(terms.topic.garments, bid.garments)
       and terms.price.units == book.asking_cents(before.listings, terms.topic.garments)
     else => false
+  }
+}
+
+// Whether this person's action is a reason for an offer to have taken on its status.
+spec fn is_caused(
+  before: Book,
+  after: Book,
+  person: Person,
+  action: Action,
+  id: OfferId,
+  offer: Offer,
+) -> Bool {
+  terms = offer.terms
+  match offer.status {
+    :countered(answer) => person == terms.recipient()
+      and action is :counter(counter)
+      and counter.offer == id
+      and counter.id == answer
+    :declined => person == terms.recipient() and action == :decline(Reply { offer: id })
+    :withdrawn => person == terms.maker() and action == :withdraw(Reply { offer: id })
+    :accepted(_) => person == terms.recipient() and action == :accept(Reply { offer: id })
+    :paid => person == terms.topic.buyer
+      and action == :pay(Reply { offer: id })
+      and before.offers.get(id)?.status is some(:accepted(_))
+    :voided(garment, cause) => terms.topic.garments.has(garment)
+      and before.listings.get(garment) is some(was)
+      and after.listings.get(garment) is some(listing)
+      and match cause {
+        :changed => listing.description != was.description
+        :delisted => listing.availability is :delisted
+        :undercut => listing.price != was.price and book.is_too_high(after.listings, terms)
+        :taken => listing.availability is :reserved(deal) and deal != id
+      }
+    :live | :expired | :unpaid => false
+  }
+}
+
+spec fn is_done(after: Book, action: Action) -> Bool {
+  match action {
+    :list(item) => after.is_for_sale(item.garment)
+    :reprice(change) => after.listings.get(change.garment)?.price == change.price
+    :revise(change) => after.listings.get(change.garment) is some(listing)
+      and (change.size is none or change.size == listing.description.size)
+      and (change.condition is none or change.condition == listing.description.condition)
+    :delist(removal) => after.listings.get(removal.garment)?.availability == :delisted
+    :offer(bid) => after.offers.get(bid.id)?.status == :live
+    :counter(counter) => after.offers.get(counter.id)?.status == :live
+    :accept(reply) => after.offers.get(reply.offer)?.status is some(:accepted(_))
+    :decline(reply) => after.offers.get(reply.offer)?.status == :declined
+    :withdraw(reply) => after.offers.get(reply.offer)?.status == :withdrawn
+    :buy(bid) => after.offers.get(bid.id)?.status is some(:accepted(_))
+    :pay(reply) => after.offers.get(reply.offer)?.status == :paid
   }
 }
 
