@@ -37,6 +37,7 @@ fn Market.terms_of_bid(self, buyer: Person, bid: Bid) -> Terms fails Refusal {
   }
 
   claim if succeeds { result.expires == @book.now + lifetime_of(@policy, result) }
+  claim if succeeds { @is_only_offer(result) }
 
   if @book.offers.has(bid.id) { fail :offer_id_taken(bid.id) }
   topic = @topic_for(buyer, bid.garments)
@@ -50,6 +51,7 @@ fn Market.terms_of_counter(self, person: Person, counter: Counter) -> Terms fail
   }
 
   claim if succeeds { result.expires == @book.now + lifetime_of(@policy, result) }
+  claim if succeeds { @is_only_offer(result) }
 
   if @book.offers.has(counter.id) { fail :offer_id_taken(counter.id) }
   @check_may_answer(person, counter.offer)

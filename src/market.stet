@@ -1,6 +1,6 @@
 // The library's front door. A Market takes each person's actions in turn, and refuses those that
 // the rules don't allow.
-part checks, moves
+part checks, moves, laws
 
 import ./actions { Action, Bid, Counter, Refusal, Reply }
 import ./book { Book }
@@ -23,6 +23,12 @@ pub type Market {
   // These hold of a whole action, and not only of each step that the book takes for it.
   claim every method { book.only_moves_on(old @book.offers, @book.offers) }
   claim every method { book.keeps_listings(old @book.listings, @book.listings) }
+  // The index has each topic's newest offer, and no other is live or waiting for payment.
+  claim every id, offer in @book.offers {
+    @dealings.latest.get(offer.terms.topic) is some(latest)
+      and (if offer.status is :live | :accepted(_) { latest == id })
+  }
+  claim every topic, id in @dealings.latest { @book.offers.get(id)?.terms.topic == topic }
   // Nobody is ever left waiting longer than the policy says, for an answer or for payment.
   claim every _, offer in @book.offers {
     (if offer.status is :live {
@@ -367,8 +373,15 @@ spec fn is_below(percent: Int, before: Book, terms: Terms) -> Bool {
   terms.price.units * 100 < book.asking_cents(before.listings, terms.topic.garments) * percent
 }
 
+// Whether the only live offer on this topic, if there is one, is the one that these terms answer.
+spec fn Market.is_only_offer(self, terms: Terms) -> Bool {
+  every id, offer in @book.offers {
+    if offer.status is :live and offer.terms.topic == terms.topic { id == terms.answers }
+  }
+}
+
 fn Market.open(edit self, id: OfferId, terms: Terms, edit notices: List<Notice>) {
-  proved require @book.can_hold(terms)
+  proved require @book.can_hold(terms) and @is_only_offer(terms)
   proved require terms.expires == @book.now + lifetime_of(@policy, terms)
   claim @book.now == old @book.now and identical(@book.listings, old @book.listings)
   claim book.adds_only(old @book.offers, @book.offers, id, terms)
