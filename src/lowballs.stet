@@ -27,9 +27,21 @@ pub spec fn Lowballs.has_none_after(self, now: Moment) -> Bool {
   }
 }
 
-pub fn Lowballs.new(limit: LowballLimit) -> Lowballs { Lowballs { limit } }
+// How many a buyer has sent to a seller in the window that ends now.
+pub spec fn Lowballs.recent(self, pair: (Person, Person), now: Moment) -> Int {
+  @times(pair).count(time => now - time < @limit.window)
+}
+
+pub fn Lowballs.new(limit: LowballLimit) -> Lowballs {
+  claim result.limit == limit and result.sent.is_empty()
+
+  Lowballs { limit }
+}
 
 pub fn Lowballs.has_room(self, buyer: Person, seller: Person, now: Moment) -> Bool {
+  claim result == (@recent((buyer, seller), now) < @limit.max_bids)
+
+  proof newest_are_recent(@times((buyer, seller)), now, @limit.window, @limit.max_bids)
   if @limit.max_bids == 0 { return false }
   times = @sent.get((buyer, seller)) else return true
   times.size < @limit.max_bids or now - times[times.size - @limit.max_bids] >= @limit.window
@@ -49,4 +61,24 @@ pub fn Lowballs.record(edit self, buyer: Person, seller: Person, now: Moment) {
   }
 
   @sent.get_or_insert((buyer, seller), []).push(now)
+}
+
+// The times in a window are the last ones, so one look tells whether there are `wanted` of them.
+proof fn newest_are_recent(times: [Moment], now: Moment, window: Duration, wanted: Int) {
+  require every index in 1..times.size { times[index - 1] <= times[index] }
+  claim if 0 < wanted <= times.size {
+    (times.count(time => now - time < window) >= wanted)
+      == (now - times[times.size - wanted] < window)
+  }
+
+  if 0 < wanted <= times.size {
+    at = times.size - wanted
+    prove every index in 0..=at { times[index] <= times[at] }
+    prove every index in at..times.size { times[at] <= times[index] }
+    if now - times[at] < window {
+      prove times[at..].count(time => now - time < window) == wanted
+    } else {
+      prove times[..at + 1].count(time => now - time < window) == 0
+    }
+  }
 }

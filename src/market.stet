@@ -51,6 +51,7 @@ pub TimeWentBack is Shown {
 pub fn Market.new(policy: Policy, now: Moment) -> Market {
   claim result.policy == policy and result.book.now == now
   claim result.book.listings.is_empty() and result.book.offers.is_empty()
+  claim result.lowballs.sent.is_empty()
 
   Market {
     policy,
@@ -66,7 +67,8 @@ pub fn Market.advance(edit self, to: Moment) -> ignorable List<Notice> fails Tim
   claim fails == (to < old @book.now)
   claim if fails { identical(self, old self) }
   claim if succeeds { @book.now == to and book.has_run_down(old @book, @book) }
-  claim book.only_reopens(old @book.listings, @book.listings)
+  claim identical(@lowballs, old @lowballs)
+    and book.only_reopens(old @book.listings, @book.listings)
   claim every id: OfferId { @book.offers.has(id) == (old @book.offers).has(id) }
 
   if to < @book.now { fail TimeWentBack { from: @book.now, to } }
@@ -172,19 +174,18 @@ pub fn Market.act(edit self, person: Person, action: Action) -> ignorable List<N
     cases action
   }
 
-  // No offer is made below the floor, and every lowball is counted.
+  // No offer is made below the floor, and every lowball is counted, but nothing else is.
   claim if succeeds and new_offer(action) is some(id) {
     @book.offers.get(id) is some(offer) and meets_floor(old @policy, before, offer.terms)
   } by {
     cases action
   }
 
-  claim if succeeds and new_offer(action) is some(id) and @book.offers.get(id) is some(offer) {
-    if offer.terms.side is :buyer
-        and is_below(old @policy.lowballs.below_percent, before, offer.terms) {
-      @lowballs.times((person, offer.terms.topic.seller))
-        == (old @lowballs).times((person, offer.terms.topic.seller)) + [before.now]
-    }
+  claim if succeeds and new_offer(action) is some(id) {
+    @book.offers.get(id) is some(offer)
+      and counts_just_lowballs(old @lowballs, @lowballs, before, offer.terms)
+  } else {
+    identical(@lowballs, old @lowballs)
   } by {
     cases action
   }
@@ -373,6 +374,17 @@ spec fn is_below(percent: Int, before: Book, terms: Terms) -> Bool {
   terms.price.units * 100 < book.asking_cents(before.listings, terms.topic.garments) * percent
 }
 
+spec fn counts_just_lowballs(was: Lowballs, after: Lowballs, before: Book, terms: Terms) -> Bool {
+  is_lowball = terms.side is :buyer and is_below(was.limit.below_percent, before, terms)
+  every pair: (Person, Person) {
+    if is_lowball and pair == (terms.topic.buyer, terms.topic.seller) {
+      after.times(pair) == was.times(pair) + [before.now]
+    } else {
+      after.times(pair) == was.times(pair)
+    }
+  }
+}
+
 // Whether the only live offer on this topic, if there is one, is the one that these terms answer.
 spec fn Market.is_only_offer(self, terms: Terms) -> Bool {
   every id, offer in @book.offers {
@@ -385,10 +397,7 @@ fn Market.open(edit self, id: OfferId, terms: Terms, edit notices: List<Notice>)
   proved require terms.expires == @book.now + lifetime_of(@policy, terms)
   claim @book.now == old @book.now and identical(@book.listings, old @book.listings)
   claim book.adds_only(old @book.offers, @book.offers, id, terms)
-  claim if terms.side is :buyer and is_below(@policy.lowballs.below_percent, old @book, terms) {
-    @lowballs.times((terms.topic.buyer, terms.topic.seller))
-      == (old @lowballs).times((terms.topic.buyer, terms.topic.seller)) + [@book.now]
-  }
+  claim counts_just_lowballs(old @lowballs, @lowballs, old @book, terms)
 
   @book.open(id, terms, edit notices)
   @dealings.add_offer(terms.topic, id)
