@@ -218,6 +218,15 @@ pub spec fn asking_cents(listings: Map<GarmentId, Listing>, garments: [GarmentId
   })
 }
 
+pub proof fn order_keeps_asking_price(
+  listings: Map<GarmentId, Listing>,
+  garments: [GarmentId],
+  reordered: [GarmentId],
+) {
+  require is_permutation(garments, reordered)
+  claim asking_cents(listings, garments) == asking_cents(listings, reordered)
+}
+
 pub spec fn is_too_high(listings: Map<GarmentId, Listing>, terms: Terms) -> Bool {
   terms.price.units > asking_cents(listings, terms.topic.garments)
 }

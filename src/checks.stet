@@ -32,6 +32,7 @@ fn Market.check_may_pay(self, person: Person, id: OfferId) fails Refusal {
 }
 
 fn Market.terms_of_bid(self, buyer: Person, bid: Bid) -> Terms fails Refusal {
+  claim succeeds == @is_legal(buyer, :offer(bid))
   claim if succeeds {
     @book.can_hold(result) and is_asked_for(@book, buyer, :offer(bid), bid.id, result)
   }
@@ -41,11 +42,13 @@ fn Market.terms_of_bid(self, buyer: Person, bid: Bid) -> Terms fails Refusal {
 
   if @book.offers.has(bid.id) { fail :offer_id_taken(bid.id) }
   topic = @topic_for(buyer, bid.garments)
+  proof index_finds_haggling(self, topic, bid.garments)
   @check_price(topic, bid.price, @opening_range(topic), :buyer)
   Terms { topic, side: :buyer, price: bid.price, expires: @expiry(:buyer) }
 }
 
 fn Market.terms_of_counter(self, person: Person, counter: Counter) -> Terms fails Refusal {
+  claim succeeds == @is_legal(person, :counter(counter))
   claim if succeeds {
     @book.can_hold(result) and is_asked_for(@book, person, :counter(counter), counter.id, result)
   }
@@ -69,6 +72,7 @@ fn Market.terms_of_counter(self, person: Person, counter: Counter) -> Terms fail
 
 // The asking price is the seller's standing offer to everyone, and buying outright accepts it.
 fn Market.terms_of_purchase(self, buyer: Person, bid: Bid) -> Terms fails Refusal {
+  claim succeeds == @is_legal(buyer, :buy(bid))
   claim if succeeds {
     @book.can_hold(result) and is_asked_for(@book, buyer, :buy(bid), bid.id, result)
   }
@@ -82,11 +86,25 @@ fn Market.terms_of_purchase(self, buyer: Person, bid: Bid) -> Terms fails Refusa
   Terms { topic, side: :seller, price: asking, expires: @expiry(:seller) }
 }
 
+spec fn Market.is_topic_of(self, topic: Topic, buyer: Person, named: [GarmentId]) -> Bool {
+  topic.is_tidy()
+    and topic.buyer == buyer
+    and topic.seller == @seller_of(named)
+    and is_permutation(topic.garments, named)
+    and book.asking_cents(@book.listings, topic.garments)
+      == book.asking_cents(@book.listings, named)
+    and every garment in topic.garments { @may_edit(topic.seller, garment) }
+}
+
 // Checks that these garments are ones that this person could buy together.
 fn Market.topic_for(self, buyer: Person, named: [GarmentId]) -> Topic fails Refusal {
-  claim if succeeds { result.is_tidy() }
+  claim succeeds == @may_shop(buyer, named)
+  claim if succeeds { @is_topic_of(result, buyer, named) }
 
   garments = named.sorted()
+  proof permutation_distinct(garments, named, garment => garment)
+  proof permutation_has_same_items(garments, named)
+  proof book.order_keeps_asking_price(@book.listings, garments, named)
   first = garments.first() else fail :no_garments
   seller = @book.listings.get(first)?.seller else fail :unknown_garment(first)
   for index, garment in garments {
@@ -96,6 +114,11 @@ fn Market.topic_for(self, buyer: Person, named: [GarmentId]) -> Topic fails Refu
     if listing.seller != seller { fail :several_sellers }
   }
 
+  prove garments.strictly_sorted((a, b) => a < b)
+  prove garments.all_distinct(garment => garment)
+  prove every garment in garments { @may_edit(seller, garment) }
+  prove every garment in named { @may_edit(seller, garment) }
+  prove @seller_of(named) == seller
   if seller == buyer { fail :own_garments }
   Topic { buyer, seller, garments }
 }
@@ -104,9 +127,38 @@ fn Market.asking_price(self, topic: Topic) -> Price fails Refusal {
   book.asking_price(@book.listings, topic.garments) else fail :total_too_large
 }
 
+spec fn Market.has_live_offer(self, topic: Topic) -> Bool {
+  @dealings.latest.get(topic) is some(id) and @book.is_live(id)
+}
+
+// Looking up a topic finds any live offer on the same goods, whatever order they were named in.
+proof fn index_finds_haggling(market: Market, topic: Topic, named: [GarmentId]) {
+  require market.is_topic_of(topic, topic.buyer, named)
+  claim market.has_live_offer(topic) == market.is_haggling(topic.buyer, named)
+
+  prove every _, offer in market.book.offers {
+    if offer.terms.topic.buyer == topic.buyer
+        and is_permutation(offer.terms.topic.garments, named) {
+      offer.terms.topic == topic
+    }
+  } by {
+    permutation_sorted(offer.terms.topic.garments, topic.garments, (a, b) => a < b)
+    prove market.book.listings.get(topic.garments[0])?.seller == topic.seller
+  }
+}
+
 // The prices that a buyer may open with. While an offer is live they have to answer or withdraw it,
 // or they could bid again and still hold the seller to a counteroffer.
 fn Market.opening_range(self, topic: Topic) -> PriceRange fails Refusal {
+  proved require topic.is_tidy()
+  spec asking_cents = book.asking_cents(@book.listings, topic.garments)
+  claim if succeeds { result.low <= result.high }
+  claim every price: Price {
+    (succeeds and result.low <= price <= result.high)
+      == (not @has_live_offer(topic)
+        and @may_name(topic.buyer, topic.seller, :buyer, asking_cents, price))
+  }
+
   if @dealings.latest.get(topic) is some(id) and @book.is_live(id) { fail :already_haggling(id) }
   asking = @asking_price(topic)
   range_of(@least_bid(topic, asking), asking)
@@ -114,6 +166,12 @@ fn Market.opening_range(self, topic: Topic) -> PriceRange fails Refusal {
 
 // A seller counters with a higher price, and a buyer with a lower one.
 fn Market.counter_range(self, answered: Terms) -> PriceRange fails Refusal {
+  proved require answered.topic.is_tidy() and not book.is_too_high(@book.listings, answered)
+  claim if succeeds { result.low <= result.high }
+  claim every price: Price {
+    (succeeds and result.low <= price <= result.high) == @may_counter(answered, price)
+  }
+
   asking = @asking_price(answered.topic)
   match answered.side {
     :buyer => {
@@ -126,6 +184,10 @@ fn Market.counter_range(self, answered: Terms) -> PriceRange fails Refusal {
 
 // The floor, or for a buyer who has used up their lowballs, the least price that isn't one.
 fn Market.least_bid(self, topic: Topic, asking: Price) -> Price {
+  claim every price: Price {
+    (result <= price <= asking) == @may_name(topic.buyer, topic.seller, :buyer, asking.units, price)
+  }
+
   floor = @policy.floor(asking)
   if @lowballs.has_room(topic.buyer, topic.seller, @book.now) { return floor }
   max(floor, @policy.lowballs.threshold(asking))

@@ -1,6 +1,6 @@
 // The library's front door. A Market takes each person's actions in turn, and refuses those that
 // the rules don't allow.
-part checks, moves, laws
+part checks, moves, legal, laws
 
 import ./actions { Action, Bid, Counter, Refusal, Reply }
 import ./book { Book }
@@ -82,6 +82,7 @@ pub fn Market.advance(edit self, to: Moment) -> ignorable List<Notice> fails Tim
 pub fn Market.act(edit self, person: Person, action: Action) -> ignorable List<Notice>
     fails Refusal {
   spec before = old @book
+  claim succeeds == (old self).is_legal(person, action) by { cases action }
   claim @book.now == before.now
   claim if fails { identical(self, old self) }
 
