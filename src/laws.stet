@@ -19,3 +19,30 @@ pub proof fn one_live_offer_on_goods(market: Market, id: OfferId, other_id: Offe
   prove market.book.listings.get(topic.garments[0])?.seller == topic.seller
   prove topic == other
 }
+
+spec fn Market.sees_same_goods(
+  self,
+  buyer: Person,
+  garments: [GarmentId],
+  named: [GarmentId],
+) -> Bool {
+  @may_shop(buyer, garments) == @may_shop(buyer, named)
+    and (if @may_shop(buyer, garments) { @seller_of(garments) == @seller_of(named) })
+    and @is_haggling(buyer, garments) == @is_haggling(buyer, named)
+    and book.asking_cents(@book.listings, garments) == book.asking_cents(@book.listings, named)
+}
+
+// The order in which a buyer names the garments doesn't matter.
+proof fn order_changes_nothing(
+  market: Market,
+  buyer: Person,
+  garments: [GarmentId],
+  named: [GarmentId],
+) {
+  require is_permutation(garments, named)
+  claim market.sees_same_goods(buyer, garments, named)
+
+  permutation_distinct(garments, named, garment => garment)
+  permutation_has_same_items(garments, named)
+  book.order_keeps_asking_price(market.book.listings, garments, named)
+}

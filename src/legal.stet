@@ -96,3 +96,61 @@ spec fn Market.may_name(
     and price.units * 100 >= asking * @policy.floor_percent
     and not (is_lowball and @lowballs.recent((buyer, seller), @book.now) >= limit.max_bids)
 }
+
+// Whether taking this action is a way to make the move.
+pub spec fn Move.covers(self, action: Action) -> Bool {
+  match action {
+    :list(_) => false
+    :reprice(change) => self == :edit_listing(change.garment)
+    :revise(change) => self == :edit_listing(change.garment)
+    :delist(removal) => self == :edit_listing(removal.garment)
+    :offer(bid) => self is :offer(garments, range)
+      and is_permutation(garments, bid.garments)
+      and range.low <= bid.price <= range.high
+    :counter(counter) => self is :counter(id, range)
+      and id == counter.offer
+      and range.low <= counter.price <= range.high
+    :accept(reply) => self == :accept(reply.offer)
+    :decline(reply) => self == :decline(reply.offer)
+    :withdraw(reply) => self == :withdraw(reply.offer)
+    :buy(bid) => self is :buy(garments, price)
+      and is_permutation(garments, bid.garments)
+      and price == bid.price
+    :pay(reply) => self == :pay(reply.offer)
+  }
+}
+
+// The move can be made, and every way of making it is legal, given an id that hasn't been used.
+pub spec fn Market.is_legal_move(self, person: Person, move: Move) -> Bool {
+  opaque
+  (if move is :offer(_, range) | :counter(_, range) { range.low <= range.high })
+    and every action: Action {
+      if move.covers(action) and not @reuses_id(action) { @is_legal(person, action) }
+    }
+}
+
+spec fn Market.reuses_id(self, action: Action) -> Bool {
+  match action {
+    :offer(bid) | :buy(bid) => @book.offers.has(bid.id)
+    :counter(counter) => @book.offers.has(counter.id)
+    else => false
+  }
+}
+
+pub spec fn shows(moves: [Move], action: Action) -> Bool {
+  any move in moves { move.covers(action) }
+}
+
+// The offer that an action answers, withdraws or pays for.
+pub spec fn offer_in(action: Action) -> OfferId? {
+  match action {
+    :counter(counter) => counter.offer
+    :accept(reply) | :decline(reply) | :withdraw(reply) | :pay(reply) => reply.offer
+    :list(_) | :reprice(_) | :revise(_) | :delist(_) | :offer(_) | :buy(_) => none
+  }
+}
+
+// Whether an action bids on or buys just these garments.
+pub spec fn is_on_goods(action: Action, garments: [GarmentId]) -> Bool {
+  action is :offer(bid) | :buy(bid) and is_permutation(garments, bid.garments)
+}

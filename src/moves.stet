@@ -33,6 +33,11 @@ pub fn Market.moves(self, person: Person) -> List<Move> {
 
 // The ways that a person may answer, withdraw or pay for one offer.
 pub fn Market.moves_on_offer(self, person: Person, id: OfferId) -> List<Move> {
+  claim every move in result { @is_legal_move(person, move) }
+  claim every action: Action {
+    if offer_in(action) == id and @is_legal(person, action) { shows(result, action) }
+  }
+
   var moves = List<Move>()
   if passes(() => @check_may_answer(person, id)) {
     moves.push(:accept(id))
@@ -50,7 +55,19 @@ pub fn Market.moves_on_offer(self, person: Person, id: OfferId) -> List<Move> {
 
 // The ways that a person may bid on or buy a garment, or any bundle.
 pub fn Market.moves_on_goods(self, person: Person, garments: [GarmentId]) -> List<Move> {
+  claim every move in result { @is_legal_move(person, move) }
+  claim every action: Action {
+    if is_on_goods(action, garments) and @is_legal(person, action) { shows(result, action) }
+  }
+
+  prove every named: List<GarmentId> {
+    if is_permutation(garments, named) { @sees_same_goods(person, garments, named) }
+  } by {
+    order_changes_nothing(self, person, garments, named)
+  }
+
   topic = allowed(() => @topic_for(person, garments)) else return []
+  proof index_finds_haggling(self, topic, garments)
   var moves = List<Move>()
   if allowed(() => @opening_range(topic)) is some(range) {
     moves.push(:offer(topic.garments, range))
