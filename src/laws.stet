@@ -46,3 +46,26 @@ proof fn order_changes_nothing(
   permutation_has_same_items(garments, named)
   book.order_keeps_asking_price(market.book.listings, garments, named)
 }
+
+spec fn Market.is_on_topic(self, action: Action, topic: Topic) -> Bool {
+  is_on_goods(action, topic.garments)
+    or (offer_in(action) is some(id) and @dealings.latest.get(topic) == id)
+}
+
+// Whatever a person may do next is on a garment or a topic that the index has for them.
+proof fn index_leads_to(market: Market, person: Person, action: Action) {
+  require market.is_legal(person, action), market.is_under_way(person, action)
+  claim market.dealings.by_person.get(person) is some(own)
+    and if garment_in(action) is some(garment) {
+      own.garments.has(garment) and market.book.is_for_sale(garment)
+    } else {
+      any topic in own.topics { market.is_on_topic(action, topic) }
+    }
+
+  if garment_in(action) is some(garment) { prove market.dealings.has_listed(person, garment) }
+  prove every _, offer in market.book.offers {
+    if person == offer.terms.topic.buyer or person == offer.terms.topic.seller {
+      dealings.has_topic(market.dealings.by_person, person, offer.terms.topic)
+    }
+  }
+}

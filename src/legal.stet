@@ -154,3 +154,24 @@ pub spec fn offer_in(action: Action) -> OfferId? {
 pub spec fn is_on_goods(action: Action, garments: [GarmentId]) -> Bool {
   action is :offer(bid) | :buy(bid) and is_permutation(garments, bid.garments)
 }
+
+// Whether `moves` has to show an action that's legal. It leaves out listing a garment, and starting
+// on goods that this buyer has never haggled over or bought.
+pub spec fn Market.is_under_way(self, person: Person, action: Action) -> Bool {
+  match action {
+    :list(_) => false
+    :offer(bid) | :buy(bid) => any _, offer in @book.offers {
+      offer.terms.topic.buyer == person and is_permutation(offer.terms.topic.garments, bid.garments)
+    }
+    else => true
+  }
+}
+
+pub spec fn garment_in(action: Action) -> GarmentId? {
+  match action {
+    :reprice(change) => change.garment
+    :revise(change) => change.garment
+    :delist(removal) => removal.garment
+    else => none
+  }
+}

@@ -29,6 +29,11 @@ pub type Market {
       and (if offer.status is :live | :accepted(_) { latest == id })
   }
   claim every topic, id in @dealings.latest { @book.offers.get(id)?.terms.topic == topic }
+  claim every person: Person {
+    every garment: GarmentId {
+      @dealings.has_listed(person, garment) == (@book.listings.get(garment)?.seller == person)
+    }
+  }
   // Nobody is ever left waiting longer than the policy says, for an answer or for payment.
   claim every _, offer in @book.offers {
     (if offer.status is :live {

@@ -17,13 +17,37 @@ pub fn Market.people(self) -> List<Person> { @dealings.by_person.keys() }
 // A person's moves on their own listings, and on all the goods that they've haggled over. Anyone
 // may also list a garment, or start on other goods, for which there's `moves_on_goods`.
 pub fn Market.moves(self, person: Person) -> List<Move> {
+  claim every move in result { @is_legal_move(person, move) }
+  claim every action: Action {
+    if @is_legal(person, action) and @is_under_way(person, action) { shows(result, action) }
+  } by {
+    index_leads_to(self, person, action)
+  }
+
   own = @dealings.by_person.get(person) else return []
   var moves = List<Move>()
-  for garment in own.garments {
+  for index, garment in own.garments {
+    invariant every move in moves { @is_legal_move(person, move) }
+    invariant every done in own.garments[..index] {
+      if @book.is_for_sale(done) { moves.has(:edit_listing(done)) }
+    }
+
+    prove @dealings.has_listed(person, garment)
     if @book.is_for_sale(garment) { moves.push(:edit_listing(garment)) }
   }
 
-  for topic in own.topics {
+  for index, topic in own.topics {
+    invariant every move in moves { @is_legal_move(person, move) }
+    invariant every garment in own.garments {
+      if @book.is_for_sale(garment) { moves.has(:edit_listing(garment)) }
+    }
+
+    invariant every done in own.topics[..index] {
+      every action: Action {
+        if @is_on_topic(action, done) and @is_legal(person, action) { shows(moves, action) }
+      }
+    }
+
     moves.append(@moves_on_offer(person, @dealings.latest[topic]))
     moves.append(@moves_on_goods(person, topic.garments))
   }
