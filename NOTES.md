@@ -45,4 +45,6 @@ SPEC.md is a short brief. These are the places where another reading is just as 
 - Sizes, conditions and names are compared exactly, so "M" to "m" is a change. A revision that changes
   nothing voids nothing.
 - A garment's or an offer's id is never used again, though a refused action doesn't use one up.
+- At the last time that a `Moment` can hold, in about the year 20,000, bids and purchases are
+  refused, and a deadline that would be later falls then. Only a caller of the library can get there.
 - Reports give times in UTC, and show a deadline after the year 9999 as the end of that year.

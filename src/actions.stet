@@ -40,6 +40,7 @@ pub type Refusal =
   | several_sellers
   | own_garments
   | total_too_large
+  | out_of_time
   | offer_id_taken(OfferId)
   | unknown_offer(OfferId)
   | not_yours(OfferId)
@@ -63,6 +64,7 @@ pub Refusal is Shown {
       :several_sellers => "a bundle has to come from one seller"
       :own_garments => "nobody can buy their own garments"
       :total_too_large => "the asking prices add up to more than a price can hold"
+      :out_of_time => "the clock can't tell a later time, so no deadline can be set"
       :offer_id_taken(offer) => "the id {offer} has been used before"
       :unknown_offer(offer) => "there's no offer {offer}"
       :not_yours(offer) => "that move on {offer} is someone else's to make"

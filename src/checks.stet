@@ -120,6 +120,7 @@ fn Market.topic_for(self, buyer: Person, named: [GarmentId]) -> Topic fails Refu
   prove every garment in named { @may_edit(seller, garment) }
   prove @seller_of(named) == seller
   if seller == buyer { fail :own_garments }
+  if @payment_due() == @book.now { fail :out_of_time }  // Sums of times stop at the last Moment.
   Topic { buyer, seller, garments }
 }
 

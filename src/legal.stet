@@ -47,9 +47,11 @@ spec fn Market.seller_of(self, garments: [GarmentId]) -> Person? {
   }
 }
 
-// These are different garments, which one other person has for sale.
+// These are different garments, which one other person has for sale, and the clock has room for a
+// deadline.
 spec fn Market.may_shop(self, buyer: Person, garments: [GarmentId]) -> Bool {
-  @seller_of(garments) is some(seller)
+  @book.now < @book.now + 1us
+    and @seller_of(garments) is some(seller)
     and seller != buyer
     and garments.all_distinct(garment => garment)
     and every garment in garments { @may_edit(seller, garment) }

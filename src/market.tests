@@ -240,6 +240,20 @@ test "a deal lapses once if payment falls due just as its offer would have expir
   expect market.advance(hour(24)) == [notice("a", :unpaid, hour(24))]
 }
 
+test "at the last moment that the clock can tell, nobody can bid or buy" {
+  var market = shop()
+  end = hour(0) + Duration.from_seconds(Int.max_value())
+  market.advance(end - 1us)
+  market.act("ann", offer("a", ["coat"], 70))
+  market.act("sam", accept("a"))
+  expect market.advance(end) == [notice("a", :unpaid, end)]
+  expect market.act(
+    "ann",
+    each(offer("b", ["coat"], 70), buy("b", ["coat"], 100)),
+  ) fails :out_of_time
+  expect market.moves("ann") == [] and market.moves_on_goods("bob", ["coat"]) == []
+}
+
 test "the clock doesn't go back" {
   var market = shop()
   expect market.advance(hour(0)) == []
