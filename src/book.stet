@@ -80,7 +80,11 @@ pub type Book {
       }
     }
   }
+  claim every garment, _ in @listings { @offers_on.has(garment) }
   claim @deadlines.is_valid()
+  claim every key: (Moment, OfferId) {
+    if @deadlines.has(key) { @offers.has(key.1) }
+  }
   claim every id, offer in @offers {
     if offer.deadline() is some(at) { @deadlines.has((at, id)) }
   }
@@ -317,6 +321,7 @@ pub fn Book.list(
 // Offers that are now above the asking price are voided, and the rest stand.
 pub fn Book.reprice(edit self, garment: GarmentId, price: Price, edit notices: List<Notice>) {
   require @is_for_sale(garment)
+  claim never panics
   claim @now == old @now
   claim sets_only(old @listings, @listings, garment, Listing { ..old @listings[garment], price })
   claim every id: OfferId {
@@ -350,7 +355,17 @@ pub fn Book.reprice(edit self, garment: GarmentId, price: Price, edit notices: L
     }
   }
 
+  spec index_before = @offers_on
   @offers_on[garment].retain(id => @offers[id].status is :live)
+
+  // This makes the proof that the index leaves nothing out much quicker.
+  prove every id, offer in @offers {
+    every other: GarmentId {
+      if offer.status is :live and is_indexed(index_before, other, id) {
+        is_indexed(@offers_on, other, id)
+      }
+    }
+  }
 }
 
 pub fn Book.revise(
@@ -387,7 +402,8 @@ pub fn Book.delist(edit self, garment: GarmentId, edit notices: List<Notice>) {
 // Makes an offer, and ends the one that it answers.
 pub fn Book.open(edit self, id: OfferId, terms: Terms, edit notices: List<Notice>) {
   require not @offers.has(id), terms.expires > @now
-  proved require @can_hold(terms)
+  proved require @can_hold(terms) and if terms.answers is some(answered) { @is_live(answered) }
+  claim never panics except [sorted.SortedMap.count_one_more]
   claim @now == old @now and identical(@listings, old @listings)
   claim adds_only(old @offers, @offers, id, terms)
 
@@ -411,6 +427,7 @@ pub fn Book.end(edit self, id: OfferId, status: Status, edit notices: List<Notic
 // Turns a live offer into a deal, which reserves its garments and voids every other offer on them.
 pub fn Book.accept(edit self, id: OfferId, due: Moment, edit notices: List<Notice>) {
   require @is_live(id), due > @now
+  claim never panics except [sorted.SortedMap.count_one_more]
   claim @now == old @now and strikes_only(old self, self, id, old @offers[id].terms, due)
 
   notices.push(Notice { at: @now, offer: id, status: :accepted(due) })
@@ -437,8 +454,9 @@ pub fn Book.accept(edit self, id: OfferId, due: Moment, edit notices: List<Notic
 // Makes an offer and accepts it at once, so nobody is told that it was live.
 pub fn Book.buy(edit self, id: OfferId, terms: Terms, due: Moment, edit notices: List<Notice>) {
   proved require @can_hold(terms) and terms.answers is none
+  proved require not @offers.has(id) and terms.expires > @now and due > @now
+  claim never panics except [sorted.SortedMap.count_one_more]
   claim @now == old @now and strikes_only(old self, self, id, terms, due)
-  claim not (old @offers).has(id)
 
   var unsent = List<Notice>()
   @open(id, terms, edit unsent)
@@ -513,6 +531,8 @@ fn Book.void_offers_on(
   edit notices: List<Notice>,
   spared: OfferId? = none,
 ) {
+  proved require @listings.has(garment)
+  claim never panics
   claim @now == old @now and identical(@listings, old @listings)
   claim voids_only(old @offers, @offers, garment, cause, spared)
 
@@ -538,6 +558,9 @@ fn Book.void_offers_on(
 }
 
 fn add_to_index(edit offers_on: Map<GarmentId, List<OfferId>>, garments: [GarmentId], id: OfferId) {
+  proved require every garment in garments { offers_on.has(garment) }
+  claim never panics
+  claim every garment: GarmentId { offers_on.has(garment) == (old offers_on).has(garment) }
   claim every garment: GarmentId {
     every other: OfferId {
       is_indexed(offers_on, garment, other)
@@ -563,6 +586,8 @@ fn set_availability(
   garments: [GarmentId],
   availability: Availability,
 ) {
+  proved require every garment in garments { listings.has(garment) }
+  claim never panics
   claim marks_only(old listings, listings, garments, availability)
 
   for garment in garments { listings[garment].availability = availability }
@@ -570,6 +595,8 @@ fn set_availability(
 
 // What these listed garments cost together, or none if that's more than a price can hold.
 pub fn asking_price(listings: Map<GarmentId, Listing>, garments: [GarmentId]) -> Price? {
+  proved require every garment in garments { listings.has(garment) }
+  claim never panics
   claim if result is some(asking) { asking.units == asking_cents(listings, garments) }
   claim if result is none {
     garments.is_empty() or asking_cents(listings, garments) > Int.max_value()
@@ -586,6 +613,7 @@ pub fn asking_price(listings: Map<GarmentId, Listing>, garments: [GarmentId]) ->
 }
 
 fn is_above_asking(listings: Map<GarmentId, Listing>, terms: Terms) -> Bool {
+  proved require every garment in terms.topic.garments { listings.has(garment) }
   claim if not terms.topic.garments.is_empty() { result == is_too_high(listings, terms) }
 
   asking_price(listings, terms.topic.garments) is some(asking) and terms.price > asking

@@ -38,7 +38,7 @@ fn Market.terms_of_bid(self, buyer: Person, bid: Bid) -> Terms fails Refusal {
   }
 
   claim if succeeds { result.expires == @book.now + lifetime_of(@policy, result) }
-  claim if succeeds { @is_only_offer(result) }
+  claim if succeeds { @is_only_offer(result) and @is_ready(bid.id, result) }
 
   if @book.offers.has(bid.id) { fail :offer_id_taken(bid.id) }
   topic = @topic_for(buyer, bid.garments)
@@ -54,7 +54,7 @@ fn Market.terms_of_counter(self, person: Person, counter: Counter) -> Terms fail
   }
 
   claim if succeeds { result.expires == @book.now + lifetime_of(@policy, result) }
-  claim if succeeds { @is_only_offer(result) }
+  claim if succeeds { @is_only_offer(result) and @is_ready(counter.id, result) }
 
   if @book.offers.has(counter.id) { fail :offer_id_taken(counter.id) }
   @check_may_answer(person, counter.offer)
@@ -124,7 +124,13 @@ fn Market.topic_for(self, buyer: Person, named: [GarmentId]) -> Topic fails Refu
   Topic { buyer, seller, garments }
 }
 
+spec fn Market.has_listings(self, topic: Topic) -> Bool {
+  every garment in topic.garments { @book.listings.has(garment) }
+}
+
 fn Market.asking_price(self, topic: Topic) -> Price fails Refusal {
+  proved require @has_listings(topic)
+
   book.asking_price(@book.listings, topic.garments) else fail :total_too_large
 }
 
@@ -151,7 +157,7 @@ proof fn index_finds_haggling(market: Market, topic: Topic, named: [GarmentId]) 
 // The prices that a buyer may open with. While an offer is live they have to answer or withdraw it,
 // or they could bid again and still hold the seller to a counteroffer.
 fn Market.opening_range(self, topic: Topic) -> PriceRange fails Refusal {
-  proved require topic.is_tidy()
+  proved require topic.is_tidy() and @has_listings(topic)
   spec asking_cents = book.asking_cents(@book.listings, topic.garments)
   claim if succeeds { result.low <= result.high }
   claim every price: Price {
@@ -167,7 +173,8 @@ fn Market.opening_range(self, topic: Topic) -> PriceRange fails Refusal {
 
 // A seller counters with a higher price, and a buyer with a lower one.
 fn Market.counter_range(self, answered: Terms) -> PriceRange fails Refusal {
-  proved require answered.topic.is_tidy() and not book.is_too_high(@book.listings, answered)
+  proved require answered.topic.is_tidy() and @has_listings(answered.topic)
+  proved require not book.is_too_high(@book.listings, answered)
   claim if succeeds { result.low <= result.high }
   claim every price: Price {
     (succeeds and result.low <= price <= result.high) == @may_counter(answered, price)
@@ -201,6 +208,8 @@ fn range_of(low: Price, high: Money) -> PriceRange fails Refusal {
 
 fn Market.check_price(self, topic: Topic, price: Price, range: PriceRange, side: Side)
     fails Refusal {
+  proved require @has_listings(topic)
+
   if range.has(price) { return }
   is_only_a_lowball = side is :buyer and @policy.floor(@asking_price(topic)) <= price < range.low
   fail if is_only_a_lowball { :too_many_lowballs(range) } else { :out_of_range(range) }

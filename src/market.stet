@@ -2,6 +2,7 @@
 // the rules don't allow.
 part checks, moves, legal, laws
 
+import sorted
 import ./actions { Action, Bid, Counter, Refusal, Reply }
 import ./book { Book }
 import ./dealings { Dealings }
@@ -69,6 +70,7 @@ pub fn Market.new(policy: Policy, now: Moment) -> Market {
 // Moves the clock on, and returns the offers and deals that ran out, earliest first. Call this
 // before each action or question, since the market has no other way to tell the time.
 pub fn Market.advance(edit self, to: Moment) -> ignorable List<Notice> fails TimeWentBack {
+  claim never panics
   claim fails == (to < old @book.now)
   claim if fails { identical(self, old self) }
   claim if succeeds { @book.now == to and book.has_run_down(old @book, @book) }
@@ -87,6 +89,9 @@ pub fn Market.advance(edit self, to: Moment) -> ignorable List<Notice> fails Tim
 pub fn Market.act(edit self, person: Person, action: Action) -> ignorable List<Notice>
     fails Refusal {
   spec before = old @book
+
+  // The exception is for a map of 2^48 deadlines, which memory couldn't hold.
+  claim never panics except [sorted.SortedMap.count_one_more]
   claim succeeds == (old self).is_legal(person, action) by { cases action }
   claim @book.now == before.now
   claim if fails { identical(self, old self) }
@@ -398,9 +403,20 @@ spec fn Market.is_only_offer(self, terms: Terms) -> Bool {
   }
 }
 
+// What opening an offer would otherwise panic for.
+spec fn Market.is_ready(self, id: OfferId, terms: Terms) -> Bool {
+  asking = book.asking_cents(@book.listings, terms.topic.garments)
+  not @book.offers.has(id)
+    and terms.expires > @book.now
+    and (if terms.answers is some(answered) { @book.is_live(answered) })
+    and @may_name(terms.topic.buyer, terms.topic.seller, terms.side, asking, terms.price)
+}
+
 fn Market.open(edit self, id: OfferId, terms: Terms, edit notices: List<Notice>) {
   proved require @book.can_hold(terms) and @is_only_offer(terms)
   proved require terms.expires == @book.now + lifetime_of(@policy, terms)
+  proved require @is_ready(id, terms)
+  claim never panics except [sorted.SortedMap.count_one_more]
   claim @book.now == old @book.now and identical(@book.listings, old @book.listings)
   claim book.adds_only(old @book.offers, @book.offers, id, terms)
   claim counts_just_lowballs(old @lowballs, @lowballs, old @book, terms)
@@ -413,6 +429,10 @@ fn Market.open(edit self, id: OfferId, terms: Terms, edit notices: List<Notice>)
 }
 
 fn Market.is_lowball(self, terms: Terms) -> Bool {
+  proved require @book.can_hold(terms)
+  proved require book.asking_cents(@book.listings, terms.topic.garments) <= Int.max_value()
+  claim never panics
+
   asking = book.asking_price(@book.listings, terms.topic.garments)
     else panic("an offer is only made on goods that have an asking price")
   terms.side is :buyer and terms.price < @policy.lowballs.threshold(asking)

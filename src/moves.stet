@@ -17,6 +17,7 @@ pub fn Market.people(self) -> List<Person> { @dealings.by_person.keys() }
 // A person's moves on their own listings, and on all the goods that they've haggled over. Anyone
 // may also list a garment, or start on other goods, for which there's `moves_on_goods`.
 pub fn Market.moves(self, person: Person) -> List<Move> {
+  claim never panics
   claim every move in result { @is_legal_move(person, move) }
   claim every action: Action {
     if @is_legal(person, action) and @is_under_way(person, action) { shows(result, action) }
@@ -57,6 +58,7 @@ pub fn Market.moves(self, person: Person) -> List<Move> {
 
 // The ways that a person may answer, withdraw or pay for one offer.
 pub fn Market.moves_on_offer(self, person: Person, id: OfferId) -> List<Move> {
+  claim never panics
   claim every move in result { @is_legal_move(person, move) }
   claim every action: Action {
     if offer_in(action) == id and @is_legal(person, action) { shows(result, action) }
@@ -79,6 +81,7 @@ pub fn Market.moves_on_offer(self, person: Person, id: OfferId) -> List<Move> {
 
 // The ways that a person may bid on or buy a garment, or any bundle.
 pub fn Market.moves_on_goods(self, person: Person, garments: [GarmentId]) -> List<Move> {
+  claim never panics
   claim every move in result { @is_legal_move(person, move) }
   claim every action: Action {
     if is_on_goods(action, garments) and @is_legal(person, action) { shows(result, action) }
