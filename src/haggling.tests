@@ -2,6 +2,7 @@
 // and times are whole hours, so that they often land exactly on a limit.
 import random { Rng }
 import ./actions { Action }
+import ./board { board_lines }
 import ./helpers {
   accept, buy, counter, decline, delist, hour, list, offer, pay, reprice, revise, withdraw,
 }
@@ -86,8 +87,10 @@ fn haggle(seed: Int, steps: Int, check: fn(Market, Model, Map<OfferId, Status>))
   var market = Market.new(policy, hour(0)), model = Model { policy, now: hour(0) }
   var reported = Map<OfferId, Status>()
   for step in 0..steps {
-    if rng.below(12) == 0 { model.now += (1 + rng.below(2)) * 1h }
+    if rng.below(12) == 0 { model.now += pick(edit rng, [1, 1, 2, 2, 4]) * 1h }
     var notices = market.advance(model.now)
+    expect notices.map(notice => (notice.at, notice.offer)).is_sorted()
+    for notice in notices { expect model.deadline(notice.offer) == notice.at }
     action = if step < 3 {
       list(GarmentId("g{step}"), cents(max_cents))
     } else {
@@ -96,7 +99,9 @@ fn haggle(seed: Int, steps: Int, check: fn(Market, Model, Map<OfferId, Status>))
 
     person = if step < 3 { people[0] } else { random_person(edit rng, model, action) }
     if model.allows(person, action) {
-      notices.append(market.act(person, action))
+      caused = market.act(person, action)
+      expect caused.all(notice => notice.at == model.now)
+      notices.append(caused)
       model.apply(person, action)
     } else {
       expect market.act(person, action) fails _
@@ -135,6 +140,24 @@ fn expect_same_state(market: Market, model: Model, reported: Map<OfferId, Status
 
 test "the market and its notices agree with the model" (seed: Int) {
   haggle(seed, 300, expect_same_state)
+}
+
+// What comes before the first space of each line in one of the board's sections.
+fn section_names(board: [Text], title: Str) -> List<Text> {
+  start = board.find_where(line => line == title) else return []
+  rest = board[start + 1..]
+  lines = rest[..rest.find_where(line => line.is_empty()) else rest.size]
+  lines.map(line => Text(line.trim().cut(' ').0))
+}
+
+test "the board has just the model's live offers and deals" (seed: Int) {
+  haggle(seed, 150, (market, model, _) => {
+    board = board_lines(market)
+    live = model.offers.filter(made => model.is_open(made))
+    deals = model.offers.filter(made => model.is_owed(made) or made.fate is :paid)
+    expect section_names(board, "Live offers") == live.map(made => "{made.id}:")
+    expect section_names(board, "Deals") == deals.map(made => "{made.id}:")
+  })
 }
 
 fn covers(move: Move, action: Action) -> Bool {

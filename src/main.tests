@@ -52,6 +52,74 @@ test "one person's moves, now or at another time" with scenarios {
   })
 }
 
+test "a sale, a delisting and offers that come to nothing" with scenarios {
+  events = [
+    `"by":"sam","type":"list","garment":"coat","price":100,"size":"M","condition":"good"`,
+    `"by":"sam","type":"list","garment":"hat","price":5,"size":"M","condition":"good"`,
+    `"by":"sam","type":"list","garment":"tie","price":9,"size":"M","condition":"good"`,
+    `"by":"ann","type":"offer","id":"a","garments":["hat"],"price":5`,
+    `"by":"sam","type":"decline","offer":"a"`,
+    `"by":"ann","type":"offer","id":"b","garments":["coat"],"price":80`,
+    `"by":"ann","type":"withdraw","offer":"b"`,
+    `"by":"sam","type":"revise","garment":"coat","size":"L"`,
+    `"by":"sam","type":"delist","garment":"tie"`,
+    `"by":"bob","type":"buy","id":"c","garments":["coat"],"price":100`,
+    `"by":"bob","type":"pay","offer":"c"`,
+  ].map(fields => "\{\"at\":\"2027-01-04T09:00:00Z\",{fields}}")
+  with_tool(() => {
+    lines = events.map(event => event[..])
+    expect on_input("history", lines).stdout.replace("2027-01-04T09:00:00Z ", "") == """
+      sam lists coat (M, good) for 100.00
+      sam lists hat (M, good) for 5.00
+      sam lists tie (M, good) for 9.00
+      ann offers 5.00 for hat
+        a (5.00 for hat): live until 2027-01-05T09:00:00Z
+      sam declines a
+        a (5.00 for hat): declined
+      ann offers 80.00 for coat
+        b (80.00 for coat): live until 2027-01-05T09:00:00Z
+      ann withdraws b
+        b (80.00 for coat): withdrawn
+      sam revises coat, size: L
+      sam delists tie
+      bob buys coat for 100.00
+        c (100.00 for coat): accepted, to be paid before 2027-01-06T09:00:00Z
+      bob pays for c
+        c (100.00 for coat): paid
+
+      """
+    expect on_input("board", lines).stdout == """
+      As of 2027-01-04T09:00:00Z
+
+      Listings
+        coat (L, good) from sam: sold in c
+        hat (M, good) from sam: for sale at 5.00
+        tie (M, good) from sam: delisted
+
+      Deals
+        c: bob buys coat from sam for 100.00, paid
+
+      sam may
+        reprice, revise or delist hat
+
+      ann may
+        offer 5.00 for hat
+        buy hat for 5.00
+
+      """
+  })
+}
+
+test "times are shown in UTC, and stop at the end of the year 9999" with scenarios {
+  bid = `{"at":"9999-12-31T12:00:00+02:00","by":"ann","type":"offer","id":"a","garments":["coat"],"price":80}`
+  with_tool(() => {
+    expect on_input("history", [listing, bid]).stdout.lines()[1..] == [
+      "9999-12-31T10:00:00Z ann offers 80.00 for coat",
+      "  a (80.00 for coat): live until 9999-12-31T23:59:59.999999999Z",
+    ]
+  })
+}
+
 test "a name can't start a line of its own" with scenarios {
   with_tool(() => {
     expect on_input("history", [listing.replace("sam", `sam\n\u001b`)]).stdout
@@ -87,5 +155,12 @@ test "a file that's missing exits with 2" with scenarios {
   with_tool(() => {
     expect run_command("history --policy policy --events x")
       == CommandResult { exit_code: 2, stderr: "haggle: \"x\": no such file or folder\n" }
+  })
+}
+
+test "a wrong option exits with 2" with scenarios {
+  with_tool(() => {
+    result = on_demo("history --at noon")
+    expect result.exit_code == 2 and result.stdout == "" and result.stderr.contains("--at")
   })
 }

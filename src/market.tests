@@ -225,6 +225,19 @@ test "a deal that isn't paid for in time reopens its listings, but not the offer
   expect availability(market, "scarf") == :reserved("x")
 }
 
+test "deadlines pass earliest first, and those with the same time in the order of their ids" {
+  var market = shop()
+  market.act("ann", offer("c", ["coat"], 70))
+  market.act("bob", offer("b", ["coat"], 70))
+  market.advance(hour(1))
+  market.act("cat", offer("a", ["coat"], 70))
+  expect market.advance(hour(99)) == [
+    notice("b", :expired, hour(24)),
+    notice("c", :expired, hour(24)),
+    notice("a", :expired, hour(25)),
+  ]
+}
+
 test "a deal that's paid for never lapses" {
   var market = busy_shop()
   market.act("sam", accept("both"))

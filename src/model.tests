@@ -40,6 +40,17 @@ pub fn Model.is_owed(self, offer: Proposal) -> Bool {
   offer.fate is :agreed(when) and @now - when < @policy.payment_window
 }
 
+// When an offer that nobody answers, or a deal that nobody pays for, runs out.
+pub fn Model.deadline(self, id: OfferId) -> Moment? {
+  offer = @offer(id)
+  match offer.fate {
+    :unanswered if offer.from == offer.buyer => offer.made + @policy.buyer_offer_lifetime
+    :unanswered => offer.made + @policy.seller_offer_lifetime
+    :agreed(when) => when + @policy.payment_window
+    :ended | :paid => none
+  }
+}
+
 pub fn Model.is_on_sale(self, garment: GarmentId) -> Bool {
   @items.any(item => item.id == garment and item.is_listed)
     and not @offers.any(
