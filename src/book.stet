@@ -483,8 +483,6 @@ pub fn Book.advance(edit self, to: Moment, edit notices: List<Notice>) {
   claim every id: OfferId { @offers.has(id) == (old @offers).has(id) }
 
   while @deadlines.first() is some(next) and next.key.0 <= to {
-    invariant only_reopens(old @listings, @listings)
-    invariant every id: OfferId { @offers.has(id) == (old @offers).has(id) }
     invariant every id, was in old @offers {
       @offers.get(id) is some(offer) and (offer == was or has_lapsed(was, offer, @listings, to))
     }

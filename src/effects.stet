@@ -10,6 +10,11 @@ spec fn is_listed_as_asked(action: Action, garment: GarmentId, listing: Listing)
     and listing.availability is :for_sale
 }
 
+spec fn is_unedited(was: Listing, listing: Listing) -> Bool {
+  listing.has_terms_of(was)
+    and (listing.availability is :delisted) == (was.availability is :delisted)
+}
+
 spec fn is_edited_as_asked(
   action: Action,
   garment: GarmentId,

@@ -43,8 +43,6 @@ proof fn order_changes_nothing(
   claim market.sees_same_goods(buyer, garments, named)
 
   permutation_distinct(garments, named, garment => garment)
-  permutation_has_same_items(garments, named)
-  book.order_keeps_asking_price(market.book.listings, garments, named)
 }
 
 spec fn Market.is_on_topic(self, action: Action, topic: Topic) -> Bool {

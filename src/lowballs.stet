@@ -70,15 +70,4 @@ proof fn newest_are_recent(times: [Moment], now: Moment, window: Duration, wante
     (times.count(time => now - time < window) >= wanted)
       == (now - times[times.size - wanted] < window)
   }
-
-  if 0 < wanted <= times.size {
-    at = times.size - wanted
-    prove every index in 0..=at { times[index] <= times[at] }
-    prove every index in at..times.size { times[at] <= times[index] }
-    if now - times[at] < window {
-      prove times[at..].count(time => now - time < window) == wanted
-    } else {
-      prove times[..at + 1].count(time => now - time < window) == 0
-    }
-  }
 }

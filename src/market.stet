@@ -101,13 +101,17 @@ pub fn Market.act(edit self, person: Person, action: Action) -> ignorable List<N
 
   // Only its seller sets a listing's price, size or condition, and to just what they named.
   claim every garment, listing in @book.listings {
-    if before.listings.get(garment) is some(was) {
-      if not listing.has_terms_of(was) or (listing.availability is :delisted and listing != was) {
-        person == was.seller and is_edited_as_asked(action, garment, was, listing)
-      }
-    } else {
+    if not before.listings.has(garment) {
       person == listing.seller and is_listed_as_asked(action, garment, listing)
     }
+  } by {
+    cases action
+  }
+
+  claim every garment, was in before.listings {
+    @book.listings.get(garment) is some(listing)
+      and (is_unedited(was, listing)
+        or (person == was.seller and is_edited_as_asked(action, garment, was, listing)))
   } by {
     cases action
   }
