@@ -138,6 +138,14 @@ test "a bad event stops the replay with its line number" with scenarios {
   })
 }
 
+test "a misspelled field is reported on its own line" with scenarios {
+  with_tool(() => {
+    stderr = "haggle: line 3: sise isn't allowed here. Did you mean size?\n"
+    expect on_input("board", [listing, "", listing.replace("size", "sise")])
+      == CommandResult { exit_code: 1, stderr }
+  })
+}
+
 test "a bad policy is refused" with scenarios {
   (good, bad, field) = each(
     ("86400", "0", "buyer_offer_seconds"),
