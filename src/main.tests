@@ -146,6 +146,25 @@ test "a misspelled field is reported on its own line" with scenarios {
   })
 }
 
+test "an error names the line of the damaged event, and no other" (
+  event: u8,
+  position: u8,
+  new_byte: u8,
+) with scenarios {
+  if new_byte == '\n' { return }  // That would make two lines of it.
+  var lines = demo_events.utf8_lossy().lines().map(line => copy line.bytes)
+  lines.truncate(1 + Int(event) % lines.size)
+  edit damaged = lines[lines.size - 1]
+  damaged[Int(position) % damaged.size] = new_byte
+  with_tool(() => {
+    result = run_command("board --policy policy --events -", input: lines.join(['\n']))
+    if result.exit_code != 0 {
+      expect result.exit_code == 1 and result.stderr.starts_with("haggle: line {lines.size}: ")
+      expect result.stderr.count("line ") == 1
+    }
+  })
+}
+
 test "a bad policy is refused" with scenarios {
   (good, bad, field) = each(
     ("86400", "0", "buyer_offer_seconds"),
