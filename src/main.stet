@@ -47,7 +47,12 @@ fn play_log(edit replay: Replay, events: cli.FileOrDash, on_step: fn(Replay, Ste
   var line_number = 0
   io.reader_or_stdin(events.path()).each_line(line => {
     line_number += 1
-    played = replay.play(line) catch e { fail BadInput { message: "line {line_number}: {e}" } }
+    played = replay.play(line) catch e {
+      // The JSON reader is given one line at a time, so any line that it names is its first.
+      reason = "{e}"
+      fail BadInput { message: "line {line_number}: {reason.trim_prefix("line 1: ")}" }
+    }
+
     if played is some(step) { on_step(replay, step) }
   })
 }
