@@ -1,5 +1,6 @@
 #!/bin/sh
-# Adds the library to a new project, as a user would, and runs a program there that calls it.
+# Adds the library to a new project, as a user would, and runs two programs there. One makes
+# every call in README.md and takes every kind of action, and the other is the demo.
 set -eu
 library=$(cd "$(dirname "$0")/.." && pwd)
 folder=$(mktemp -d)
@@ -10,7 +11,9 @@ stet new . tool empty > /dev/null
 stet add "$library" shop/haggle
 
 cat > src/main.stet <<'END'
-import shop/haggle { LowballLimit, Market, Policy }
+import shop/haggle {
+  Bid, Counter, LowballLimit, Market, NewListing, NewPrice, Policy, Removal, Replay, Reply, Revision,
+}
 
 fn main() {
   policy = Policy {
@@ -22,12 +25,59 @@ fn main() {
     lowballs: LowballLimit { below_percent: 70, max_bids: 2, window: 168h },
   }
 
-  market = Market.new(policy, Moment.epoch())
-  Console.print("{market.book.listings.size} listings")
+  var market = Market.new(policy, Moment.epoch())
+  for garment in [haggle.GarmentId("coat"), haggle.GarmentId("hat")] {
+    market.act("sam", :list(NewListing { garment, price: 120, size: "M", condition: "good" }))
+  }
+
+  market.act("sam", :reprice(NewPrice { garment: "coat", price: 100 }))
+  market.act("sam", :revise(Revision { garment: "coat", size: "L" }))
+  market.act("sam", :delist(Removal { garment: "hat" }))
+  market.act("ann", :offer(Bid { id: "a", garments: ["coat"], price: 70 }))
+  market.act("sam", :counter(Counter { id: "b", offer: "a", price: 90 }))
+  for move in market.moves("sam") { Console.print("sam may {move}") }
+  for move in market.moves_on_offer("ann", "b") { Console.print("ann may {move}") }
+  for move in market.moves_on_goods("bob", ["coat"]) { Console.print("bob may {move}") }
+  _ = market.act("sam", :decline(Reply { offer: "b" })) catch refusal { Console.print("{refusal}") }
+  _ = market.act("ann", :withdraw(Reply { offer: "a" })) catch refusal { Console.print("{refusal}") }
+  market.act("ann", :accept(Reply { offer: "b" }))
+  for notice in market.advance(Moment.epoch() + 48h) { Console.print("{notice.status}") }
+  market.act("bob", :buy(Bid { id: "c", garments: ["coat"], price: 100 }))
+  market.act("bob", :pay(Reply { offer: "c" }))
+  for id, offer in market.book.offers { Console.print("{id}: {offer.terms.price}, {offer.status}") }
+  if market.book.listings["coat"].availability is :sold(id) { Console.print("sold in {id}") }
+
+  var replay = Replay.new(policy)
+  step = replay.play(`{"at":"2027-01-04T09:00:00Z","by":"sam","type":"pay","offer":"z"}`)
+  if step?.outcome is some(:refused(refusal)) { Console.print("{refusal}") }
 }
 END
 
 stet run src/main.stet > out
 diff - out <<'END'
-0 listings
+sam may reprice, revise or delist coat
+sam may withdraw b
+ann may accept b
+ann may counter b with 50.00 to 89.99
+ann may decline b
+bob may offer 50.00 to 100.00 for coat
+bob may buy coat for 100.00
+that move on b is someone else's to make
+a is no longer live (countered by b)
+not paid in time
+a: 70.00, countered by b
+b: 90.00, not paid in time
+c: 100.00, paid
+sold in c
+there's no offer z
+END
+
+sed 's|^import haggle|import shop/haggle|' "$library/demo/library/main.stet" > src/main.stet
+stet run src/main.stet > out
+diff - out <<'END'
+ann may accept s1
+ann may counter s1 with 50.00 to 89.99
+ann may decline s1
+ann may buy coat for 100.00
+s1: expired
 END
