@@ -1,6 +1,6 @@
 // Words the state of a market for people to read.
 import ./market { Market, Move }
-import ./terms { GarmentId, Listing, OfferId, PriceRange, Terms, goods_text, time_text }
+import ./terms { GarmentId, Listing, OfferId, Terms, goods_text, time_text }
 
 // The listings, the prices that are still binding, and everyone's moves.
 pub fn board_lines(market: Market) -> List<Text> {
@@ -22,14 +22,14 @@ pub fn board_lines(market: Market) -> List<Text> {
   add_section(edit lines, "Live offers", live)
   add_section(edit lines, "Deals", deals)
   for person in market.people() {
-    add_section(edit lines, "{person} may", market.moves(person).map(move_text))
+    add_section(edit lines, "{person} may", market.moves(person).map(move => move.text()))
   }
 
   lines
 }
 
 pub fn move_lines(moves: [Move]) -> List<Text> {
-  if moves.is_empty() { ["no moves"] } else { moves.map(move_text) }
+  if moves.is_empty() { ["no moves"] } else { moves.map(move => move.text()) }
 }
 
 // A section with nothing in it is left out.
@@ -62,21 +62,4 @@ fn offer_text(id: OfferId, terms: Terms) -> Text {
 fn deal_text(id: OfferId, terms: Terms) -> Text {
   topic = terms.topic
   "{id}: {topic.buyer} buys {goods_text(topic.garments)} from {topic.seller} for {terms.price}"
-}
-
-fn move_text(move: Move) -> Text {
-  match move {
-    :edit_listing(garment) => "reprice, revise or delist {garment}"
-    :offer(garments, range) => "offer {range_text(range)} for {goods_text(garments)}"
-    :buy(garments, price) => "buy {goods_text(garments)} for {price}"
-    :accept(id) => "accept {id}"
-    :counter(id, range) => "counter {id} with {range_text(range)}"
-    :decline(id) => "decline {id}"
-    :withdraw(id) => "withdraw {id}"
-    :pay(id) => "pay for {id}"
-  }
-}
-
-fn range_text(range: PriceRange) -> Text {
-  if range.low == range.high { "{range.low}" } else { "{range.low} to {range.high}" }
 }

@@ -1,5 +1,4 @@
-// The library's front door. A Market takes each person's actions in turn, and refuses those that
-// the rules don't allow.
+// A Market takes each person's actions in turn, and refuses those that the rules don't allow.
 part checks, moves, legal, effects, laws
 
 import sorted
@@ -10,7 +9,7 @@ import ./lowballs { Lowballs }
 import ./policy { Policy }
 import ./terms {
   Description, GarmentId, Listing, Money, Notice, Offer, OfferId, Person, Price, PriceRange, Side,
-  Terms, Topic, time_text,
+  Terms, Topic, goods_text, time_text,
 }
 
 pub type Market {

@@ -11,6 +11,25 @@ pub type Move =
   | withdraw(OfferId)
   | pay(OfferId)
 
+pub Move is Shown {
+  fn text(self) -> Text {
+    match self {
+      :edit_listing(garment) => "reprice, revise or delist {garment}"
+      :offer(garments, range) => "offer {range_text(range)} for {goods_text(garments)}"
+      :buy(garments, price) => "buy {goods_text(garments)} for {price}"
+      :accept(id) => "accept {id}"
+      :counter(id, range) => "counter {id} with {range_text(range)}"
+      :decline(id) => "decline {id}"
+      :withdraw(id) => "withdraw {id}"
+      :pay(id) => "pay for {id}"
+    }
+  }
+}
+
+fn range_text(range: PriceRange) -> Text {
+  if range.low == range.high { "{range.low}" } else { "{range.low} to {range.high}" }
+}
+
 // Everyone who has listed a garment or made an offer, in the order that they first did.
 pub fn Market.people(self) -> List<Person> { @dealings.by_person.keys() }
 

@@ -1,7 +1,5 @@
 // Uses the library directly: Ann bids on Sam's coat, and Sam counters.
-import /src/actions { Bid, Counter, NewListing }
-import /src/market { Market }
-import /src/policy { LowballLimit, Policy }
+import haggle { Bid, Counter, LowballLimit, Market, NewListing, Policy }
 
 fn main() {
   policy = Policy {
