@@ -2,6 +2,9 @@
 # Replays a large log through each command. It has the shapes that would be slow without the indexes:
 # one garment with a crowd of bidders, one seller with many garments, and one huge bundle.
 set -eu
+folder=$(mktemp -d)
+trap 'rm -rf "$folder"' EXIT
+cd "$folder"
 count=${COUNT:-50000}
 
 cat > policy.json <<'END'

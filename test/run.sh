@@ -1,6 +1,9 @@
 #!/bin/sh
 # Tries the built program, $PROGRAM, on a pipe and on a file that's missing.
 set -eu
+folder=$(mktemp -d)
+trap 'rm -rf "$folder"' EXIT
+cd "$folder"
 
 cat > policy.json <<'END'
 {"buyer_offer_seconds": 60, "seller_offer_seconds": 60, "payment_seconds": 60, "floor_price": 1,

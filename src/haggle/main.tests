@@ -1,10 +1,10 @@
 // These tests run the real main on a simulated machine.
 import server/scenarios { CommandResult, run_command }
 
-const demo_policy: [u8] = embed "../demo/policy.json"
-const demo_events: [u8] = embed "../demo/events.jsonl"
-const demo_history: [u8] = embed "../demo/history.txt"
-const demo_board: [u8] = embed "../demo/board.txt"
+const demo_policy: [u8] = embed "../../demo/policy.json"
+const demo_events: [u8] = embed "../../demo/events.jsonl"
+const demo_history: [u8] = embed "../../demo/history.txt"
+const demo_board: [u8] = embed "../../demo/board.txt"
 
 const listing = `{"at":"2027-01-04T09:00:00Z","by":"sam","type":"list","garment":"coat","price":100,"size":"M","condition":"good"}`
 

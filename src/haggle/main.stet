@@ -5,11 +5,11 @@ import json
 import printf
 import system
 import time
-import ./board
-import ./history
-import ./policy { Policy }
-import ./replay { Replay, Step }
-import ./terms { GarmentId, Person }
+import ../board
+import ../history
+import ../policy { Policy }
+import ../replay { Replay, Step }
+import ../terms { GarmentId, Person }
 
 // Replays haggling over secondhand clothes.
 data Options {
