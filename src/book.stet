@@ -293,7 +293,7 @@ pub spec fn Book.is_deal(self, id: OfferId) -> Bool {
   @offers.get(id) is some(offer) and offer.status.is_deal()
 }
 
-pub fn Book.new(now: Moment) -> Book { Book { now } }
+internal fn Book.new(now: Moment) -> Book { Book { now } }
 
 pub fn Book.is_for_sale(self, garment: GarmentId) -> Bool {
   @listings.get(garment) is some(listing) and listing.availability is :for_sale
@@ -303,7 +303,7 @@ pub fn Book.is_live(self, id: OfferId) -> Bool {
   @offers.get(id) is some(offer) and offer.status is :live
 }
 
-pub fn Book.list(
+internal fn Book.list(
   edit self,
   garment: GarmentId,
   seller: Person,
@@ -319,7 +319,7 @@ pub fn Book.list(
 }
 
 // Offers that are now above the asking price are voided, and the rest stand.
-pub fn Book.reprice(edit self, garment: GarmentId, price: Price, edit notices: List<Notice>) {
+internal fn Book.reprice(edit self, garment: GarmentId, price: Price, edit notices: List<Notice>) {
   require @is_for_sale(garment)
   claim never panics
   claim @now == old @now
@@ -368,7 +368,7 @@ pub fn Book.reprice(edit self, garment: GarmentId, price: Price, edit notices: L
   }
 }
 
-pub fn Book.revise(
+internal fn Book.revise(
   edit self,
   garment: GarmentId,
   description: Description,
@@ -389,7 +389,7 @@ pub fn Book.revise(
   @listings[garment].description = description
 }
 
-pub fn Book.delist(edit self, garment: GarmentId, edit notices: List<Notice>) {
+internal fn Book.delist(edit self, garment: GarmentId, edit notices: List<Notice>) {
   require @is_for_sale(garment)
   spec was = old @listings[garment]
   claim @now == old @now and voids_only(old @offers, @offers, garment, :delisted, none)
@@ -400,7 +400,7 @@ pub fn Book.delist(edit self, garment: GarmentId, edit notices: List<Notice>) {
 }
 
 // Makes an offer, and ends the one that it answers.
-pub fn Book.open(edit self, id: OfferId, terms: Terms, edit notices: List<Notice>) {
+internal fn Book.open(edit self, id: OfferId, terms: Terms, edit notices: List<Notice>) {
   require not @offers.has(id), terms.expires > @now
   proved require @can_hold(terms) and if terms.answers is some(answered) { @is_live(answered) }
   claim never panics except [sorted.SortedMap.count_one_more]
@@ -415,7 +415,7 @@ pub fn Book.open(edit self, id: OfferId, terms: Terms, edit notices: List<Notice
 }
 
 // Ends a live offer without a deal.
-pub fn Book.end(edit self, id: OfferId, status: Status, edit notices: List<Notice>) {
+internal fn Book.end(edit self, id: OfferId, status: Status, edit notices: List<Notice>) {
   require @is_live(id), status is :countered(_) | :declined | :withdrawn | :voided(_, _)
   claim @now == old @now and identical(@listings, old @listings)
   claim sets_only(old @offers, @offers, id, Offer { ..old @offers[id], status })
@@ -425,7 +425,7 @@ pub fn Book.end(edit self, id: OfferId, status: Status, edit notices: List<Notic
 }
 
 // Turns a live offer into a deal, which reserves its garments and voids every other offer on them.
-pub fn Book.accept(edit self, id: OfferId, due: Moment, edit notices: List<Notice>) {
+internal fn Book.accept(edit self, id: OfferId, due: Moment, edit notices: List<Notice>) {
   require @is_live(id), due > @now
   claim never panics except [sorted.SortedMap.count_one_more]
   claim @now == old @now and strikes_only(old self, self, id, old @offers[id].terms, due)
@@ -452,7 +452,13 @@ pub fn Book.accept(edit self, id: OfferId, due: Moment, edit notices: List<Notic
 }
 
 // Makes an offer and accepts it at once, so nobody is told that it was live.
-pub fn Book.buy(edit self, id: OfferId, terms: Terms, due: Moment, edit notices: List<Notice>) {
+internal fn Book.buy(
+  edit self,
+  id: OfferId,
+  terms: Terms,
+  due: Moment,
+  edit notices: List<Notice>,
+) {
   proved require @can_hold(terms) and terms.answers is none
   proved require not @offers.has(id) and terms.expires > @now and due > @now
   claim never panics except [sorted.SortedMap.count_one_more]
@@ -463,7 +469,7 @@ pub fn Book.buy(edit self, id: OfferId, terms: Terms, due: Moment, edit notices:
   @accept(id, due, edit notices)
 }
 
-pub fn Book.pay(edit self, id: OfferId, edit notices: List<Notice>) {
+internal fn Book.pay(edit self, id: OfferId, edit notices: List<Notice>) {
   require @offers.get(id) is some(deal) and deal.status is :accepted(_)
   spec was = old @offers[id]
   claim @now == old @now and sets_only(old @offers, @offers, id, Offer { ..was, status: :paid })
@@ -476,7 +482,7 @@ pub fn Book.pay(edit self, id: OfferId, edit notices: List<Notice>) {
 
 // Moves the clock on. Each offer that runs out on the way expires, and each deal that does so puts
 // its garments back on sale.
-pub fn Book.advance(edit self, to: Moment, edit notices: List<Notice>) {
+internal fn Book.advance(edit self, to: Moment, edit notices: List<Notice>) {
   require to >= @now
   claim @now == to and has_run_down(old self, self)
   claim only_reopens(old @listings, @listings)

@@ -81,3 +81,17 @@ ann may decline s1
 ann may buy coat for 100.00
 s1: expired
 END
+
+# A Book's own steps skip the market's rules, and panic if they're misused, so a user can only read it.
+cat > src/main.stet <<'END'
+import shop/haggle { Book, Notice }
+
+fn pay_twice(edit book: Book, edit notices: List<Notice>) {
+  for _ in 0..2 { book.pay("a", edit notices) }
+}
+
+fn main() {}
+END
+
+if stet check > out 2>&1; then echo "a user can change a Book"; exit 1; fi
+grep -q 'not-public: .*pay' out
