@@ -7,9 +7,9 @@ import ./helpers {
   accept, buy, counter, decline, delist, hour, list, offer, pay, reprice, revise, withdraw,
 }
 import ./market { Market, Move }
-import ./model { Model }
+import ./model { Model, Proposal }
 import ./policy { LowballLimit, Policy }
-import ./terms { GarmentId, Money, OfferId, Person, Price, Status }
+import ./terms { GarmentId, Money, OfferId, Person, Price, Status, time_text }
 
 const people: List<Person> = ["sam", "ann", "bob"]
 const max_cents = 8
@@ -142,21 +142,45 @@ test "the market and its notices agree with the model" (seed: Int) {
   haggle(seed, 300, expect_same_state)
 }
 
-// What comes before the first space of each line in one of the board's sections.
-fn section_names(board: [Text], title: Str) -> List<Text> {
+// The lines in one of the board's sections, without their indent.
+fn section(board: [Text], title: Str) -> List<Text> {
   start = board.find_where(line => line == title) else return []
   rest = board[start + 1..]
   lines = rest[..rest.find_where(line => line.is_empty()) else rest.size]
-  lines.map(line => Text(line.trim().cut(' ').0))
+  lines.map(line => Text(line.trim()))
 }
 
-test "the board has just the model's live offers and deals" (seed: Int) {
+fn live_line(model: Model, made: Proposal) -> Text {
+  verb = if made.from == made.buyer { "offers" } else { "asks" }
+  deadline = model.deadline(made.id) else panic("it's unanswered")
+  until = time_text(deadline)
+  "{made.id}: {made.from} {verb} {made.to} {cents(made.cents)} for {goods_of(made)}, until {until}"
+}
+
+fn deal_line(model: Model, made: Proposal) -> Text {
+  seller = if made.from == made.buyer { made.to } else { made.from }
+  state: Text = match model.deadline(made.id) {
+    some(due) => "accepted, to be paid before {time_text(due)}"
+    none => "paid"
+  }
+
+  "{made.id}: {made.buyer} buys {goods_of(made)} from {seller} for {cents(made.cents)}, {state}"
+}
+
+fn goods_of(made: Proposal) -> Text {
+  made.garments.keys().sorted().map(garment => Text(garment)).join(" + ")
+}
+
+test "the board has just the model's live offers and deals, and everyone's moves" (seed: Int) {
   haggle(seed, 150, (market, model, _) => {
     board = board_lines(market)
     live = model.offers.filter(made => model.is_open(made))
     deals = model.offers.filter(made => model.is_owed(made) or made.fate is :paid)
-    expect section_names(board, "Live offers") == live.map(made => "{made.id}:")
-    expect section_names(board, "Deals") == deals.map(made => "{made.id}:")
+    expect section(board, "Live offers") == live.map(made => live_line(model, made))
+    expect section(board, "Deals") == deals.map(made => deal_line(model, made))
+    for person in people {
+      expect section(board, "{person} may") == market.moves(person).map(move => "{move}")
+    }
   })
 }
 

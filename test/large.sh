@@ -49,6 +49,7 @@ expect_lines "$count" ': expired$'
 haggle board
 expect_lines "$count" ' offers sam '
 expect_lines $((count + 1)) 'for sale at'
+expect_lines $((count + 2)) ' may$'
 
 haggle moves sam
 expect_lines "$count" '^accept '
