@@ -1,5 +1,5 @@
 #!/bin/sh
-# Tries the built program, $PROGRAM, on a pipe and on a file that's missing.
+# Tries the built program, $PROGRAM, on a pipe, on a file that's missing and on a full disk.
 set -eu
 folder=$(mktemp -d)
 trap 'rm -rf "$folder"' EXIT
@@ -26,3 +26,10 @@ code=0
 "$PROGRAM" history --policy policy.json --events missing 2> err || code=$?
 [ "$code" = 2 ]
 grep -q 'no such file or folder' err
+
+if [ -w /dev/full ]; then
+  code=0
+  "$PROGRAM" board --policy policy.json --events - < /dev/null > /dev/full 2> err || code=$?
+  [ "$code" = 101 ]
+  grep -q "couldn't write" err
+fi
