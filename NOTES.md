@@ -12,7 +12,16 @@ SPEC.md is a short brief. These are the places where another reading is just as 
 - **What are lowball bids counted against?** Here they're counted for each buyer and seller, and not
   for each garment, so a buyer can't get round the limit by moving on to a bundle.
 - **Is there a penalty for not paying?** Here there's none, so a buyer can keep a garment off sale by
-  buying it again each time that their deal lapses. The operator gets a notice of each lapse.
+  buying it again each time that their deal lapses, and its seller can't delist it meanwhile. The
+  operator gets a notice of each lapse. The other way is a limit on lapses, like that on lowballs.
+- **Should a bid or purchase name the size and condition that the buyer saw?** Here it names only the
+  price. So if a seller changes "new" to "torn" just before a purchase arrives, the buyer has a deal
+  for the torn garment. The other way is for the event to carry them, and be refused if they differ.
+- **Is there a limit on a bundle's size, or on a garment's live offers?** Here there's none. Each
+  counteroffer stores its bundle again, and each price change adds up every live offer on the garment,
+  so thousands of either are costly (README.md has figures). The other way is limits in the policy.
+- **May an id contain " + "?** Here it may, and reports don't quote ids, so a garment called
+  "coat + hat" reads like a bundle. That matters if sellers choose ids. The other way is to quote them.
 
 ## Rules that must always hold
 1. A garment is never part of two accepted deals at once.
@@ -47,4 +56,6 @@ SPEC.md is a short brief. These are the places where another reading is just as 
 - A garment's or an offer's id is never used again, though a refused action doesn't use one up.
 - At the last time that a `Moment` can hold, in about the year 20,000, bids and purchases are
   refused, and a deadline that would be later falls then. Only a caller of the library can get there.
-- Reports give times in UTC, and show a deadline after the year 9999 as the end of that year.
+- Times are kept to the microsecond, and anything finer is dropped. A leap second is read as the second
+  after it, so events in those two seconds can be refused as out of order.
+- Reports give times in UTC, and show one that's outside the years 0 to 9999 as the nearer end of them.
