@@ -28,7 +28,6 @@ ann may
 
 bob may
   withdraw b2
-  buy coat + scarf for 100.00
 
 cat may
   pay for c3

@@ -51,6 +51,7 @@ pub type Refusal =
   | no_room_to_haggle
   | not_the_asking_price(Price)
   | nothing_to_pay(OfferId, Status)
+  | left_unpaid(GarmentId)
 
 pub Refusal is Shown {
   fn text(self) -> Text {
@@ -75,6 +76,7 @@ pub Refusal is Shown {
       :no_room_to_haggle => "no price is left to offer"
       :not_the_asking_price(asking) => "the asking price is {asking}"
       :nothing_to_pay(offer, status) => "{offer} isn't waiting for payment ({status})"
+      :left_unpaid(garment) => "this buyer left {garment} unpaid, so can only make an offer"
     }
   }
 }

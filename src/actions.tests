@@ -24,6 +24,7 @@ test "each refusal's words give its garment, offer or prices" {
     (:no_room_to_haggle, "no price is left to offer"),
     (:not_the_asking_price(72.50), "the asking price is 72.50"),
     (:nothing_to_pay("a1", :paid), "a1 isn't waiting for payment (paid)"),
+    (:left_unpaid("hat"), "this buyer left hat unpaid, so can only make an offer"),
   ]
   for (refusal, words) in cases { expect "{refusal}" == words }
 }

@@ -15,6 +15,8 @@ pub type Book {
   offers_on: Map<GarmentId, List<OfferId>> = Map(),
   // Each deadline that hasn't passed. One that no longer applies is skipped when its time comes.
   deadlines: SortedMap<(Moment, OfferId), ()> = SortedMap.new(),
+  // The garments of each buyer's deals that have lapsed.
+  unpaid_by: Map<Person, Set<GarmentId>> = Map(),
 }
   // A garment is never part of two accepted deals at once.
   claim every id, deal in @offers {
@@ -88,6 +90,24 @@ pub type Book {
   claim every id, offer in @offers {
     if offer.deadline() is some(at) { @deadlines.has((at, id)) }
   }
+  claim every buyer: Person {
+    every garment: GarmentId {
+      (@unpaid_by.get(buyer) is some(unpaid) and unpaid.has(garment))
+        == has_left_unpaid(@offers, buyer, garment)
+    }
+  }
+
+pub spec fn has_left_unpaid(
+  offers: Map<OfferId, Offer>,
+  buyer: Person,
+  garment: GarmentId,
+) -> Bool {
+  any _, deal in offers {
+    deal.status is :unpaid
+      and deal.terms.topic.buyer == buyer
+      and deal.terms.topic.garments.has(garment)
+  }
+}
 
 pub spec fn only_moves_on(before: Map<OfferId, Offer>, after: Map<OfferId, Offer>) -> Bool {
   every id, was in before {
@@ -301,6 +321,12 @@ pub fn Book.is_for_sale(self, garment: GarmentId) -> Bool {
 
 pub fn Book.is_live(self, id: OfferId) -> Bool {
   @offers.get(id) is some(offer) and offer.status is :live
+}
+
+// The first of a topic's garments that its buyer has ever left unpaid.
+internal fn Book.first_unpaid(self, topic: Topic) -> GarmentId? {
+  unpaid = try @unpaid_by.get(topic.buyer)
+  try topic.garments.first_where(garment => unpaid.has(garment))
 }
 
 internal fn Book.list(
@@ -522,7 +548,9 @@ fn Book.pass_first_deadline(edit self, at: Moment, id: OfferId, edit notices: Li
     offer.status = :expired
   } else {
     offer.status = :unpaid
-    set_availability(edit @listings, offer.terms.topic.garments, :for_sale)
+    topic = offer.terms.topic
+    set_availability(edit @listings, topic.garments, :for_sale)
+    @unpaid_by.get_or_insert(topic.buyer, Set()).extend(topic.garments)
   }
 
   notices.push(Notice { at, offer: id, status: offer.status })

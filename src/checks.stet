@@ -83,7 +83,14 @@ fn Market.terms_of_purchase(self, buyer: Person, bid: Bid) -> Terms fails Refusa
   topic = @topic_for(buyer, bid.garments)
   asking = @asking_price(topic)
   if bid.price != asking { fail :not_the_asking_price(asking) }
+  @check_none_unpaid(topic)
   Terms { topic, side: :seller, price: asking, expires: @expiry(:seller) }
+}
+
+// A purchase needs no answer from the seller, so a buyer who never pays could otherwise keep the
+// goods off sale by buying them again at each lapse.
+fn Market.check_none_unpaid(self, topic: Topic) fails Refusal {
+  if @book.first_unpaid(topic) is some(garment) { fail :left_unpaid(garment) }
 }
 
 spec fn Market.is_topic_of(self, topic: Topic, buyer: Person, named: [GarmentId]) -> Bool {

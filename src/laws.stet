@@ -29,6 +29,7 @@ spec fn Market.sees_same_goods(
   @may_shop(buyer, garments) == @may_shop(buyer, named)
     and (if @may_shop(buyer, garments) { @seller_of(garments) == @seller_of(named) })
     and @is_haggling(buyer, garments) == @is_haggling(buyer, named)
+    and @has_left_any_unpaid(buyer, garments) == @has_left_any_unpaid(buyer, named)
     and book.asking_cents(@book.listings, garments) == book.asking_cents(@book.listings, named)
 }
 

@@ -20,6 +20,7 @@ pub spec fn Market.is_legal(self, person: Person, action: Action) -> Bool {
     :buy(bid) => not @book.offers.has(bid.id)
       and @may_shop(person, bid.garments)
       and bid.price.units == book.asking_cents(@book.listings, bid.garments)
+      and not @has_left_any_unpaid(person, bid.garments)
     :pay(reply) => @book.offers.get(reply.offer) is some(deal)
       and deal.status is :accepted(_)
       and deal.terms.topic.buyer == person
@@ -55,6 +56,10 @@ spec fn Market.may_shop(self, buyer: Person, garments: [GarmentId]) -> Bool {
     and seller != buyer
     and garments.all_distinct(garment => garment)
     and every garment in garments { @may_edit(seller, garment) }
+}
+
+spec fn Market.has_left_any_unpaid(self, buyer: Person, garments: [GarmentId]) -> Bool {
+  any garment in garments { book.has_left_unpaid(@book.offers, buyer, garment) }
 }
 
 spec fn Market.may_bid(self, buyer: Person, garments: [GarmentId], price: Price) -> Bool {

@@ -225,6 +225,73 @@ test "a deal that isn't paid for in time reopens its listings, but not the offer
   expect availability(market, "scarf") == :reserved("x")
 }
 
+// Bob has bought the coat and the scarf, and the deal has just lapsed.
+fn shop_after_lapse() -> Market {
+  var market = shop(strict)
+  market.act("bob", buy("lapsed", ["coat", "scarf"], 120))
+  market.advance(hour(48))
+  market
+}
+
+test "a buyer who left a garment unpaid can never buy it outright, however it's changed" {
+  var market = shop_after_lapse()
+  market.act("sam", each(revise("coat"), revise("coat", size: "L"), reprice("coat", 80)))
+  market.advance(hour(each(48, 1_000_000)))
+  price = market.book.listings["coat"].price
+  expect market.act("bob", buy("x", ["coat"], price)) fails :left_unpaid("coat")
+  expect market.moves_on_goods("bob", ["coat"]) is [:offer(_, _)]
+  market.act("ann", buy("x", ["coat"], price))
+}
+
+test "the refusal for not paying names the first such garment in order of id" {
+  var market = shop_after_lapse()
+  market.act("sam", list("belt", 10))
+  expect market.act("bob", buy("x", ["scarf", "belt", "coat"], 130)) fails :left_unpaid("coat")
+  expect market.act("bob", buy("x", ["scarf", "belt"], 30)) fails :left_unpaid("scarf")
+}
+
+test "the refusal for not paying comes after the others" {
+  var market = shop_after_lapse()
+  expect market.act("bob", buy("lapsed", ["coat"], 100)) fails :offer_id_taken("lapsed")
+  expect market.act("bob", buy("x", ["coat", "boots"], 160)) fails :several_sellers
+  expect market.act("bob", buy("x", ["coat"], 99)) fails :not_the_asking_price(100)
+  market.act("sam", delist("scarf"))
+  expect market.act("bob", buy("x", ["coat", "scarf"], 120)) fails :not_for_sale("scarf")
+}
+
+test "later lapses, the buyer's own or another's, don't lift the bar" {
+  var market = shop_after_lapse()
+  market.act("ann", buy("a", ["coat"], 100))
+  market.act("bob", buy("b", ["boots"], 60))
+  market.advance(hour(96))
+  expect market.act(each("ann", "bob"), buy("x", ["coat"], 100)) fails :left_unpaid("coat")
+  expect market.act("bob", buy("x", ["boots"], 60)) fails :left_unpaid("boots")
+  market.act("ann", buy("x", ["scarf"], 20))
+}
+
+test "an offer that expires isn't a deal left unpaid" {
+  var market = busy_shop()
+  market.advance(hour(99))
+  market.act("bob", buy("x", ["coat", "scarf"], 120))
+}
+
+test "a counteroffer from before the lapse can't be used to get the garment again" {
+  var market = shop(Policy { ..lenient, payment_window: 1h })
+  market.act("bob", offer("a", ["coat", "scarf"], 90))
+  market.act("sam", counter("b", "a", 110))
+  market.act("bob", buy("c", ["coat"], 100))
+  market.advance(hour(1))
+  expect market.act("bob", accept("b")) fails :not_live("b", :voided("coat", :taken))
+}
+
+test "a buyer who left a garment unpaid is still held to the lowball limit" {
+  var market = shop_after_lapse()
+  market.act("bob", offer("a", ["coat"], 50))
+  market.act("bob", offer("b", ["scarf"], 12))
+  expect market.moves_on_goods("bob", ["coat", "scarf"])
+    == [:offer(["coat", "scarf"], between(84, 120))]
+}
+
 test "deadlines pass earliest first, and those with the same time in the order of their ids" {
   var market = shop()
   market.act("ann", offer("c", ["coat"], 70))
@@ -347,7 +414,7 @@ test "each side's moves follow a negotiation from the first offer to payment" {
   expect market.moves("ann") == [:pay("b")] and market.moves("sam") == [:edit_listing("scarf")]
 
   market.advance(hour(48))
-  expect market.moves("ann") == [:offer(["coat"], between(50, 100)), :buy(["coat"], 100)]
+  expect market.moves("ann") == [:offer(["coat"], between(50, 100))]
   expect market.people() == ["sam", "tia", "ann"]
 }
 

@@ -77,6 +77,15 @@ fn Model.may_shop(self, buyer: Person, garments: [GarmentId]) -> Bool {
     and @seller_of(garments[0]) != buyer
 }
 
+pub fn Model.has_left_unpaid(self, buyer: Person, garment: GarmentId) -> Bool {
+  @offers.any(
+    offer => offer.buyer == buyer
+      and offer.garments.has(garment)
+      and offer.fate is :agreed(_)
+      and not @is_owed(offer)
+  )
+}
+
 fn Model.is_new(self, id: OfferId) -> Bool { not @offers.any(offer => offer.id == id) }
 
 fn Model.is_low(self, garments: Set<GarmentId>, cents: Int) -> Bool {
@@ -134,6 +143,7 @@ pub fn Model.allows(self, person: Person, action: Action) -> Bool {
     :buy(bid) => @is_new(bid.id)
       and @may_shop(person, bid.garments)
       and bid.price.units == @asking(Set.of(bid.garments))
+      and not bid.garments.any(garment => @has_left_unpaid(person, garment))
     :pay(reply) =>
       @offers.any(offer => offer.id == reply.offer and @is_owed(offer) and offer.buyer == person)
   }

@@ -119,7 +119,11 @@ pub fn Market.moves_on_goods(self, person: Person, garments: [GarmentId]) -> Lis
     moves.push(:offer(topic.garments, range))
   }
 
-  if allowed(() => @asking_price(topic)) is some(price) { moves.push(:buy(topic.garments, price)) }
+  if allowed(() => @asking_price(topic)) is some(price)
+      and passes(() => @check_none_unpaid(topic)) {
+    moves.push(:buy(topic.garments, price))
+  }
+
   moves
 }
 

@@ -45,7 +45,9 @@ test "one person's moves, now or at another time" with scenarios {
   with_tool(() => {
     expect on_demo("moves bob --at 2027-01-04T13:00:00Z").stdout == "pay for b1\n"
     expect on_demo("moves cat --at 2027-02-01T00:00:00Z").stdout
-      == "offer 30.00 to 60.00 for boots\nbuy boots for 60.00\n"
+      == "offer 30.00 to 60.00 for boots\n"
+    expect on_demo("moves ann --at 2027-02-01T00:00:00Z").stdout
+      == "offer 40.00 to 80.00 for coat\nbuy coat for 80.00\n"
     expect on_demo("moves dee").stdout == "no moves\n"
     expect on_demo("moves ann scarf").stdout
       == "offer 14.00 to 20.00 for scarf\nbuy scarf for 20.00\n"
@@ -189,5 +191,94 @@ test "a wrong option exits with 2" with scenarios {
   with_tool(() => {
     result = on_demo("history --at noon")
     expect result.exit_code == 2 and result.stdout == "" and result.stderr.contains("--at")
+  })
+}
+
+const morning = "2027-01-04T10:00:00Z"
+const lapse = "2027-01-06T10:00:00Z"  // When a deal that was struck that morning lapses.
+
+fn event(at: Str, by: Str, kind: Str, fields: Str) -> Text {
+  "\{\"at\":\"{at}\",\"by\":\"{by}\",\"type\":\"{kind}\",{fields}}"
+}
+
+// Plays these events after Sam has listed a coat for 100 and a scarf for 20.
+fn in_shop(arguments: Str, events: [Text]) -> CommandResult {
+  scarf = `{"at":"2027-01-04T09:00:00Z","by":"sam","type":"list","garment":"scarf","price":20,"size":"S","condition":"good"}`
+  on_input(arguments, [listing.replace("good", "new"), scarf, events.join("\n")])
+}
+
+// The history's lines on what those events did to offers, or why they were refused.
+fn outcomes(events: [Text]) -> List<Text> {
+  history = in_shop("history", events).stdout
+  history.lines().filter_map(line => Text(try line.strip_prefix("  ")))
+}
+
+const bob_buys_both =
+  event(morning, "bob", "buy", `"id":"a","garments":["coat","scarf"],"price":120`)
+
+test "a buyer who didn't pay can't buy the garment again, though someone else can" with scenarios {
+  events = [
+    bob_buys_both,
+    event(lapse, "bob", "buy", `"id":"b","garments":["coat"],"price":100`),
+    event(lapse, "ann", "buy", `"id":"c","garments":["coat"],"price":100`),
+  ]
+  with_tool(() => {
+    expect outcomes(events)[1..] == [
+      "refused: this buyer left coat unpaid, so can only make an offer",
+      "c (100.00 for coat): accepted, to be paid before 2027-01-08T10:00:00Z",
+    ]
+  })
+}
+
+test "a buyer who didn't pay can offer the asking price" with scenarios {
+  events = [
+    bob_buys_both,
+    event(lapse, "bob", "offer", `"id":"b","garments":["coat"],"price":100`),
+    event(lapse, "sam", "accept", `"offer":"b"`),
+    event(lapse, "bob", "pay", `"offer":"b"`),
+  ]
+  with_tool(() => {
+    expect in_shop("moves bob coat --at {lapse}", [bob_buys_both]).stdout
+      == "offer 50.00 to 100.00 for coat\n"
+    expect in_shop("board", events).stdout.contains("coat (M, new) from sam: sold in b\n")
+  })
+}
+
+test "a buyer who didn't pay may have no move on a garment, and can buy others" with scenarios {
+  events = [
+    bob_buys_both,
+    event(lapse, "sam", "list", `"garment":"hat","price":30,"size":"S","condition":"good"`),
+    event(lapse, "sam", "reprice", `"garment":"scarf","price":4`),
+    event(lapse, "bob", "buy", `"id":"b","garments":["hat","scarf"],"price":34`),
+    event(lapse, "bob", "buy", `"id":"b","garments":["hat"],"price":30`),
+  ]
+  with_tool(() => {
+    expect in_shop("moves bob scarf", events[..3]).stdout == "no moves\n"
+    expect outcomes(events)[1..] == [
+      "refused: this buyer left scarf unpaid, so can only make an offer",
+      "b (30.00 for hat): accepted, to be paid before 2027-01-08T10:00:00Z",
+    ]
+  })
+}
+
+test "an accepted offer that lapses bars a purchase too, but not a counteroffer" with scenarios {
+  events = [
+    event(morning, "bob", "offer", `"id":"a","garments":["coat"],"price":80`),
+    event(morning, "sam", "accept", `"offer":"a"`),
+    event(lapse, "bob", "buy", `"id":"b","garments":["coat"],"price":90`),
+    event(lapse, "bob", "buy", `"id":"b","garments":["coat"],"price":100`),
+    event(lapse, "bob", "offer", `"id":"b","garments":["coat"],"price":80`),
+    event(lapse, "sam", "counter", `"id":"c","offer":"b","price":90`),
+    event(lapse, "bob", "accept", `"offer":"c"`),
+  ]
+  with_tool(() => {
+    expect outcomes(events)[2..] == [
+      "refused: the asking price is 100.00",
+      "refused: this buyer left coat unpaid, so can only make an offer",
+      "b (80.00 for coat): live until 2027-01-07T10:00:00Z",
+      "b (80.00 for coat): countered by c",
+      "c (90.00 for coat): live until 2027-01-06T22:00:00Z",
+      "c (90.00 for coat): accepted, to be paid before 2027-01-08T10:00:00Z",
+    ]
   })
 }
