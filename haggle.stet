@@ -34,6 +34,7 @@ pub type NewPrice = actions.NewPrice
 pub type Revision = actions.Revision
 pub type Removal = actions.Removal
 pub type Bid = actions.Bid
+pub type Seen = actions.Seen
 pub type Counter = actions.Counter
 pub type Reply = actions.Reply
 

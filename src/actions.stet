@@ -1,6 +1,6 @@
 // What people ask the market to do, and why it may refuse.
 import json { Json }
-import ./terms { GarmentId, OfferId, Price, PriceRange, Status }
+import ./terms { Description, GarmentId, OfferId, Price, PriceRange, Status }
 
 pub type Action =
   | list(NewListing)
@@ -26,7 +26,11 @@ pub data Revision { garment: GarmentId, size: Text? = none, condition: Text? = n
 
 // One price for all of the garments, which have to come from one seller. To buy outright, the price
 // has to be the asking price, so that nobody pays one that they haven't seen.
-pub data Bid { id: OfferId, garments: List<GarmentId>, price: Price }
+pub data Bid { id: OfferId, garments: List<GarmentId>, price: Price, seen: List<Seen> = [] }
+
+// What the buyer was shown of one of a bid's garments. The bid is refused unless that's still so.
+pub data Seen { garment: GarmentId, size: Text, condition: Text }
+
 pub data Counter { id: OfferId, offer: OfferId, price: Price }
 pub data Reply { offer: OfferId }
 
@@ -52,6 +56,8 @@ pub type Refusal =
   | not_the_asking_price(Price)
   | nothing_to_pay(OfferId, Status)
   | left_unpaid(GarmentId)
+  | not_among_goods(GarmentId)
+  | not_as_seen(GarmentId, Description)
 
 pub Refusal is Shown {
   fn text(self) -> Text {
@@ -77,6 +83,8 @@ pub Refusal is Shown {
       :not_the_asking_price(asking) => "the asking price is {asking}"
       :nothing_to_pay(offer, status) => "{offer} isn't waiting for payment ({status})"
       :left_unpaid(garment) => "this buyer left {garment} unpaid, so can only make an offer"
+      :not_among_goods(garment) => "{garment} isn't one of these goods"
+      :not_as_seen(garment, now) => "{garment} is now ({now.size}, {now.condition})"
     }
   }
 }

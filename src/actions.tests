@@ -25,6 +25,8 @@ test "each refusal's words give its garment, offer or prices" {
     (:not_the_asking_price(72.50), "the asking price is 72.50"),
     (:nothing_to_pay("a1", :paid), "a1 isn't waiting for payment (paid)"),
     (:left_unpaid("hat"), "this buyer left hat unpaid, so can only make an offer"),
+    (:not_among_goods("hat"), "hat isn't one of these goods"),
+    (:not_as_seen("hat", Description { size: "M", condition: "torn" }), "hat is now (M, torn)"),
   ]
   for (refusal, words) in cases { expect "{refusal}" == words }
 }

@@ -44,6 +44,7 @@ fn Market.terms_of_bid(self, buyer: Person, bid: Bid) -> Terms fails Refusal {
   topic = @topic_for(buyer, bid.garments)
   proof index_finds_haggling(self, topic, bid.garments)
   @check_price(topic, bid.price, @opening_range(topic), :buyer)
+  @check_seen(topic, bid.seen)
   Terms { topic, side: :buyer, price: bid.price, expires: @expiry(:buyer) }
 }
 
@@ -84,6 +85,7 @@ fn Market.terms_of_purchase(self, buyer: Person, bid: Bid) -> Terms fails Refusa
   asking = @asking_price(topic)
   if bid.price != asking { fail :not_the_asking_price(asking) }
   @check_none_unpaid(topic)
+  @check_seen(topic, bid.seen)
   Terms { topic, side: :seller, price: asking, expires: @expiry(:seller) }
 }
 
@@ -91,6 +93,21 @@ fn Market.terms_of_purchase(self, buyer: Person, bid: Bid) -> Terms fails Refusa
 // goods off sale by buying them again at each lapse.
 fn Market.check_none_unpaid(self, topic: Topic) fails Refusal {
   if @book.first_unpaid(topic) is some(garment) { fail :left_unpaid(garment) }
+}
+
+// A revision voids the offers that came before it. This stops one that was already on its way.
+fn Market.check_seen(self, topic: Topic, seen: [Seen]) fails Refusal {
+  proved require @has_listings(topic)
+
+  if seen.is_empty() { return }
+  goods = Set.of(topic.garments)
+  for entry in seen {
+    if not goods.has(entry.garment) { fail :not_among_goods(entry.garment) }
+    listed = @book.listings[entry.garment].description
+    if entry.size != listed.size or entry.condition != listed.condition {
+      fail :not_as_seen(entry.garment, listed)
+    }
+  }
 }
 
 spec fn Market.is_topic_of(self, topic: Topic, buyer: Person, named: [GarmentId]) -> Bool {

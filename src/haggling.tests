@@ -1,10 +1,10 @@
 // Has three people haggle at random, in the real market and in the model. Prices are a few cents
 // and times are whole hours, so that they often land exactly on a limit.
 import random { Rng }
-import ./actions { Action }
+import ./actions { Action, Seen }
 import ./board { board_lines }
 import ./helpers {
-  accept, buy, counter, decline, delist, hour, list, offer, pay, reprice, revise, withdraw,
+  accept, buy, counter, decline, delist, hour, list, offer, pay, reprice, revise, saw, withdraw,
 }
 import ./market { Market, Move }
 import ./model { Model, Proposal }
@@ -44,10 +44,24 @@ fn random_goods(edit rng: Rng, model: Model) -> List<GarmentId> {
   List.filled_by(count, _ => random_garment(edit rng, model))
 }
 
+// Usually nothing. Otherwise it's mostly of these goods, as they were first listed.
+fn random_seen(edit rng: Rng, model: Model, goods: [GarmentId]) -> List<Seen> {
+  List.filled_by(pick(edit rng, [0, 0, 0, 0, 0, 1, 1, 2]), _ => {
+    is_stray = goods.is_empty() or rng.below(8) == 0
+    garment = if is_stray { random_garment(edit rng, model) } else { pick(edit rng, goods) }
+    match rng.below(8) {
+      0 => saw(garment, size: "L")
+      1 => saw(garment, condition: "worn")
+      else => saw(garment)
+    }
+  })
+}
+
 fn random_action(edit rng: Rng, model: Model) -> Action {
   listed = model.items.size
   garment = random_garment(edit rng, model)
   goods = random_goods(edit rng, model)
+  seen = random_seen(edit rng, model, goods)
   price = cents(1 + rng.below(max_cents))
   total = cents(1 + rng.below(max_cents * max(goods.size, 1)))
   recent = OfferId("o{model.offers.size - 1 - rng.below(3)}")
@@ -62,10 +76,10 @@ fn random_action(edit rng: Rng, model: Model) -> Action {
     8..=11 => accept(recent)
     12 => decline(recent)
     13 => withdraw(recent)
-    14..=15 => buy(id, goods, total)
+    14..=15 => buy(id, goods, total, seen)
     16..=17 => pay(model.offers.last_where(each => each.fate is :agreed(_))?.id else recent)
     18..=32 => counter(id, recent, price)
-    else => offer(id, goods, total)
+    else => offer(id, goods, total, seen)
   }
 }
 

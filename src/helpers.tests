@@ -1,5 +1,5 @@
 // Short ways to write actions, and a small shop to try them in.
-import ./actions { Action, Bid, Counter, NewListing, NewPrice, Removal, Reply, Revision }
+import ./actions { Action, Bid, Counter, NewListing, NewPrice, Removal, Reply, Revision, Seen }
 import ./market { Market }
 import ./policy { LowballLimit, Policy }
 import ./terms { Notice, GarmentId, OfferId, Price, PriceRange, Status, Availability }
@@ -16,16 +16,20 @@ pub fn revise(garment: GarmentId, size: Text? = none, condition: Text? = none) -
 
 pub fn delist(garment: GarmentId) -> Action { :delist(Removal { garment }) }
 
-pub fn offer(id: OfferId, garments: [GarmentId], price: Price) -> Action {
-  :offer(Bid { id, garments, price })
+pub fn saw(garment: GarmentId, size: Text = "M", condition: Text = "good") -> Seen {
+  Seen { garment, size, condition }
+}
+
+pub fn offer(id: OfferId, garments: [GarmentId], price: Price, seen: List<Seen> = []) -> Action {
+  :offer(Bid { id, garments, price, seen })
 }
 
 pub fn counter(id: OfferId, answered: OfferId, price: Price) -> Action {
   :counter(Counter { id, offer: answered, price })
 }
 
-pub fn buy(id: OfferId, garments: [GarmentId], price: Price) -> Action {
-  :buy(Bid { id, garments, price })
+pub fn buy(id: OfferId, garments: [GarmentId], price: Price, seen: List<Seen> = []) -> Action {
+  :buy(Bid { id, garments, price, seen })
 }
 
 pub fn accept(id: OfferId) -> Action { :accept(Reply { offer: id }) }

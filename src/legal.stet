@@ -8,7 +8,9 @@ pub spec fn Market.is_legal(self, person: Person, action: Action) -> Bool {
     :reprice(change) => @may_edit(person, change.garment)
     :revise(change) => @may_edit(person, change.garment)
     :delist(removal) => @may_edit(person, removal.garment)
-    :offer(bid) => not @book.offers.has(bid.id) and @may_bid(person, bid.garments, bid.price)
+    :offer(bid) => not @book.offers.has(bid.id)
+      and @may_bid(person, bid.garments, bid.price)
+      and @is_as_seen(bid.garments, bid.seen)
     :counter(counter) => not @book.offers.has(counter.id)
       and @may_answer(person, counter.offer)
       and @book.offers.get(counter.offer) is some(answered)
@@ -21,6 +23,7 @@ pub spec fn Market.is_legal(self, person: Person, action: Action) -> Bool {
       and @may_shop(person, bid.garments)
       and bid.price.units == book.asking_cents(@book.listings, bid.garments)
       and not @has_left_any_unpaid(person, bid.garments)
+      and @is_as_seen(bid.garments, bid.seen)
     :pay(reply) => @book.offers.get(reply.offer) is some(deal)
       and deal.status is :accepted(_)
       and deal.terms.topic.buyer == person
@@ -60,6 +63,15 @@ spec fn Market.may_shop(self, buyer: Person, garments: [GarmentId]) -> Bool {
 
 spec fn Market.has_left_any_unpaid(self, buyer: Person, garments: [GarmentId]) -> Bool {
   any garment in garments { book.has_left_unpaid(@book.offers, buyer, garment) }
+}
+
+// Each entry is for one of these garments, and has the size and condition that it's listed with.
+spec fn Market.is_as_seen(self, garments: [GarmentId], seen: [Seen]) -> Bool {
+  every entry in seen {
+    garments.has(entry.garment)
+      and @book.listings.get(entry.garment)?.description
+        == Description { size: entry.size, condition: entry.condition }
+  }
 }
 
 spec fn Market.may_bid(self, buyer: Person, garments: [GarmentId], price: Price) -> Bool {
@@ -127,12 +139,15 @@ pub spec fn Move.covers(self, action: Action) -> Bool {
   }
 }
 
-// The move can be made, and every way of making it is legal, given an id that hasn't been used.
+// The move can be made, and every way of making it is legal, given an id that hasn't been used and
+// a `seen` that's right or absent.
 pub spec fn Market.is_legal_move(self, person: Person, move: Move) -> Bool {
   opaque
   (if move is :offer(_, range) | :counter(_, range) { range.low <= range.high })
     and every action: Action {
-      if move.covers(action) and not @reuses_id(action) { @is_legal(person, action) }
+      if move.covers(action) and not @reuses_id(action) and not @has_wrong_seen(action) {
+        @is_legal(person, action)
+      }
     }
 }
 
@@ -142,6 +157,10 @@ spec fn Market.reuses_id(self, action: Action) -> Bool {
     :counter(counter) => @book.offers.has(counter.id)
     else => false
   }
+}
+
+spec fn Market.has_wrong_seen(self, action: Action) -> Bool {
+  action is :offer(bid) | :buy(bid) and not @is_as_seen(bid.garments, bid.seen)
 }
 
 pub spec fn shows(moves: [Move], action: Action) -> Bool {

@@ -2,7 +2,7 @@
 part checks, moves, legal, effects, laws
 
 import sorted
-import ./actions { Action, Bid, Counter, Refusal, Reply }
+import ./actions { Action, Bid, Counter, Refusal, Reply, Seen }
 import ./book { Book }
 import ./dealings { Dealings }
 import ./lowballs { Lowballs }

@@ -1,6 +1,6 @@
 import ./helpers {
   accept, hour, lenient, notice, availability, buy, pay, between, busy_shop, live_ids, counter,
-  decline, delist, list, offer, reprice, revise, shop, status, strict, withdraw,
+  decline, delist, list, offer, reprice, revise, saw, shop, status, strict, withdraw,
 }
 import ./terms { Money }
 
@@ -189,6 +189,51 @@ test "buying outright takes exactly the asking price, and voids the buyer's own 
     notice("coat", :voided("coat", :taken)),
     notice("both", :voided("coat", :taken)),
   ]
+}
+
+// A bid and a purchase, which would both be allowed without `seen`.
+fn ways_to_get_both(seen: [Seen]) -> List<Action> {
+  [offer("x", ["scarf", "coat"], 100, seen), buy("x", ["scarf", "coat"], 120, seen)]
+}
+
+test "a garment has to be exactly as the buyer saw it" {
+  var market = shop()
+  wrong = each(saw("coat", size: "m"), saw("coat", condition: "good "), saw("coat", "good", "M"))
+  listed = Description { size: "M", condition: "good" }
+  for action in ways_to_get_both([wrong]) {
+    expect market.act("ann", action) fails :not_as_seen("coat", listed)
+  }
+}
+
+test "the first wrong entry refuses the action, even after a right one for the same garment" {
+  var market = shop()
+  stray = saw(each("boots", "never listed"))
+  (coat, scarf) = (saw("coat", size: "L"), saw("scarf", size: "L"))
+  for action in ways_to_get_both([saw("scarf"), scarf, stray, coat]) {
+    expect market.act("ann", action) fails :not_as_seen("scarf", _)
+  }
+
+  for action in ways_to_get_both([saw("coat"), stray, coat]) {
+    expect market.act("ann", action) fails :not_among_goods(stray.garment)
+  }
+}
+
+test "a garment with no entry isn't checked, and one may have several" {
+  var market = shop()
+  market.act("sam", revise("coat", condition: "torn"))
+  market.act("ann", ways_to_get_both([saw("scarf"), saw("scarf")])[each(0, 1)])
+}
+
+test "a wrong `seen` is the last reason to refuse" {
+  var market = shop_after_lapse()
+  seen = [each(saw("coat", size: "L"), saw("boots"))]
+  expect market.act("bob", buy("x", ["coat"], 100, seen)) fails :left_unpaid("coat")
+  expect market.act("ann", buy("x", ["coat"], 99, seen)) fails :not_the_asking_price(100)
+  expect market.act("ann", offer("x", ["coat"], 49, seen)) fails :out_of_range(_)
+  market.act("ann", offer("a", ["scarf"], 12))
+  market.act("ann", offer("b", ["coat"], 50))
+  expect market.act("ann", offer("x", ["coat"], 90, seen)) fails :already_haggling("b")
+  expect market.act("ann", offer("x", ["coat", "scarf"], 60, seen)) fails :too_many_lowballs(_)
 }
 
 test "a deal is paid for once, by its buyer" {

@@ -1,7 +1,7 @@
 // A slow and obvious market, written from SPEC.md and NOTES.md, which the real one is compared
 // with. It has no indexes and no timers, works everything out from its list of offers, and shares
 // only types with the library. Prices are in cents.
-import ./actions { Action }
+import ./actions { Action, Bid }
 import ./policy { Policy }
 import ./terms { GarmentId, OfferId, Person }
 
@@ -77,13 +77,19 @@ fn Model.may_shop(self, buyer: Person, garments: [GarmentId]) -> Bool {
     and @seller_of(garments[0]) != buyer
 }
 
-pub fn Model.has_left_unpaid(self, buyer: Person, garment: GarmentId) -> Bool {
+fn Model.has_left_unpaid(self, buyer: Person, garment: GarmentId) -> Bool {
   @offers.any(
     offer => offer.buyer == buyer
       and offer.garments.has(garment)
       and offer.fate is :agreed(_)
       and not @is_owed(offer)
   )
+}
+
+fn Model.saw_rightly(self, bid: Bid) -> Bool {
+  goods = @items.filter(item => bid.garments.has(item.id))
+  looks = goods.map(item => (item.id, item.size, item.condition))
+  bid.seen.all(entry => looks.has((entry.garment, entry.size, entry.condition)))
 }
 
 fn Model.is_new(self, id: OfferId) -> Bool { not @offers.any(offer => offer.id == id) }
@@ -120,6 +126,7 @@ pub fn Model.allows(self, person: Person, action: Action) -> Bool {
     :delist(change) => @may_edit(person, change.garment)
     :offer(bid) => {
       if not @is_new(bid.id) or not @may_shop(person, bid.garments) { return false }
+      if not @saw_rightly(bid) { return false }
       seller = @seller_of(bid.garments[0]) else panic("it's on sale")
       garments = Set.of(bid.garments)
       not @offers.any(
@@ -144,6 +151,7 @@ pub fn Model.allows(self, person: Person, action: Action) -> Bool {
       and @may_shop(person, bid.garments)
       and bid.price.units == @asking(Set.of(bid.garments))
       and not bid.garments.any(garment => @has_left_unpaid(person, garment))
+      and @saw_rightly(bid)
     :pay(reply) =>
       @offers.any(offer => offer.id == reply.offer and @is_owed(offer) and offer.buyer == person)
   }

@@ -1,4 +1,4 @@
-import ./helpers { hour, lenient, list, notice, offer, status }
+import ./helpers { hour, lenient, list, notice, offer, saw, status }
 
 const listing = `{"at":"1970-01-01T00:00:00Z","by":"sam","type":"list","garment":"coat","price":100,"size":"M","condition":"good"}`
 const bid = `{"at":"1970-01-01T02:00:00+01:00","by":"ann","type":"offer","id":"a","garments":["coat"],"price":70.5}`
@@ -53,6 +53,20 @@ test "an empty name, an unknown type or a misspelled field is an error" {
   expect replay.play(listing.replace(good, bad)) fails json.Error { .. }
   revision = `{"at":"1970-01-01T00:00:00Z","by":"sam","type":"revise","garment":"coat","sise":"L"}`
   expect replay.play(revision) fails json.Error { .. }
+}
+
+test "an entry of `seen` has just its three fields" {
+  var replay = Replay.new(lenient)
+  line = bid.replace("70.5", `70.5,"seen":[{"garment":"coat","size":"M","condition":"good"}]`)
+  expect replay.play(line)?.event.action.value == offer("a", ["coat"], 70.50, [saw("coat")])
+  (good, bad) = each(
+    (`"garment":"coat",`, ""),
+    (`"size":"M",`, ""),
+    (`,"condition":"good"`, ""),
+    (`"good"`, "null"),
+    (`"good"`, `"good","color":"red"`),
+  )
+  expect replay.play(line.replace(good, bad)) fails json.Error { .. }
 }
 
 test "a damaged line never panics" (position: u8, new_byte: u8?) {

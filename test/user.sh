@@ -13,6 +13,7 @@ stet add "$library" shop/haggle
 cat > src/main.stet <<'END'
 import shop/haggle {
   Bid, Counter, LowballLimit, Market, NewListing, NewPrice, Policy, Removal, Replay, Reply, Revision,
+  Seen,
 }
 
 fn main() {
@@ -42,7 +43,11 @@ fn main() {
   _ = market.act("ann", :withdraw(Reply { offer: "a" })) catch refusal { Console.print("{refusal}") }
   market.act("ann", :accept(Reply { offer: "b" }))
   for notice in market.advance(Moment.epoch() + 48h) { Console.print("{notice.status}") }
-  market.act("bob", :buy(Bid { id: "c", garments: ["coat"], price: 100 }))
+  purchase = Bid { id: "c", garments: ["coat"], price: 100 }
+  stale = Bid { ..purchase, seen: [Seen { garment: "coat", size: "M", condition: "good" }] }
+  _ = market.act("ann", :buy(purchase)) catch refusal { Console.print("{refusal}") }
+  _ = market.act("bob", :buy(stale)) catch refusal { Console.print("{refusal}") }
+  market.act("bob", :buy(purchase))
   market.act("bob", :pay(Reply { offer: "c" }))
   for id, offer in market.book.offers { Console.print("{id}: {offer.terms.price}, {offer.status}") }
   if market.book.listings["coat"].availability is :sold(id) { Console.print("sold in {id}") }
@@ -65,6 +70,8 @@ bob may buy coat for 100.00
 that move on b is someone else's to make
 a is no longer live (countered by b)
 not paid in time
+this buyer left coat unpaid, so can only make an offer
+coat is now (L, good)
 a: 70.00, countered by b
 b: 90.00, not paid in time
 c: 100.00, paid

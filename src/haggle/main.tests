@@ -282,3 +282,59 @@ test "an accepted offer that lapses bars a purchase too, but not a counteroffer"
     ]
   })
 }
+
+const coat_is_torn = event(morning, "sam", "revise", `"garment":"coat","condition":"torn"`)
+const saw_new_coat = `,"seen":[{"garment":"coat","size":"M","condition":"new"}]`
+
+fn ann_buys_coat(seen: Str) -> Text {
+  event(morning, "ann", "buy", `"id":"a","garments":["coat"],"price":100` + seen)
+}
+
+test "a purchase is refused if the garment has changed since the buyer saw it" with scenarios {
+  again = each(saw_new_coat.replace("new", "torn"), `,"seen":[]`, "")
+  events = [coat_is_torn, ann_buys_coat(saw_new_coat), ann_buys_coat(again)]
+  with_tool(() => {
+    expect in_shop("history", events).stdout.lines()[3..] == [
+      "2027-01-04T10:00:00Z ann buys coat for 100.00",
+      "  refused: coat is now (M, torn)",
+      "2027-01-04T10:00:00Z ann buys coat for 100.00",
+      "  a (100.00 for coat): accepted, to be paid before 2027-01-06T10:00:00Z",
+    ]
+  })
+}
+
+test "a bid that's refused for what the buyer saw counts no lowball" with scenarios {
+  bid = event(morning, "ann", "offer", `"id":"a","garments":["coat"],"price":55` + saw_new_coat)
+  events = [coat_is_torn, bid, bid, bid]
+  with_tool(() => {
+    expect outcomes(events) == List.filled(3, Text("refused: coat is now (M, torn)"))
+    expect in_shop("moves ann coat", events).stdout
+      == "offer 50.00 to 100.00 for coat\nbuy coat for 100.00\n"
+  })
+}
+
+test "`seen` may leave out some of the goods, but can't name others" with scenarios {
+  seen = `,"seen":[{"garment":"scarf","size":"S","condition":"good"}]`
+  events = [
+    event(morning, "ann", "offer", `"id":"a","garments":["coat","scarf"],"price":100` + seen),
+    event(morning, "ann", "offer", `"id":"b","garments":["coat"],"price":90` + seen),
+  ]
+  with_tool(() => {
+    expect in_shop("history", events).stdout.lines()[2..] == [
+      "2027-01-04T10:00:00Z ann offers 100.00 for coat + scarf",
+      "  a (100.00 for coat + scarf): live until 2027-01-05T10:00:00Z",
+      "2027-01-04T10:00:00Z ann offers 90.00 for coat",
+      "  refused: scarf isn't one of these goods",
+    ]
+  })
+}
+
+test "an entry with no condition stops the replay" with scenarios {
+  with_tool(() => {
+    expect in_shop("board", [ann_buys_coat(`,"seen":[{"garment":"coat","size":"M"}]`)])
+      == CommandResult {
+        exit_code: 1,
+        stderr: "haggle: line 3: \"seen[0].condition\": is needed\n",
+      }
+  })
+}
