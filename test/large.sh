@@ -1,6 +1,7 @@
 #!/bin/sh
 # Replays a large log through each command. It has the shapes that would be slow without the indexes:
-# one garment with a crowd of bidders, one seller with many garments, and one huge bundle.
+# one garment with a crowd of bidders, one seller with many garments, and one huge bundle. A second
+# log has a huge bundle that's all in `seen`, and is then left unpaid.
 set -eu
 folder=$(mktemp -d)
 trap 'rm -rf "$folder"' EXIT
@@ -53,3 +54,41 @@ expect_lines $((count + 2)) ' may$'
 
 haggle moves sam
 expect_lines "$count" '^accept '
+
+awk -v count="$count" '
+function buy(hour, by, id, garments, price) {
+  printf "{\"at\":\"2027-01-04T%s:00:00Z\",\"by\":\"%s\",\"type\":\"buy\",\"id\":\"%s\",", hour, by, id
+  printf "\"price\":%d,\"garments\":[%s", price, garments
+}
+function buy_all(hour, by, id, last_condition) {
+  buy(hour, by, id, "\"g0\"", count * 10)
+  for (i = 1; i < count; i++) printf ",\"g%d\"", i
+  printf "],\"seen\":["
+  for (i = 1; i < count; i++) printf "{\"garment\":\"g%d\",\"size\":\"M\",\"condition\":\"good\"},", i
+  printf "{\"garment\":\"g0\",\"size\":\"M\",\"condition\":\"%s\"}]}\n", last_condition
+}
+BEGIN {
+  for (i = 0; i < count; i++) {
+    printf "{\"at\":\"2027-01-04T09:00:00Z\",\"by\":\"sam\",\"type\":\"list\",\"garment\":\"g%d\",", i
+    print "\"price\":10,\"size\":\"M\",\"condition\":\"good\"}"
+  }
+  buy_all("10", "bob", "all", "new")
+  buy_all("10", "bob", "all", "good")
+  for (i = 0; i < count; i++) {
+    buy("11", "bob", "b" i, "\"g" i "\"]}\n", 10)
+    buy("11", "ann", "a" i, "\"g" i "\"]}\n", 10)
+  }
+}' > events.jsonl
+
+haggle history
+expect_lines 1 'refused: g0 is now (M, good)'
+expect_lines "$count" 'refused: this buyer left g[0-9]* unpaid'
+expect_lines $((count + 1)) 'accepted, to be paid'
+
+haggle board --at 2027-02-01T00:00:00Z
+expect_lines $((count + 1)) '^  offer '
+expect_lines 0 '^  buy '
+
+haggle moves ann --at 2027-02-01T00:00:00Z
+expect_lines "$count" '^offer '
+expect_lines 0 '^buy '
