@@ -90,12 +90,27 @@ pub type Book {
   claim every id, offer in @offers {
     if offer.deadline() is some(at) { @deadlines.has((at, id)) }
   }
-  claim every buyer: Person {
-    every garment: GarmentId {
-      (@unpaid_by.get(buyer) is some(unpaid) and unpaid.has(garment))
-        == has_left_unpaid(@offers, buyer, garment)
+  // A garment is held against a buyer just when a deal of theirs for it has lapsed.
+  claim every _, deal in @offers {
+    if deal.status is :unpaid {
+      every garment in deal.terms.topic.garments {
+        is_held_against(@unpaid_by, deal.terms.topic.buyer, garment)
+      }
     }
   }
+  claim every buyer: Person {
+    every garment: GarmentId {
+      if is_held_against(@unpaid_by, buyer, garment) { has_left_unpaid(@offers, buyer, garment) }
+    }
+  }
+
+spec fn is_held_against(
+  unpaid_by: Map<Person, Set<GarmentId>>,
+  buyer: Person,
+  garment: GarmentId,
+) -> Bool {
+  unpaid_by.get(buyer) is some(unpaid) and unpaid.has(garment)
+}
 
 pub spec fn has_left_unpaid(
   offers: Map<OfferId, Offer>,
@@ -325,6 +340,9 @@ pub fn Book.is_live(self, id: OfferId) -> Bool {
 
 // The first of a topic's garments that its buyer has ever left unpaid.
 internal fn Book.first_unpaid(self, topic: Topic) -> GarmentId? {
+  claim (result is not none)
+    == any garment in topic.garments { has_left_unpaid(@offers, topic.buyer, garment) }
+
   unpaid = try @unpaid_by.get(topic.buyer)
   try topic.garments.first_where(garment => unpaid.has(garment))
 }

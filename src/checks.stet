@@ -92,12 +92,16 @@ fn Market.terms_of_purchase(self, buyer: Person, bid: Bid) -> Terms fails Refusa
 // A purchase needs no answer from the seller, so a buyer who never pays could otherwise keep the
 // goods off sale by buying them again at each lapse.
 fn Market.check_none_unpaid(self, topic: Topic) fails Refusal {
+  claim fails == @has_left_any_unpaid(topic.buyer, topic.garments)
+
   if @book.first_unpaid(topic) is some(garment) { fail :left_unpaid(garment) }
 }
 
 // A revision voids the offers that came before it. This stops one that was already on its way.
 fn Market.check_seen(self, topic: Topic, seen: [Seen]) fails Refusal {
   proved require @has_listings(topic)
+  claim never panics
+  claim succeeds == @is_as_seen(topic.garments, seen)
 
   if seen.is_empty() { return }
   goods = Set.of(topic.garments)
