@@ -79,6 +79,7 @@ fn Market.terms_of_purchase(self, buyer: Person, bid: Bid) -> Terms fails Refusa
   }
 
   claim if succeeds { result.expires == @book.now + lifetime_of(@policy, result) }
+  claim if succeeds { not @has_left_any_unpaid(buyer, result.topic.garments) }
 
   if @book.offers.has(bid.id) { fail :offer_id_taken(bid.id) }
   topic = @topic_for(buyer, bid.garments)

@@ -102,6 +102,29 @@ spec fn is_caused(
   }
 }
 
+// The seller is accepting this offer, or it's a live counteroffer of theirs.
+spec fn is_sellers_choice(
+  before: Book,
+  seller: Person,
+  person: Person,
+  action: Action,
+  id: OfferId,
+) -> Bool {
+  action == :accept(Reply { offer: id })
+    and before.offers.get(id) is some(offer)
+    and offer.status is :live
+    and (person == seller or (offer.terms.maker() == seller and offer.terms.answers is not none))
+}
+
+// This offer or deal has the garment that the buyer saw, in that size and condition.
+spec fn gets_as_seen(after: Book, id: OfferId, entry: Seen) -> Bool {
+  after.offers.get(id) is some(offer)
+    and offer.terms.topic.garments.has(entry.garment)
+    and after.listings.get(entry.garment) is some(listing)
+    and listing.description.size == entry.size
+    and listing.description.condition == entry.condition
+}
+
 spec fn is_done(after: Book, action: Action) -> Bool {
   match action {
     :list(item) => after.is_for_sale(item.garment)

@@ -41,6 +41,10 @@ pub type Market {
       offer.terms.expires - @book.now <= lifetime_of(@policy, offer.terms)
     }) and (if offer.status is :accepted(due) { due - @book.now <= @policy.payment_window })
   }
+  // The only offers of a seller's that wait for an answer are their counteroffers.
+  claim every _, offer in @book.offers {
+    if offer.status is :live and offer.terms.side is :seller { offer.terms.answers is not none }
+  }
   // A lowball that has been counted is never forgotten.
   claim every method {
     every pair: (Person, Person) {
@@ -77,6 +81,15 @@ pub fn Market.advance(edit self, to: Moment) -> ignorable List<Notice> fails Tim
   claim identical(@lowballs, old @lowballs)
     and book.only_reopens(old @book.listings, @book.listings)
   claim every id: OfferId { @book.offers.has(id) == (old @book.offers).has(id) }
+
+  // No offer on a deal's garments outlives its lapse, so any that's accepted later was made since.
+  claim every id, deal in @book.offers {
+    if deal.status is :unpaid and (old @book).is_deal(id) {
+      every garment in deal.terms.topic.garments {
+        every _, offer in @book.offers { not offer.is_live_on(garment) }
+      }
+    }
+  }
 
   if to < @book.now { fail TimeWentBack { from: @book.now, to } }
   var notices = List<Notice>()
@@ -131,6 +144,25 @@ pub fn Market.act(edit self, person: Person, action: Action) -> ignorable List<N
         else => false
       }
     }
+  } by {
+    cases action
+  }
+
+  // A garment is only reserved again for a buyer who left it unpaid if its seller chooses that.
+  claim every garment, listing in @book.listings {
+    if listing.availability is :reserved(id)
+        and before.listings.get(garment)?.availability != listing.availability
+        and @book.offers.get(id) is some(deal)
+        and book.has_left_unpaid(before.offers, deal.terms.topic.buyer, garment) {
+      is_sellers_choice(before, listing.seller, person, action, id)
+    }
+  } by {
+    cases action
+  }
+
+  // Nobody's bid or purchase goes through on a garment that isn't as they say they saw it.
+  claim if succeeds and action is :offer(bid) | :buy(bid) {
+    every entry in bid.seen { gets_as_seen(@book, bid.id, entry) }
   } by {
     cases action
   }
@@ -255,6 +287,28 @@ pub fn Market.act(edit self, person: Person, action: Action) -> ignorable List<N
     }
   }
 
+  prove every _, offer in @book.offers {
+    if offer.status is :live and offer.terms.side is :seller { offer.terms.answers is not none }
+  }
+
+  prove every id, offer in @book.offers {
+    @dealings.latest.get(offer.terms.topic) is some(latest)
+      and (if offer.status is :live | :accepted(_) { latest == id })
+  }
+
+  prove every topic, id in @dealings.latest { @book.offers.get(id)?.terms.topic == topic }
+  prove every who: Person {
+    every garment: GarmentId {
+      @dealings.has_listed(who, garment) == (@book.listings.get(garment)?.seller == who)
+    }
+  }
+
+  prove every _, offer in @book.offers {
+    (if offer.status is :live {
+      offer.terms.expires - @book.now <= lifetime_of(@policy, offer.terms)
+    }) and (if offer.status is :accepted(due) { due - @book.now <= @policy.payment_window })
+  }
+
   notices
 }
 
@@ -277,7 +331,7 @@ spec fn Market.is_ready(self, id: OfferId, terms: Terms) -> Bool {
 fn Market.open(edit self, id: OfferId, terms: Terms, edit notices: List<Notice>) {
   proved require @book.can_hold(terms) and @is_only_offer(terms)
   proved require terms.expires == @book.now + lifetime_of(@policy, terms)
-  proved require @is_ready(id, terms)
+  proved require @is_ready(id, terms) and (terms.side is :buyer or terms.answers is not none)
   claim never panics except [sorted.SortedMap.count_one_more]
   claim @book.now == old @book.now and identical(@book.listings, old @book.listings)
   claim book.adds_only(old @book.offers, @book.offers, id, terms)
