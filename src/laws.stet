@@ -33,19 +33,6 @@ spec fn Market.sees_same_goods(
     and book.asking_cents(@book.listings, garments) == book.asking_cents(@book.listings, named)
 }
 
-// The order in which a buyer names the garments doesn't matter.
-proof fn order_changes_nothing(
-  market: Market,
-  buyer: Person,
-  garments: [GarmentId],
-  named: [GarmentId],
-) {
-  require is_permutation(garments, named)
-  claim market.sees_same_goods(buyer, garments, named)
-
-  permutation_distinct(garments, named, garment => garment)
-}
-
 spec fn Market.is_on_topic(self, action: Action, topic: Topic) -> Bool {
   is_on_goods(action, topic.garments)
     or (offer_in(action) is some(id) and @dealings.latest.get(topic) == id)

@@ -287,6 +287,7 @@ pub fn Market.act(edit self, person: Person, action: Action) -> ignorable List<N
     }
   }
 
+  // These are the type's own claims, which the prover only finds if it takes them one at a time.
   prove every _, offer in @book.offers {
     if offer.status is :live and offer.terms.side is :seller { offer.terms.answers is not none }
   }

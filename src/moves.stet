@@ -106,10 +106,9 @@ pub fn Market.moves_on_goods(self, person: Person, garments: [GarmentId]) -> Lis
     if is_on_goods(action, garments) and @is_legal(person, action) { shows(result, action) }
   }
 
+  // The order in which a buyer names the garments doesn't matter.
   prove every named: List<GarmentId> {
     if is_permutation(garments, named) { @sees_same_goods(person, garments, named) }
-  } by {
-    order_changes_nothing(self, person, garments, named)
   }
 
   topic = allowed(() => @topic_for(person, garments)) else return []
