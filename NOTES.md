@@ -1,5 +1,11 @@
 # Notes
 
+## Open questions
+- Should a deal that lapses, or that its buyer backs out of, be treated differently while the seller
+  is asking to cancel it? Today it isn't, as the ticket says. So a coat whose seller has found a tear
+  goes back on sale as it was described, and a buyer who took the seller at their word and just didn't
+  pay is barred from buying it outright.
+
 ## Rules that must always hold
 1. A garment is never part of two accepted deals at once.
 2. A counteroffer ends the offer it answers, and an offer that has ended never comes back.
@@ -15,9 +21,14 @@
    since accepted their offer or made them a counteroffer.
 10. A bid or purchase that says what the buyer saw goes through only if those garments are just as
     they saw them.
+11. A seller alone can never end a paid deal, or get a reserved garment back on sale.
+12. A deal is cancelled only when one side agrees to the other's live request, and it's refunded just
+    if it was paid: once, and exactly its price.
+13. A cancelled deal's garment is never on sale again until its seller relists it.
 
 ## Other rules
-- A deadline is missed at its very moment, so an offer or a payment that arrives just then is late.
+- A deadline is missed at its very moment, so an answer, a payment or a `cancel` that arrives just
+  then is late.
 - Events with the same time happen in the order of the log. Deadlines with the same time pass in the
   order of their offers' ids.
 - A bundle is different garments from one seller, and its asking price is the sum of theirs. It's
@@ -37,17 +48,35 @@
 - Lowballs count by buyer and seller, and not by garment.
 - A lowball still counts after it has ended. A refused bid doesn't count, and nor does accepting a
   seller's low counteroffer.
-- Other offers on a garment are voided as soon as a deal is accepted, and stay void if it isn't paid.
-- Once a buyer's deal has lapsed unpaid, they can never again buy any of its garments outright, alone
-  or in any bundle. That goes for a purchase or an accepted offer, and repricing or revising doesn't
-  lift it. The refusal names the first such garment in order of id.
+- Other offers on a garment are voided as soon as a deal is accepted, and stay void if it isn't paid
+  or is called off.
+- Once a buyer's deal has lapsed unpaid, or they've backed out of it, they can never again buy any of
+  its garments outright, alone or in any bundle. That goes for a purchase or an accepted offer, and
+  repricing, revising or a later cancellation doesn't lift it. The refusal names the first such garment
+  in order of id.
 - That buyer may still haggle over those garments, up to the asking price. Floors and lowball limits
   apply, even where they leave no price to offer.
 - The entries of a `seen` are checked in order, and the first wrong one refuses the action. One is
   wrong if its garment isn't among the action's, or its size or condition isn't the listing's at that
   moment. Garments with no entry aren't checked.
 - The refusal for not paying, and then those for `seen`, come after all the others.
-- A garment that's in a deal, sold or delisted can't be repriced, revised or delisted.
+- A request to cancel lives as long as an offer from the asker's side would. Meanwhile the deal stands,
+  its payment deadline keeps running, and the asker can't ask again.
+- Paying, lapsing or backing out ends a request, with no notice of its own. If a request and its deal
+  run out together, only the lapse is reported. Reports give a request's own end, even if payment is
+  due sooner.
+- A request that's made within `cancel_seconds` of payment may be agreed to for its whole life. Once a
+  request has ended, either side may ask again, if there's still time to ask. No notice says when that
+  time is up.
+- A `cancel_seconds` of null is the same as none.
+- Agreeing to cancel doesn't count as leaving a garment unpaid.
+- A cancelled deal's garments are paused, and nobody may bid on or buy them. Repricing or revising one
+  leaves it paused, and `relist` puts just that one back on sale.
+- A buyer who backs out puts the garments straight back on sale. A seller who does so delists them all.
+- A deal that has been called off is over for good. It leaves the board, holds no garment and has no
+  deadline, and its id stays used.
+- A deal's moves come in the order pay, cancel, keep, back out.
+- Only a garment that's for sale or paused can be repriced, revised or delisted.
 - Sizes, conditions and names are compared exactly, so "M" to "m" is a change. A revision that changes
   nothing voids nothing.
 - A garment's or an offer's id is never used again, though a refused action doesn't use one up.
