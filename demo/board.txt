@@ -20,6 +20,9 @@ sam may
   counter b2 with 80.01 to 100.00
   decline b2
 
+tia may
+  back out of c3
+
 ann may
   accept s2
   counter s2 with 56.00 to 72.49
@@ -31,3 +34,4 @@ bob may
 
 cat may
   pay for c3
+  back out of c3

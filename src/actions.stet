@@ -14,6 +14,7 @@ pub type Action =
   | withdraw(Reply)
   | buy(Bid)
   | pay(Reply)
+  | back_out(Reply)
 
 pub Action is Json { tag = :member("type") }
 

@@ -3,7 +3,7 @@
 import sorted { SortedMap }
 import ./terms {
   Availability, Cause, Description, GarmentId, Listing, Money, Notice, Offer, OfferId, Person,
-  Price, Status, Terms, Topic,
+  Price, Side, Status, Terms, Topic,
 }
 
 pub type Book {
@@ -15,7 +15,7 @@ pub type Book {
   offers_on: Map<GarmentId, List<OfferId>> = Map(),
   // Each deadline that hasn't passed. One that no longer applies is skipped when its time comes.
   deadlines: SortedMap<(Moment, OfferId), ()> = SortedMap.new(),
-  // The garments of each buyer's deals that have lapsed.
+  // The garments of each buyer's deals that have lapsed, or that they backed out of.
   unpaid_by: Map<Person, Set<GarmentId>> = Map(),
 }
   // A garment is never part of two accepted deals at once.
@@ -90,9 +90,9 @@ pub type Book {
   claim every id, offer in @offers {
     if offer.deadline() is some(at) { @deadlines.has((at, id)) }
   }
-  // A garment is held against a buyer just when a deal of theirs for it has lapsed.
+  // A garment is held against a buyer just when they've left a deal for it unpaid.
   claim every _, deal in @offers {
-    if deal.status is :unpaid {
+    if deal.status.is_left_unpaid() {
       every garment in deal.terms.topic.garments {
         is_held_against(@unpaid_by, deal.terms.topic.buyer, garment)
       }
@@ -118,7 +118,7 @@ pub spec fn has_left_unpaid(
   garment: GarmentId,
 ) -> Bool {
   any _, deal in offers {
-    deal.status is :unpaid
+    deal.status.is_left_unpaid()
       and deal.terms.topic.buyer == buyer
       and deal.terms.topic.garments.has(garment)
   }
@@ -524,6 +524,21 @@ internal fn Book.pay(edit self, id: OfferId, edit notices: List<Notice>) {
   notices.push(Notice { at: @now, offer: id, status: :paid })
 }
 
+// Ends a deal that's waiting for payment. A seller's garments are delisted, so that dropping a
+// buyer for a better price doesn't pay.
+internal fn Book.back_out(edit self, id: OfferId, side: Side, edit notices: List<Notice>) {
+  require @offers.get(id) is some(deal) and deal.status is :accepted(_)
+
+  edit offer = @offers[id]
+  offer.status = :backed_out(side)
+  match side {
+    :buyer => reopen_unpaid(edit @listings, edit @unpaid_by, offer.terms.topic)
+    :seller => set_availability(edit @listings, offer.terms.topic.garments, :delisted)
+  }
+
+  notices.push(Notice { at: @now, offer: id, status: offer.status })
+}
+
 // Moves the clock on. Each offer that runs out on the way expires, and each deal that does so puts
 // its garments back on sale.
 internal fn Book.advance(edit self, to: Moment, edit notices: List<Notice>) {
@@ -566,9 +581,7 @@ fn Book.pass_first_deadline(edit self, at: Moment, id: OfferId, edit notices: Li
     offer.status = :expired
   } else {
     offer.status = :unpaid
-    topic = offer.terms.topic
-    set_availability(edit @listings, topic.garments, :for_sale)
-    @unpaid_by.get_or_insert(topic.buyer, Set()).extend(topic.garments)
+    reopen_unpaid(edit @listings, edit @unpaid_by, offer.terms.topic)
   }
 
   notices.push(Notice { at, offer: id, status: offer.status })
@@ -629,6 +642,18 @@ fn add_to_index(edit offers_on: Map<GarmentId, List<OfferId>>, garments: [Garmen
 
     offers_on[garment].push(id)
   }
+}
+
+// Puts a deal's garments back on sale, and holds them against its buyer.
+fn reopen_unpaid(
+  edit listings: Map<GarmentId, Listing>,
+  edit unpaid_by: Map<Person, Set<GarmentId>>,
+  topic: Topic,
+) {
+  proved require every garment in topic.garments { listings.has(garment) }
+
+  set_availability(edit listings, topic.garments, :for_sale)
+  unpaid_by.get_or_insert(topic.buyer, Set()).extend(topic.garments)
 }
 
 fn set_availability(

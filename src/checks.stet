@@ -31,6 +31,21 @@ fn Market.check_may_pay(self, person: Person, id: OfferId) fails Refusal {
   if deal.status is not :accepted(_) { fail :nothing_to_pay(id, deal.status) }
 }
 
+fn Market.side_in(self, person: Person, id: OfferId) -> Side fails Refusal {
+  offer = @book.offers.get(id) else fail :unknown_offer(id)
+  if person == offer.terms.topic.buyer { return :buyer }
+  if person == offer.terms.topic.seller { return :seller }
+  fail :not_yours(id)
+}
+
+// Returns the side that would be backing out.
+fn Market.check_may_back_out(self, person: Person, id: OfferId) -> ignorable Side fails Refusal {
+  side = @side_in(person, id)
+  status = @book.offers[id].status
+  if status is not :accepted(_) { fail :nothing_to_pay(id, status) }
+  side
+}
+
 fn Market.terms_of_bid(self, buyer: Person, bid: Bid) -> Terms fails Refusal {
   claim succeeds == @is_legal(buyer, :offer(bid))
   claim if succeeds {

@@ -89,6 +89,9 @@ spec fn is_caused(
     :paid => person == terms.topic.buyer
       and action == :pay(Reply { offer: id })
       and before.offers.get(id)?.status is some(:accepted(_))
+    :backed_out(side) => person == terms.topic.person(side)
+      and action == :back_out(Reply { offer: id })
+      and before.offers.get(id)?.status is some(:accepted(_))
     :voided(garment, cause) => terms.topic.garments.has(garment)
       and before.listings.get(garment) is some(was)
       and after.listings.get(garment) is some(listing)
@@ -125,7 +128,7 @@ spec fn gets_as_seen(after: Book, id: OfferId, entry: Seen) -> Bool {
     and listing.description.condition == entry.condition
 }
 
-spec fn is_done(after: Book, action: Action) -> Bool {
+spec fn is_done(after: Book, person: Person, action: Action) -> Bool {
   match action {
     :list(item) => after.is_for_sale(item.garment)
     :reprice(change) => after.listings.get(change.garment)?.price == change.price
@@ -140,7 +143,15 @@ spec fn is_done(after: Book, action: Action) -> Bool {
     :withdraw(reply) => after.offers.get(reply.offer)?.status == :withdrawn
     :buy(bid) => after.offers.get(bid.id)?.status is some(:accepted(_))
     :pay(reply) => after.offers.get(reply.offer)?.status == :paid
+    :back_out(reply) => after.offers.get(reply.offer) is some(deal)
+      and deal.status is :backed_out(side)
+      and person == deal.terms.topic.person(side)
+      and are_all(after, deal.terms.topic, if side is :buyer { :for_sale } else { :delisted })
   }
+}
+
+spec fn are_all(after: Book, topic: Topic, availability: Availability) -> Bool {
+  every garment in topic.garments { after.listings.get(garment)?.availability == availability }
 }
 
 spec fn lifetime_of(policy: Policy, terms: Terms) -> Duration {

@@ -4,7 +4,8 @@ import random { Rng }
 import ./actions { Action, Seen }
 import ./board { board_lines }
 import ./helpers {
-  accept, buy, counter, decline, delist, hour, list, offer, pay, reprice, revise, saw, withdraw,
+  accept, back_out, buy, counter, decline, delist, hour, list, offer, pay, reprice, revise, saw,
+  withdraw,
 }
 import ./market { Market, Move }
 import ./model { Model, Proposal }
@@ -66,7 +67,8 @@ fn random_action(edit rng: Rng, model: Model) -> Action {
   total = cents(1 + rng.below(max_cents * max(goods.size, 1)))
   recent = OfferId("o{model.offers.size - 1 - rng.below(3)}")
   id = if rng.below(20) == 0 { recent } else { OfferId("o{model.offers.size}") }
-  match rng.below(50) {
+  deal = model.offers.last_where(each => each.fate is :agreed(_))?.id else recent
+  match rng.below(51) {
     0 => list(garment, price)
     1..=2 => list(GarmentId("g{listed}"), cents(max_cents - rng.below(3)))
     3..=4 => reprice(garment, price)
@@ -77,9 +79,10 @@ fn random_action(edit rng: Rng, model: Model) -> Action {
     12 => decline(recent)
     13 => withdraw(recent)
     14..=15 => buy(id, goods, total, seen)
-    16..=17 => pay(model.offers.last_where(each => each.fate is :agreed(_))?.id else recent)
+    16..=17 => pay(deal)
     18..=32 => counter(id, recent, price)
-    else => offer(id, goods, total, seen)
+    33..=49 => offer(id, goods, total, seen)
+    else => back_out(deal)
   }
 }
 
@@ -147,6 +150,7 @@ fn expect_same_state(market: Market, model: Model, reported: Map<OfferId, Status
   for item in model.items {
     listing = market.book.listings[item.id]
     expect (listing.availability is :for_sale) == model.is_on_sale(item.id)
+    expect (listing.availability is :delisted) == not item.is_listed
     expect listing.price.units == item.cents
     expect (listing.description.size, listing.description.condition) == (item.size, item.condition)
   }
@@ -212,6 +216,7 @@ fn covers(move: Move, action: Action) -> Bool {
     (:decline(id), :decline(reply)) => id == reply.offer
     (:withdraw(id), :withdraw(reply)) => id == reply.offer
     (:pay(id), :pay(reply)) => id == reply.offer
+    (:back_out(id), :back_out(reply)) => id == reply.offer
     else => false
   }
 }
@@ -230,6 +235,7 @@ fn expect_legal_moves(market: Market, model: Model, person: Person) {
   for made in model.offers {
     id = made.id
     expect_shown(moves, model, person, [accept(id), decline(id), withdraw(id), pay(id)])
+    expect_shown(moves, model, person, [back_out(id)])
     expect_shown(moves, model, person, prices.map(price => counter("new", id, price)))
   }
 
@@ -291,6 +297,6 @@ test "random haggling reaches every status, and bundles of more than two" {
     })
   }
 
-  expect seen.size == 12  // There are eight others, and four causes of being voided.
+  expect seen.size == 14  // There are eight others, four causes of being voided and two sides.
   expect largest_bundle >= 3
 }

@@ -36,6 +36,7 @@ pub fn accept(id: OfferId) -> Action { :accept(Reply { offer: id }) }
 pub fn pay(id: OfferId) -> Action { :pay(Reply { offer: id }) }
 pub fn decline(id: OfferId) -> Action { :decline(Reply { offer: id }) }
 pub fn withdraw(id: OfferId) -> Action { :withdraw(Reply { offer: id }) }
+pub fn back_out(id: OfferId) -> Action { :back_out(Reply { offer: id }) }
 
 pub fn between(low: Price, high: Price) -> PriceRange { PriceRange { low, high } }
 

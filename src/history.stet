@@ -39,6 +39,7 @@ fn action_text(action: Action) -> Text {
     :withdraw(reply) => "withdraws {reply.offer}"
     :buy(bid) => "buys {goods_text(bid.garments)} for {bid.price}"
     :pay(reply) => "pays for {reply.offer}"
+    :back_out(reply) => "backs out of {reply.offer}"
   }
 }
 
@@ -46,7 +47,12 @@ fn notice_text(book: Book, notice: Notice) -> Text {
   terms = book.offers[notice.offer].terms
   var text =
     "{notice.offer} ({terms.price} for {goods_text(terms.topic.garments)}): {notice.status}"
-  if notice.status is :live { text.add(" until {time_text(terms.expires)}") }
-  if notice.status is :unpaid { text.add(", so the goods are back on sale") }
+  match notice.status {
+    :live => text.add(" until {time_text(terms.expires)}")
+    :unpaid | :backed_out(:buyer) => text.add(", so the goods are back on sale")
+    :backed_out(:seller) => text.add(", so the goods are delisted")
+    else => {}
+  }
+
   text
 }

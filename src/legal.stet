@@ -27,7 +27,14 @@ pub spec fn Market.is_legal(self, person: Person, action: Action) -> Bool {
     :pay(reply) => @book.offers.get(reply.offer) is some(deal)
       and deal.status is :accepted(_)
       and deal.terms.topic.buyer == person
+    :back_out(reply) => @book.offers.get(reply.offer) is some(deal)
+      and deal.status is :accepted(_)
+      and is_party(deal.terms.topic, person)
   }
+}
+
+spec fn is_party(topic: Topic, person: Person) -> Bool {
+  person == topic.buyer or person == topic.seller
 }
 
 spec fn Market.may_edit(self, person: Person, garment: GarmentId) -> Bool {
@@ -136,6 +143,7 @@ pub spec fn Move.covers(self, action: Action) -> Bool {
       and is_permutation(garments, bid.garments)
       and price == bid.price
     :pay(reply) => self == :pay(reply.offer)
+    :back_out(reply) => self == :back_out(reply.offer)
   }
 }
 
@@ -167,11 +175,12 @@ pub spec fn shows(moves: [Move], action: Action) -> Bool {
   any move in moves { move.covers(action) }
 }
 
-// The offer that an action answers, withdraws or pays for.
+// The offer that an action answers or withdraws, or the deal that it's about.
 pub spec fn offer_in(action: Action) -> OfferId? {
   match action {
     :counter(counter) => counter.offer
-    :accept(reply) | :decline(reply) | :withdraw(reply) | :pay(reply) => reply.offer
+    :accept(reply) | :decline(reply) | :withdraw(reply) => reply.offer
+    :pay(reply) | :back_out(reply) => reply.offer
     :list(_) | :reprice(_) | :revise(_) | :delist(_) | :offer(_) | :buy(_) => none
   }
 }

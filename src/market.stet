@@ -8,8 +8,8 @@ import ./dealings { Dealings }
 import ./lowballs { Lowballs }
 import ./policy { Policy }
 import ./terms {
-  Description, GarmentId, Listing, Money, Notice, Offer, OfferId, Person, Price, PriceRange, Side,
-  Terms, Topic, goods_text, time_text,
+  Availability, Description, GarmentId, Listing, Money, Notice, Offer, OfferId, Person, Price,
+  PriceRange, Side, Terms, Topic, goods_text, time_text,
 }
 
 pub type Market {
@@ -202,7 +202,7 @@ pub fn Market.act(edit self, person: Person, action: Action) -> ignorable List<N
   }
 
   // An action that isn't refused is carried out.
-  claim if succeeds { is_done(@book, action) } by { cases action }
+  claim if succeeds { is_done(@book, person, action) } by { cases action }
 
   // A counteroffer ends the offer it answers.
   claim if succeeds and action is :counter(counter) {
@@ -284,6 +284,10 @@ pub fn Market.act(edit self, person: Person, action: Action) -> ignorable List<N
     :pay(reply) => {
       @check_may_pay(person, reply.offer)
       @book.pay(reply.offer, edit notices)
+    }
+    :back_out(reply) => {
+      side = @check_may_back_out(person, reply.offer)
+      @book.back_out(reply.offer, side, edit notices)
     }
   }
 

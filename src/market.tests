@@ -1,6 +1,6 @@
 import ./helpers {
   accept, hour, lenient, notice, availability, buy, pay, between, busy_shop, live_ids, counter,
-  decline, delist, list, offer, reprice, revise, saw, shop, status, strict, withdraw,
+  back_out, decline, delist, list, offer, reprice, revise, saw, shop, status, strict, withdraw,
 }
 import ./terms { Money }
 
@@ -456,7 +456,8 @@ test "each side's moves follow a negotiation from the first offer to payment" {
   expect market.moves("sam") == listings + [:withdraw("b")]
 
   market.act("ann", accept("b"))
-  expect market.moves("ann") == [:pay("b")] and market.moves("sam") == [:edit_listing("scarf")]
+  expect market.moves("ann") == [:pay("b"), :back_out("b")]
+  expect market.moves("sam") == [:edit_listing("scarf"), :back_out("b")]
 
   market.advance(hour(48))
   expect market.moves("ann") == [:offer(["coat"], between(50, 100))]

@@ -14,7 +14,7 @@ pub data Item {
   is_listed: Bool,
 }
 
-pub type Fate = unanswered | ended | agreed(Moment) | paid
+pub type Fate = unanswered | ended | agreed(Moment) | paid | dropped_by(Person)
 
 pub data Proposal {
   id: OfferId,
@@ -47,7 +47,7 @@ pub fn Model.deadline(self, id: OfferId) -> Moment? {
     :unanswered if offer.from == offer.buyer => offer.made + @policy.buyer_offer_lifetime
     :unanswered => offer.made + @policy.seller_offer_lifetime
     :agreed(when) => when + @policy.payment_window
-    :ended | :paid => none
+    :ended | :paid | :dropped_by(_) => none
   }
 }
 
@@ -81,8 +81,7 @@ fn Model.has_left_unpaid(self, buyer: Person, garment: GarmentId) -> Bool {
   @offers.any(
     offer => offer.buyer == buyer
       and offer.garments.has(garment)
-      and offer.fate is :agreed(_)
-      and not @is_owed(offer)
+      and (offer.fate == :dropped_by(buyer) or (offer.fate is :agreed(_) and not @is_owed(offer)))
   )
 }
 
@@ -90,6 +89,10 @@ fn Model.saw_rightly(self, bid: Bid) -> Bool {
   goods = @items.filter(item => bid.garments.has(item.id))
   looks = goods.map(item => (item.id, item.size, item.condition))
   bid.seen.all(entry => looks.has((entry.garment, entry.size, entry.condition)))
+}
+
+fn Model.own_offer(self, person: Person, id: OfferId) -> Proposal? {
+  try @offers.first_where(offer => offer.id == id and (offer.from == person or offer.to == person))
 }
 
 fn Model.is_new(self, id: OfferId) -> Bool { not @offers.any(offer => offer.id == id) }
@@ -154,6 +157,7 @@ pub fn Model.allows(self, person: Person, action: Action) -> Bool {
       and @saw_rightly(bid)
     :pay(reply) =>
       @offers.any(offer => offer.id == reply.offer and @is_owed(offer) and offer.buyer == person)
+    :back_out(reply) => @own_offer(person, reply.offer) is some(deal) and @is_owed(deal)
   }
 }
 
@@ -205,6 +209,13 @@ pub fn Model.apply(edit self, person: Person, action: Action) {
       @agree(bid.id)
     }
     :pay(reply) => @offer(reply.offer).fate = :paid
+    :back_out(reply) => {
+      deal = copy @offer(reply.offer)
+      @offer(deal.id).fate = :dropped_by(person)
+      if person != deal.buyer {
+        for garment in deal.garments { @item(garment).is_listed = false }
+      }
+    }
   }
 }
 

@@ -10,6 +10,7 @@ pub type Move =
   | decline(OfferId)
   | withdraw(OfferId)
   | pay(OfferId)
+  | back_out(OfferId)
 
 pub Move is Shown {
   fn text(self) -> Text {
@@ -22,6 +23,7 @@ pub Move is Shown {
       :decline(id) => "decline {id}"
       :withdraw(id) => "withdraw {id}"
       :pay(id) => "pay for {id}"
+      :back_out(id) => "back out of {id}"
     }
   }
 }
@@ -75,7 +77,7 @@ pub fn Market.moves(self, person: Person) -> List<Move> {
   moves
 }
 
-// The ways that a person may answer, withdraw or pay for one offer.
+// The ways that a person may answer or withdraw one offer, or pay for or call off its deal.
 pub fn Market.moves_on_offer(self, person: Person, id: OfferId) -> List<Move> {
   claim never panics
   claim every move in result { @is_legal_move(person, move) }
@@ -95,6 +97,7 @@ pub fn Market.moves_on_offer(self, person: Person, id: OfferId) -> List<Move> {
 
   if passes(() => @check_may_withdraw(person, id)) { moves.push(:withdraw(id)) }
   if passes(() => @check_may_pay(person, id)) { moves.push(:pay(id)) }
+  if passes(() => @check_may_back_out(person, id)) { moves.push(:back_out(id)) }
   moves
 }
 

@@ -80,11 +80,16 @@ pub type Status =
   | accepted(due: Moment)
   | paid
   | unpaid
+  | backed_out(Side)
 
 pub spec fn Status.is_deal(self) -> Bool { self is :accepted(_) | :paid }
 
+pub spec fn Status.is_left_unpaid(self) -> Bool { self is :unpaid | :backed_out(:buyer) }
+
 pub spec fn Status.may_become(self, next: Status) -> Bool {
-  next == self or self is :live or (self is :accepted(_) and next is :paid | :unpaid)
+  next == self
+    or self is :live
+    or (self is :accepted(_) and next is :paid | :unpaid | :backed_out(_))
 }
 
 pub Status is Shown {
@@ -99,6 +104,7 @@ pub Status is Shown {
       :accepted(due) => "accepted, to be paid before {time_text(due)}"
       :paid => "paid"
       :unpaid => "not paid in time"
+      :backed_out(side) => "the {side} backed out"
     }
   }
 }
@@ -115,6 +121,7 @@ pub fn Offer.deadline(self) -> Moment? {
     :live => @terms.expires
     :accepted(due) => due
     :countered(_) | :declined | :withdrawn | :voided(_, _) | :expired | :paid | :unpaid => none
+    :backed_out(_) => none
   }
 }
 

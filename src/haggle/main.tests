@@ -43,7 +43,7 @@ test "the demo's board" with scenarios {
 
 test "one person's moves, now or at another time" with scenarios {
   with_tool(() => {
-    expect on_demo("moves bob --at 2027-01-04T13:00:00Z").stdout == "pay for b1\n"
+    expect on_demo("moves bob --at 2027-01-04T13:00:00Z").stdout == "pay for b1\nback out of b1\n"
     expect on_demo("moves cat --at 2027-02-01T00:00:00Z").stdout
       == "offer 30.00 to 60.00 for boots\n"
     expect on_demo("moves ann --at 2027-02-01T00:00:00Z").stdout
@@ -336,5 +336,62 @@ test "an entry with no condition stops the replay" with scenarios {
         exit_code: 1,
         stderr: "haggle: line 3: \"seen[0].condition\": is needed\n",
       }
+  })
+}
+
+const eleven = "2027-01-04T11:00:00Z"
+
+fn on_b1(by: Str, kind: Str, at: Str = eleven) -> Text { event(at, by, kind, `"offer":"b1"`) }
+
+fn buys_coat(by: Str) -> Text {
+  event(eleven, by, "buy", `"id":"x","garments":["coat"],"price":100`)
+}
+
+// Prints a report on these events, which come after Bob's purchase b1 has voided Ann's offer a1.
+fn after_b1(arguments: Str, events: [Text]) -> Text {
+  opening: List<Text> = [
+    event(morning, "ann", "offer", `"id":"a1","garments":["coat"],"price":90`),
+    event(morning, "bob", "buy", `"id":"b1","garments":["coat","scarf"],"price":120`),
+  ]
+  result = in_shop(arguments, opening + events)
+  expect result.exit_code == 0
+  result.stdout
+}
+
+// What those events add to the history, with b1's goods and the time left out if it's eleven.
+fn story(events: [Text], options: Str = "") -> List<Text> {
+  history = after_b1("history {options}", events)
+  short = history.replace("{eleven} ", "").replace("b1 (120.00 for coat + scarf): ", "b1: ")
+  short.lines()[7..].map(line => Text(line))
+}
+
+test "a buyer backs out" with scenarios {
+  with_tool(() => {
+    expect story([on_b1("bob", "back_out"), buys_coat("bob")], "--at {lapse}") == [
+      "bob backs out of b1",
+      "  b1: the buyer backed out, so the goods are back on sale",
+      "bob buys coat for 100.00",
+      "  refused: this buyer left coat unpaid, so can only make an offer",
+    ]
+  })
+}
+
+test "a seller backs out" with scenarios {
+  events = [on_b1("sam", "back_out"), on_b1("bob", "pay")]
+  with_tool(() => {
+    expect story(events) == [
+      "sam backs out of b1",
+      "  b1: the seller backed out, so the goods are delisted",
+      "bob pays for b1",
+      "  refused: b1 isn't waiting for payment (the seller backed out)",
+    ]
+    expect after_b1("board", events) == """
+      As of 2027-01-04T11:00:00Z
+
+      Listings
+        coat (M, new) from sam: delisted
+        scarf (S, good) from sam: delisted
+
+      """
   })
 }
