@@ -40,6 +40,7 @@ pub type Reply = actions.Reply
 
 // What they're told.
 pub type Notice = terms.Notice
+pub type RequestNews = terms.RequestNews
 pub type Refusal = actions.Refusal
 pub type Move = market.Move
 pub type PriceRange = terms.PriceRange
@@ -55,6 +56,7 @@ pub type Topic = terms.Topic
 pub type Side = terms.Side
 pub type Status = terms.Status
 pub type Cause = terms.Cause
+pub type Request = terms.Request
 
 // Playing a log.
 pub type Replay = replay.Replay

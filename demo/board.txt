@@ -21,6 +21,7 @@ sam may
   decline b2
 
 tia may
+  ask to cancel c3
   back out of c3
 
 ann may
@@ -34,4 +35,5 @@ bob may
 
 cat may
   pay for c3
+  ask to cancel c3
   back out of c3

@@ -14,6 +14,8 @@ pub type Action =
   | withdraw(Reply)
   | buy(Bid)
   | pay(Reply)
+  | cancel(Reply)
+  | keep(Reply)
   | back_out(Reply)
 
 pub Action is Json { tag = :member("type") }
@@ -59,6 +61,9 @@ pub type Refusal =
   | left_unpaid(GarmentId)
   | not_among_goods(GarmentId)
   | not_as_seen(GarmentId, Description)
+  | nothing_to_cancel(OfferId, Status)
+  | already_asked(OfferId)
+  | no_request(OfferId)
 
 pub Refusal is Shown {
   fn text(self) -> Text {
@@ -86,6 +91,9 @@ pub Refusal is Shown {
       :left_unpaid(garment) => "this buyer left {garment} unpaid, so can only make an offer"
       :not_among_goods(garment) => "{garment} isn't one of these goods"
       :not_as_seen(garment, now) => "{garment} is now ({now.size}, {now.condition})"
+      :nothing_to_cancel(offer, status) => "{offer} can't be cancelled ({status})"
+      :already_asked(offer) => "this side has already asked to cancel {offer}"
+      :no_request(offer) => "nobody is asking to cancel {offer}"
     }
   }
 }

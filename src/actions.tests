@@ -27,6 +27,9 @@ test "each refusal's words give its garment, offer or prices" {
     (:left_unpaid("hat"), "this buyer left hat unpaid, so can only make an offer"),
     (:not_among_goods("hat"), "hat isn't one of these goods"),
     (:not_as_seen("hat", Description { size: "M", condition: "torn" }), "hat is now (M, torn)"),
+    (:nothing_to_cancel("a1", :live), "a1 can't be cancelled (live)"),
+    (:already_asked("a1"), "this side has already asked to cancel a1"),
+    (:no_request("a1"), "nobody is asking to cancel a1"),
   ]
   for (refusal, words) in cases { expect "{refusal}" == words }
 }

@@ -1,6 +1,6 @@
 // Words the state of a market for people to read.
 import ./market { Market, Move }
-import ./terms { GarmentId, Listing, OfferId, Terms, goods_text, time_text }
+import ./terms { GarmentId, Listing, Offer, OfferId, Terms, goods_text, time_text }
 
 // The listings, the prices that are still binding, and everyone's moves.
 pub fn board_lines(market: Market) -> List<Text> {
@@ -8,9 +8,7 @@ pub fn board_lines(market: Market) -> List<Text> {
   var live = List<Text>(), deals = List<Text>()
   for id, offer in market.book.offers {
     if offer.status is :live { live.push(offer_text(id, offer.terms)) }
-    if offer.status is :accepted(_) | :paid {
-      deals.push("{deal_text(id, offer.terms)}, {offer.status}")
-    }
+    if offer.status is :accepted(_) | :paid { deals.push(deal_text(id, offer)) }
   }
 
   var lines: List<Text> = ["As of {time_text(market.book.now)}"]
@@ -45,6 +43,7 @@ fn listing_text(garment: GarmentId, listing: Listing) -> Text {
     :for_sale => "for sale at {listing.price}"
     :reserved(deal) => "reserved for {deal}"
     :sold(deal) => "sold in {deal}"
+    :paused => "paused at {listing.price}"
     :delisted => "delisted"
   }
 
@@ -59,7 +58,11 @@ fn offer_text(id: OfferId, terms: Terms) -> Text {
   "{id}: {terms.maker()} {verb} {terms.recipient()} {terms.price} for {goods}, until {until}"
 }
 
-fn deal_text(id: OfferId, terms: Terms) -> Text {
-  topic = terms.topic
-  "{id}: {topic.buyer} buys {goods_text(topic.garments)} from {topic.seller} for {terms.price}"
+fn deal_text(id: OfferId, deal: Offer) -> Text {
+  topic = deal.terms.topic
+  goods = goods_text(topic.garments)
+  var text =
+    "{id}: {topic.buyer} buys {goods} from {topic.seller} for {deal.terms.price}, {deal.status}"
+  if deal.request is some(request) { text.add(", and {request}") }
+  text
 }

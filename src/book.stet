@@ -3,7 +3,7 @@
 import sorted { SortedMap }
 import ./terms {
   Availability, Cause, Description, GarmentId, Listing, Money, Notice, Offer, OfferId, Person,
-  Price, Side, Status, Terms, Topic,
+  Price, Request, Side, Status, Terms, Topic,
 }
 
 pub type Book {
@@ -140,7 +140,7 @@ pub spec fn keeps_listings(
     after.get(garment) is some(listing) and match was.availability {
       :for_sale => listing.seller == was.seller
       :reserved(_) => listing.has_terms_of(was)
-      :sold(_) | :delisted => listing == was
+      :sold(_) | :paused | :delisted => listing == was
     }
   }
 }
@@ -338,6 +338,10 @@ pub fn Book.is_live(self, id: OfferId) -> Bool {
   @offers.get(id) is some(offer) and offer.status is :live
 }
 
+pub fn Book.has_request(self, id: OfferId) -> Bool {
+  @offers.get(id) is some(deal) and deal.request is not none
+}
+
 // The first of a topic's garments that its buyer has ever left unpaid.
 internal fn Book.first_unpaid(self, topic: Topic) -> GarmentId? {
   claim (result is not none)
@@ -521,7 +525,40 @@ internal fn Book.pay(edit self, id: OfferId, edit notices: List<Notice>) {
 
   set_availability(edit @listings, @offers[id].terms.topic.garments, :sold(id))
   @offers[id].status = :paid
+  @offers[id].request = none
   notices.push(Notice { at: @now, offer: id, status: :paid })
+}
+
+internal fn Book.ask_to_cancel(
+  edit self,
+  id: OfferId,
+  request: Request,
+  edit notices: List<Notice>,
+) {
+  require @offers.get(id) is some(deal) and deal.status is :accepted(_), request.expires > @now
+
+  @offers[id].request = request
+  _ = @deadlines.put((request.expires, id), ())
+  notices.push(Notice { at: @now, offer: id, status: @offers[id].status, request: :made(request) })
+}
+
+// Ends a request to cancel, and leaves the deal standing.
+internal fn Book.keep(edit self, id: OfferId, edit notices: List<Notice>) {
+  require @has_request(id)
+
+  @offers[id].request = none
+  notices.push(Notice { at: @now, offer: id, status: @offers[id].status, request: :dropped })
+}
+
+// Grants a request to cancel. The garments are paused, since they may be flawed or in the post.
+internal fn Book.cancel(edit self, id: OfferId, edit notices: List<Notice>) {
+  require @has_request(id)
+
+  edit offer = @offers[id]
+  offer.status = :cancelled
+  offer.request = none
+  set_availability(edit @listings, offer.terms.topic.garments, :paused)
+  notices.push(Notice { at: @now, offer: id, status: offer.status })
 }
 
 // Ends a deal that's waiting for payment. A seller's garments are delisted, so that dropping a
@@ -531,6 +568,7 @@ internal fn Book.back_out(edit self, id: OfferId, side: Side, edit notices: List
 
   edit offer = @offers[id]
   offer.status = :backed_out(side)
+  offer.request = none
   match side {
     :buyer => reopen_unpaid(edit @listings, edit @unpaid_by, offer.terms.topic)
     :seller => set_availability(edit @listings, offer.terms.topic.garments, :delisted)
@@ -539,8 +577,8 @@ internal fn Book.back_out(edit self, id: OfferId, side: Side, edit notices: List
   notices.push(Notice { at: @now, offer: id, status: offer.status })
 }
 
-// Moves the clock on. Each offer that runs out on the way expires, and each deal that does so puts
-// its garments back on sale.
+// Moves the clock on. Each offer or request that runs out on the way ends, and each deal that does
+// so puts its garments back on sale.
 internal fn Book.advance(edit self, to: Moment, edit notices: List<Notice>) {
   require to >= @now
   claim @now == to and has_run_down(old self, self)
@@ -576,15 +614,22 @@ fn Book.pass_first_deadline(edit self, at: Moment, id: OfferId, edit notices: Li
 
   _ = @deadlines.pop_first()
   edit offer = @offers[id]
-  if offer.deadline() != at { return }
-  if offer.status is :live {
-    offer.status = :expired
-  } else {
-    offer.status = :unpaid
-    reopen_unpaid(edit @listings, edit @unpaid_by, offer.terms.topic)
-  }
 
-  notices.push(Notice { at, offer: id, status: offer.status })
+  // A request that runs out along with its deal has no notice of its own.
+  if offer.deadline() == at {
+    if offer.status is :live {
+      offer.status = :expired
+    } else {
+      offer.status = :unpaid
+      offer.request = none
+      reopen_unpaid(edit @listings, edit @unpaid_by, offer.terms.topic)
+    }
+
+    notices.push(Notice { at, offer: id, status: offer.status })
+  } else if offer.request?.expires == at {
+    offer.request = none
+    notices.push(Notice { at, offer: id, status: offer.status, request: :dropped })
+  }
 }
 
 fn Book.void_offers_on(

@@ -1,9 +1,10 @@
 // Ending a deal that has been struck.
 import ./helpers {
-  accept, availability, back_out, busy_shop, buy, hour, list, live_ids, notice, offer, pay, reprice,
-  shop, strict,
+  accept, availability, back_out, busy_shop, buy, cancel, hour, keep, list, live_ids, notice, offer,
+  pay, reprice, shop, strict,
 }
 import ./market { Market }
+import ./terms { Notice, Person, Request, RequestNews }
 
 // Sam has accepted Bob's 90 for the coat and the scarf, which voided two other offers.
 fn shop_with_deal() -> Market {
@@ -40,7 +41,13 @@ test "only a deal's two sides back out, and only while it waits for payment" {
 
 test "a deal that's called off is over for good" {
   var market = shop_with_deal()
-  market.act(each("sam", "bob"), back_out("both"))
+  market.act("sam", cancel("both"))
+  (person, ending) = each(
+    (Person("sam"), back_out("both")),
+    (Person("bob"), back_out("both")),
+    (Person("bob"), cancel("both")),
+  )
+  expect market.act(person, ending).size == 1
   expect live_ids(market) == [] and market.moves_on_offer(each("sam", "bob"), "both") == []
   expect market.act("bob", pay("both")) fails :nothing_to_pay("both", _)
   expect market.act("bob", buy("both", ["boots"], 60)) fails :offer_id_taken("both")
@@ -54,4 +61,42 @@ test "a lowball still counts after its deal is called off" {
   market.act("sam", accept("b"))
   market.act("bob", back_out("b"))
   expect market.act("bob", offer("c", ["coat"], 50)) fails :too_many_lowballs(_)
+}
+
+// A notice about a request to cancel Bob's deal, while that waits for payment.
+fn request_notice(news: RequestNews, at: Moment) -> Notice {
+  Notice { at, offer: "both", status: :accepted(hour(48)), request: news }
+}
+
+test "only a deal's two sides cancel or keep it" {
+  var market = busy_shop()
+  expect market.act("bob", each(cancel("z"), keep("z"))) fails :unknown_offer("z")
+  expect market.act("bob", cancel("both")) fails :nothing_to_cancel("both", :live)
+  market.act("sam", accept("both"))
+  expect market.act("bob", keep("both")) fails :no_request("both")
+  market.act("bob", cancel("both"))
+  expect market.act("bob", cancel("both")) fails :already_asked("both")
+  expect market.act("ann", each(cancel("both"), keep("both"))) fails :not_yours("both")
+}
+
+test "a request that has been ended can't be agreed to, and its deadline doesn't end the next" {
+  var market = shop_with_deal()
+  market.act("sam", cancel("both"))
+  expect market.act(each("sam", "bob"), keep("both")) == [request_notice(:dropped, hour(0))]
+  expect market.act("bob", cancel("both"))
+    == [request_notice(:made(Request { side: :buyer, expires: hour(24) }), hour(0))]
+  expect market.advance(hour(24) - 1us) == []
+  expect market.act("sam", cancel("both")) == [notice("both", :cancelled, hour(24) - 1us)]
+  expect availability(market, each("coat", "scarf")) == :paused
+}
+
+test "a request is only reported as running out if that's before its deal lapses" {
+  var market = shop_with_deal()
+  asked = each(hour(24) - 1us, hour(24), hour(25))
+  market.advance(asked)
+  market.act("bob", cancel("both"))
+  var expected: List<Notice> = [notice("both", :unpaid, hour(48))]
+  if asked < hour(24) { expected.insert(0, request_notice(:dropped, hour(48) - 1us)) }
+  expect market.advance(hour(99)) == expected
+  expect market.act("sam", keep("both")) fails :no_request("both")
 }

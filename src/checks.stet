@@ -38,6 +38,20 @@ fn Market.side_in(self, person: Person, id: OfferId) -> Side fails Refusal {
   fail :not_yours(id)
 }
 
+// Returns the side that would be asking to cancel, or agreeing to.
+fn Market.check_may_cancel(self, person: Person, id: OfferId) -> ignorable Side fails Refusal {
+  side = @side_in(person, id)
+  deal = @book.offers[id]
+  if deal.status is not :accepted(_) { fail :nothing_to_cancel(id, deal.status) }
+  if deal.request?.side == side { fail :already_asked(id) }
+  side
+}
+
+fn Market.check_may_keep(self, person: Person, id: OfferId) fails Refusal {
+  _ = @side_in(person, id)
+  if not @book.has_request(id) { fail :no_request(id) }
+}
+
 // Returns the side that would be backing out.
 fn Market.check_may_back_out(self, person: Person, id: OfferId) -> ignorable Side fails Refusal {
   side = @side_in(person, id)

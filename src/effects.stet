@@ -89,6 +89,9 @@ spec fn is_caused(
     :paid => person == terms.topic.buyer
       and action == :pay(Reply { offer: id })
       and before.offers.get(id)?.status is some(:accepted(_))
+    :cancelled => action == :cancel(Reply { offer: id })
+      and before.offers.get(id)?.request is some(request)
+      and person == terms.topic.person(request.side.other())
     :backed_out(side) => person == terms.topic.person(side)
       and action == :back_out(Reply { offer: id })
       and before.offers.get(id)?.status is some(:accepted(_))
@@ -128,7 +131,7 @@ spec fn gets_as_seen(after: Book, id: OfferId, entry: Seen) -> Bool {
     and listing.description.condition == entry.condition
 }
 
-spec fn is_done(after: Book, person: Person, action: Action) -> Bool {
+spec fn is_done(before: Book, after: Book, person: Person, action: Action) -> Bool {
   match action {
     :list(item) => after.is_for_sale(item.garment)
     :reprice(change) => after.listings.get(change.garment)?.price == change.price
@@ -143,6 +146,15 @@ spec fn is_done(after: Book, person: Person, action: Action) -> Bool {
     :withdraw(reply) => after.offers.get(reply.offer)?.status == :withdrawn
     :buy(bid) => after.offers.get(bid.id)?.status is some(:accepted(_))
     :pay(reply) => after.offers.get(reply.offer)?.status == :paid
+    :cancel(reply) => before.offers.get(reply.offer) is some(was)
+      and after.offers.get(reply.offer) is some(deal)
+      and if was.request is none {
+        deal.status == was.status and deal.request is not none
+      } else {
+        deal.status is :cancelled
+      }
+    :keep(reply) => before.offers.get(reply.offer) is some(was)
+      and after.offers.get(reply.offer) == Offer { ..was, request: none }
     :back_out(reply) => after.offers.get(reply.offer) is some(deal)
       and deal.status is :backed_out(side)
       and person == deal.terms.topic.person(side)

@@ -4,13 +4,13 @@ import random { Rng }
 import ./actions { Action, Seen }
 import ./board { board_lines }
 import ./helpers {
-  accept, back_out, buy, counter, decline, delist, hour, list, offer, pay, reprice, revise, saw,
-  withdraw,
+  accept, back_out, buy, cancel, keep, counter, decline, delist, hour, list, offer, pay, reprice,
+  revise, saw, withdraw,
 }
 import ./market { Market, Move }
 import ./model { Model, Proposal }
 import ./policy { LowballLimit, Policy }
-import ./terms { GarmentId, Money, OfferId, Person, Price, Status, time_text }
+import ./terms { GarmentId, Money, Notice, OfferId, Person, Price, Request, Status, time_text }
 
 const people: List<Person> = ["sam", "ann", "bob"]
 const max_cents = 8
@@ -68,7 +68,7 @@ fn random_action(edit rng: Rng, model: Model) -> Action {
   recent = OfferId("o{model.offers.size - 1 - rng.below(3)}")
   id = if rng.below(20) == 0 { recent } else { OfferId("o{model.offers.size}") }
   deal = model.offers.last_where(each => each.fate is :agreed(_))?.id else recent
-  match rng.below(51) {
+  match rng.below(56) {
     0 => list(garment, price)
     1..=2 => list(GarmentId("g{listed}"), cents(max_cents - rng.below(3)))
     3..=4 => reprice(garment, price)
@@ -82,6 +82,8 @@ fn random_action(edit rng: Rng, model: Model) -> Action {
     16..=17 => pay(deal)
     18..=32 => counter(id, recent, price)
     33..=49 => offer(id, goods, total, seen)
+    50..=53 => cancel(deal)
+    54 => keep(deal)
     else => back_out(deal)
   }
 }
@@ -97,17 +99,39 @@ fn random_person(edit rng: Rng, model: Model, action: Action) -> Person {
   }
 }
 
-// Calls `check` after each step, with the statuses that the notices so far have reported.
-fn haggle(seed: Int, steps: Int, check: fn(Market, Model, Map<OfferId, Status>)) {
+// What the notices so far have said of an offer.
+data Report { status: Status, request: Request? = none }
+
+// Each notice has to be news, of either a status or a request.
+fn report_after(was: Report?, notice: Notice) -> Report {
+  news = notice.request else {
+    expect was?.status != notice.status
+    return Report { status: notice.status }
+  }
+
+  expect was?.status == notice.status and (was?.request is none) == (news is :made(_))
+  Report { status: notice.status, request: if news is :made(request) { request } else { none } }
+}
+
+// Calls `check` after each step, with what the notices so far have reported.
+fn haggle(seed: Int, steps: Int, check: fn(Market, Model, Map<OfferId, Report>)) {
   var rng = random.new(seed)
   policy = random_policy(edit rng)
   var market = Market.new(policy, hour(0)), model = Model { policy, now: hour(0) }
-  var reported = Map<OfferId, Status>()
+  var reported = Map<OfferId, Report>()
   for step in 0..steps {
     if rng.below(12) == 0 { model.now += pick(edit rng, [1, 1, 2, 2, 4]) * 1h }
     var notices = market.advance(model.now)
     expect notices.map(notice => (notice.at, notice.offer)).is_sorted()
-    for notice in notices { expect model.deadline(notice.offer) == notice.at }
+    for notice in notices {
+      deadline = model.deadline(notice.offer)
+      if notice.request is none {
+        expect deadline == notice.at
+      } else {
+        expect reported[notice.offer].request?.expires == notice.at and deadline != notice.at
+      }
+    }
+
     action = if step < 3 {
       list(GarmentId("g{step}"), cents(max_cents))
     } else {
@@ -125,14 +149,14 @@ fn haggle(seed: Int, steps: Int, check: fn(Market, Model, Map<OfferId, Status>))
     }
 
     for notice in notices {
-      expect reported.put(notice.offer, notice.status) != notice.status
+      reported[notice.offer] = report_after(reported.get(notice.offer), notice)
     }
 
     check(market, model, reported)
   }
 }
 
-fn expect_same_state(market: Market, model: Model, reported: Map<OfferId, Status>) {
+fn expect_same_state(market: Market, model: Model, reported: Map<OfferId, Report>) {
   expect market.book.offers.keys() == model.offers.map(each => each.id)
   for expected in model.offers {
     actual = market.book.offers[expected.id]
@@ -143,7 +167,10 @@ fn expect_same_state(market: Market, model: Model, reported: Map<OfferId, Status
     expect (actual.status is :live) == model.is_open(expected)
     expect (actual.status is :accepted(_)) == model.is_owed(expected)
     expect (actual.status is :paid) == (expected.fate is :paid)
-    expect reported.get(expected.id) == actual.status
+    expect (actual.status is :cancelled) == (expected.fate is :cancelled)
+    expect actual.request.map(request => (terms.topic.person(request.side), request.expires))
+      == model.live_plea(expected).map(plea => (plea.from, plea.until))
+    expect reported.get(expected.id) == Report { status: actual.status, request: actual.request }
   }
 
   expect market.book.listings.keys() == model.items.map(item => item.id)
@@ -151,6 +178,7 @@ fn expect_same_state(market: Market, model: Model, reported: Map<OfferId, Status
     listing = market.book.listings[item.id]
     expect (listing.availability is :for_sale) == model.is_on_sale(item.id)
     expect (listing.availability is :delisted) == not item.is_listed
+    expect (listing.availability is :paused) == (item.is_listed and item.is_paused)
     expect listing.price.units == item.cents
     expect (listing.description.size, listing.description.condition) == (item.size, item.condition)
   }
@@ -177,9 +205,14 @@ fn live_line(model: Model, made: Proposal) -> Text {
 
 fn deal_line(model: Model, made: Proposal) -> Text {
   seller = if made.from == made.buyer { made.to } else { made.from }
-  state: Text = match model.deadline(made.id) {
+  var state: Text = match model.deadline(made.id) {
     some(due) => "accepted, to be paid before {time_text(due)}"
     none => "paid"
+  }
+
+  if model.live_plea(made) is some(plea) {
+    side = if plea.from == seller { "seller" } else { "buyer" }
+    state.add(", and the {side} asks to cancel until {time_text(plea.until)}")
   }
 
   "{made.id}: {made.buyer} buys {goods_of(made)} from {seller} for {cents(made.cents)}, {state}"
@@ -216,6 +249,8 @@ fn covers(move: Move, action: Action) -> Bool {
     (:decline(id), :decline(reply)) => id == reply.offer
     (:withdraw(id), :withdraw(reply)) => id == reply.offer
     (:pay(id), :pay(reply)) => id == reply.offer
+    (:ask_to_cancel(id) | :agree_to_cancel(id), :cancel(reply)) => id == reply.offer
+    (:keep(id), :keep(reply)) => id == reply.offer
     (:back_out(id), :back_out(reply)) => id == reply.offer
     else => false
   }
@@ -235,7 +270,10 @@ fn expect_legal_moves(market: Market, model: Model, person: Person) {
   for made in model.offers {
     id = made.id
     expect_shown(moves, model, person, [accept(id), decline(id), withdraw(id), pay(id)])
-    expect_shown(moves, model, person, [back_out(id)])
+    expect_shown(moves, model, person, [cancel(id), keep(id), back_out(id)])
+    expect not moves.has(
+      if model.live_plea(made) is none { :agree_to_cancel(id) } else { :ask_to_cancel(id) }
+    )
     expect_shown(moves, model, person, prices.map(price => counter("new", id, price)))
   }
 
@@ -286,17 +324,17 @@ test "random haggling reaches every status, and bundles of more than two" {
   for seed in 0..30 {
     haggle(seed, 300, (_, model, reported) => {
       largest_bundle = max(largest_bundle, model.offers.last()?.garments.size else 0)
-      for _, status in reported {
-        seen.add(match status {
+      for _, report in reported {
+        seen.add(match report.status {
           :countered(_) => "countered"
           :accepted(_) => "accepted"
           :voided(_, cause) => cause.name
-          else => "{status}"
+          else => "{report.status}"
         })
       }
     })
   }
 
-  expect seen.size == 14  // There are eight others, four causes of being voided and two sides.
+  expect seen.size == 15  // There are nine others, four causes of being voided and two sides.
   expect largest_bundle >= 3
 }

@@ -36,6 +36,8 @@ pub fn accept(id: OfferId) -> Action { :accept(Reply { offer: id }) }
 pub fn pay(id: OfferId) -> Action { :pay(Reply { offer: id }) }
 pub fn decline(id: OfferId) -> Action { :decline(Reply { offer: id }) }
 pub fn withdraw(id: OfferId) -> Action { :withdraw(Reply { offer: id }) }
+pub fn cancel(id: OfferId) -> Action { :cancel(Reply { offer: id }) }
+pub fn keep(id: OfferId) -> Action { :keep(Reply { offer: id }) }
 pub fn back_out(id: OfferId) -> Action { :back_out(Reply { offer: id }) }
 
 pub fn between(low: Price, high: Price) -> PriceRange { PriceRange { low, high } }

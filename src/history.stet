@@ -2,7 +2,7 @@
 import ./actions { Action }
 import ./book { Book }
 import ./replay { Step }
-import ./terms { Notice, goods_text, time_text }
+import ./terms { Notice, Status, Terms, goods_text, time_text }
 
 // One line for each thing that happened, with what an event caused indented below it.
 pub fn step_lines(book: Book, step: Step) -> List<Text> {
@@ -39,20 +39,29 @@ fn action_text(action: Action) -> Text {
     :withdraw(reply) => "withdraws {reply.offer}"
     :buy(bid) => "buys {goods_text(bid.garments)} for {bid.price}"
     :pay(reply) => "pays for {reply.offer}"
+    :cancel(reply) => "wants to cancel {reply.offer}"
+    :keep(reply) => "keeps {reply.offer}"
     :back_out(reply) => "backs out of {reply.offer}"
   }
 }
 
 fn notice_text(book: Book, notice: Notice) -> Text {
   terms = book.offers[notice.offer].terms
-  var text =
-    "{notice.offer} ({terms.price} for {goods_text(terms.topic.garments)}): {notice.status}"
-  match notice.status {
-    :live => text.add(" until {time_text(terms.expires)}")
-    :unpaid | :backed_out(:buyer) => text.add(", so the goods are back on sale")
-    :backed_out(:seller) => text.add(", so the goods are delisted")
-    else => {}
+  news: Text = match notice.request {
+    some(:made(request)) => "{request}"
+    some(:dropped) => "not cancelled, so the deal stands"
+    none => status_text(terms, notice.status)
   }
 
-  text
+  "{notice.offer} ({terms.price} for {goods_text(terms.topic.garments)}): {news}"
+}
+
+fn status_text(terms: Terms, status: Status) -> Text {
+  match status {
+    :live => "{status} until {time_text(terms.expires)}"
+    :unpaid | :backed_out(:buyer) => "{status}, so the goods are back on sale"
+    :backed_out(:seller) => "{status}, so the goods are delisted"
+    :cancelled => "{status}, so the goods are paused"
+    else => "{status}"
+  }
 }

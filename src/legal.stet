@@ -27,6 +27,15 @@ pub spec fn Market.is_legal(self, person: Person, action: Action) -> Bool {
     :pay(reply) => @book.offers.get(reply.offer) is some(deal)
       and deal.status is :accepted(_)
       and deal.terms.topic.buyer == person
+    :cancel(reply) => @book.offers.get(reply.offer) is some(deal)
+      and is_party(deal.terms.topic, person)
+      and match deal.request {
+        some(request) => person != deal.terms.topic.person(request.side)
+        none => deal.status is :accepted(_)
+      }
+    :keep(reply) => @book.offers.get(reply.offer) is some(deal)
+      and is_party(deal.terms.topic, person)
+      and deal.request is not none
     :back_out(reply) => @book.offers.get(reply.offer) is some(deal)
       and deal.status is :accepted(_)
       and is_party(deal.terms.topic, person)
@@ -143,6 +152,8 @@ pub spec fn Move.covers(self, action: Action) -> Bool {
       and is_permutation(garments, bid.garments)
       and price == bid.price
     :pay(reply) => self == :pay(reply.offer)
+    :cancel(reply) => self == :ask_to_cancel(reply.offer) or self == :agree_to_cancel(reply.offer)
+    :keep(reply) => self == :keep(reply.offer)
     :back_out(reply) => self == :back_out(reply.offer)
   }
 }
@@ -180,7 +191,7 @@ pub spec fn offer_in(action: Action) -> OfferId? {
   match action {
     :counter(counter) => counter.offer
     :accept(reply) | :decline(reply) | :withdraw(reply) => reply.offer
-    :pay(reply) | :back_out(reply) => reply.offer
+    :pay(reply) | :cancel(reply) | :keep(reply) | :back_out(reply) => reply.offer
     :list(_) | :reprice(_) | :revise(_) | :delist(_) | :offer(_) | :buy(_) => none
   }
 }

@@ -9,7 +9,7 @@ import ./lowballs { Lowballs }
 import ./policy { Policy }
 import ./terms {
   Availability, Description, GarmentId, Listing, Money, Notice, Offer, OfferId, Person, Price,
-  PriceRange, Side, Terms, Topic, goods_text, time_text,
+  PriceRange, Request, Side, Terms, Topic, goods_text, time_text,
 }
 
 pub type Market {
@@ -71,8 +71,8 @@ pub fn Market.new(policy: Policy, now: Moment) -> Market {
   }
 }
 
-// Moves the clock on, and returns the offers and deals that ran out, earliest first. Call this
-// before each action or question, since the market has no other way to tell the time.
+// Moves the clock on, and returns the offers, deals and requests that ran out, earliest first. Call
+// this before each action or question, since the market has no other way to tell the time.
 pub fn Market.advance(edit self, to: Moment) -> ignorable List<Notice> fails TimeWentBack {
   claim never panics
   claim fails == (to < old @book.now)
@@ -202,7 +202,7 @@ pub fn Market.act(edit self, person: Person, action: Action) -> ignorable List<N
   }
 
   // An action that isn't refused is carried out.
-  claim if succeeds { is_done(@book, person, action) } by { cases action }
+  claim if succeeds { is_done(before, @book, person, action) } by { cases action }
 
   // A counteroffer ends the offer it answers.
   claim if succeeds and action is :counter(counter) {
@@ -284,6 +284,18 @@ pub fn Market.act(edit self, person: Person, action: Action) -> ignorable List<N
     :pay(reply) => {
       @check_may_pay(person, reply.offer)
       @book.pay(reply.offer, edit notices)
+    }
+    :cancel(reply) => {
+      side = @check_may_cancel(person, reply.offer)
+      if @book.has_request(reply.offer) {
+        @book.cancel(reply.offer, edit notices)
+      } else {
+        @book.ask_to_cancel(reply.offer, Request { side, expires: @expiry(side) }, edit notices)
+      }
+    }
+    :keep(reply) => {
+      @check_may_keep(person, reply.offer)
+      @book.keep(reply.offer, edit notices)
     }
     :back_out(reply) => {
       side = @check_may_back_out(person, reply.offer)

@@ -12,9 +12,12 @@ pub data Item {
   size: Text,
   condition: Text,
   is_listed: Bool,
+  is_paused: Bool = false,
 }
 
-pub type Fate = unanswered | ended | agreed(Moment) | paid | dropped_by(Person)
+pub type Fate = unanswered | ended | agreed(Moment) | paid | cancelled | dropped_by(Person)
+
+pub data Plea { from: Person, until: Moment }
 
 pub data Proposal {
   id: OfferId,
@@ -26,6 +29,7 @@ pub data Proposal {
   made: Moment,
   is_lowball: Bool,
   fate: Fate,
+  plea: Plea? = none,  // The last request to cancel, unless someone has ended it.
 }
 
 pub data Model { policy: Policy, now: Moment, items: List<Item> = [], offers: List<Proposal> = [] }
@@ -47,12 +51,17 @@ pub fn Model.deadline(self, id: OfferId) -> Moment? {
     :unanswered if offer.from == offer.buyer => offer.made + @policy.buyer_offer_lifetime
     :unanswered => offer.made + @policy.seller_offer_lifetime
     :agreed(when) => when + @policy.payment_window
-    :ended | :paid | :dropped_by(_) => none
+    :ended | :paid | :cancelled | :dropped_by(_) => none
   }
 }
 
+pub fn Model.live_plea(self, offer: Proposal) -> Plea? {
+  plea = try offer.plea
+  if @now < plea.until and @is_owed(offer) { plea } else { none }
+}
+
 pub fn Model.is_on_sale(self, garment: GarmentId) -> Bool {
-  @items.any(item => item.id == garment and item.is_listed)
+  @items.any(item => item.id == garment and item.is_listed and not item.is_paused)
     and not @offers.any(
       offer => offer.garments.has(garment) and (offer.fate is :paid or @is_owed(offer))
     )
@@ -157,6 +166,11 @@ pub fn Model.allows(self, person: Person, action: Action) -> Bool {
       and @saw_rightly(bid)
     :pay(reply) =>
       @offers.any(offer => offer.id == reply.offer and @is_owed(offer) and offer.buyer == person)
+    :cancel(reply) => {
+      deal = @own_offer(person, reply.offer) else return false
+      if @live_plea(deal) is some(plea) { plea.from != person } else { @is_owed(deal) }
+    }
+    :keep(reply) => @own_offer(person, reply.offer) is some(deal) and @live_plea(deal) is not none
     :back_out(reply) => @own_offer(person, reply.offer) is some(deal) and @is_owed(deal)
   }
 }
@@ -208,7 +222,22 @@ pub fn Model.apply(edit self, person: Person, action: Action) {
       @propose(bid.id, seller, person, person, Set.of(bid.garments), bid.price.units)
       @agree(bid.id)
     }
-    :pay(reply) => @offer(reply.offer).fate = :paid
+    :pay(reply) => {
+      @offer(reply.offer).fate = :paid
+      @offer(reply.offer).plea = none
+    }
+    :cancel(reply) => {
+      deal = copy @offer(reply.offer)
+      if @live_plea(deal) is not none {
+        @offer(deal.id).fate = :cancelled
+        for garment in deal.garments { @item(garment).is_paused = true }
+      } else if person == deal.buyer {
+        @offer(deal.id).plea = Plea { from: person, until: @now + @policy.buyer_offer_lifetime }
+      } else {
+        @offer(deal.id).plea = Plea { from: person, until: @now + @policy.seller_offer_lifetime }
+      }
+    }
+    :keep(reply) => @offer(reply.offer).plea = none
     :back_out(reply) => {
       deal = copy @offer(reply.offer)
       @offer(deal.id).fate = :dropped_by(person)

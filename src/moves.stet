@@ -10,6 +10,9 @@ pub type Move =
   | decline(OfferId)
   | withdraw(OfferId)
   | pay(OfferId)
+  | ask_to_cancel(OfferId)
+  | agree_to_cancel(OfferId)
+  | keep(OfferId)
   | back_out(OfferId)
 
 pub Move is Shown {
@@ -23,6 +26,9 @@ pub Move is Shown {
       :decline(id) => "decline {id}"
       :withdraw(id) => "withdraw {id}"
       :pay(id) => "pay for {id}"
+      :ask_to_cancel(id) => "ask to cancel {id}"
+      :agree_to_cancel(id) => "agree to cancel {id}"
+      :keep(id) => "keep {id}"
       :back_out(id) => "back out of {id}"
     }
   }
@@ -97,6 +103,11 @@ pub fn Market.moves_on_offer(self, person: Person, id: OfferId) -> List<Move> {
 
   if passes(() => @check_may_withdraw(person, id)) { moves.push(:withdraw(id)) }
   if passes(() => @check_may_pay(person, id)) { moves.push(:pay(id)) }
+  if passes(() => @check_may_cancel(person, id)) {
+    moves.push(if @book.has_request(id) { :agree_to_cancel(id) } else { :ask_to_cancel(id) })
+  }
+
+  if passes(() => @check_may_keep(person, id)) { moves.push(:keep(id)) }
   if passes(() => @check_may_back_out(person, id)) { moves.push(:back_out(id)) }
   moves
 }

@@ -12,7 +12,8 @@ pub type Price = Money where it > 0, "must be more than 0"
 // The operator chooses the words, which are compared exactly as they're written.
 pub data Description { size: Text, condition: Text }
 
-pub type Availability = for_sale | reserved(OfferId) | sold(OfferId) | delisted
+// A garment is paused from when its deal is cancelled until its seller relists or delists it.
+pub type Availability = for_sale | reserved(OfferId) | sold(OfferId) | paused | delisted
 
 pub data Listing {
   seller: Person,
@@ -80,6 +81,7 @@ pub type Status =
   | accepted(due: Moment)
   | paid
   | unpaid
+  | cancelled
   | backed_out(Side)
 
 pub spec fn Status.is_deal(self) -> Bool { self is :accepted(_) | :paid }
@@ -89,7 +91,7 @@ pub spec fn Status.is_left_unpaid(self) -> Bool { self is :unpaid | :backed_out(
 pub spec fn Status.may_become(self, next: Status) -> Bool {
   next == self
     or self is :live
-    or (self is :accepted(_) and next is :paid | :unpaid | :backed_out(_))
+    or (self is :accepted(_) and next is :paid | :unpaid | :cancelled | :backed_out(_))
 }
 
 pub Status is Shown {
@@ -104,12 +106,21 @@ pub Status is Shown {
       :accepted(due) => "accepted, to be paid before {time_text(due)}"
       :paid => "paid"
       :unpaid => "not paid in time"
+      :cancelled => "cancelled"
       :backed_out(side) => "the {side} backed out"
     }
   }
 }
 
-pub data Offer { terms: Terms, status: Status }
+// One side's wish to cancel a deal, which the other may agree to until it expires.
+pub data Request { side: Side, expires: Moment }
+
+pub Request is Shown {
+  fn text(self) -> Text { "the {@side} asks to cancel until {time_text(@expires)}" }
+}
+
+// Only a deal has a request, and only while that lives.
+pub data Offer { terms: Terms, status: Status, request: Request? = none }
 
 pub spec fn Offer.is_live_on(self, garment: GarmentId) -> Bool {
   @status is :live and @terms.topic.garments.has(garment)
@@ -121,12 +132,16 @@ pub fn Offer.deadline(self) -> Moment? {
     :live => @terms.expires
     :accepted(due) => due
     :countered(_) | :declined | :withdrawn | :voided(_, _) | :expired | :paid | :unpaid => none
-    :backed_out(_) => none
+    :cancelled | :backed_out(_) => none
   }
 }
 
-// Says that an offer was made or has a new status, so that the operator can tell both sides.
-pub data Notice { at: Moment, offer: OfferId, status: Status }
+// Says that an offer was made or has a new status, so that the operator can tell both sides. One
+// with a `request` is news of that alone, and its status is the one that the deal already had.
+pub data Notice { at: Moment, offer: OfferId, status: Status, request: RequestNews? = none }
+
+// A request is dropped when either side keeps the deal, or when it runs out.
+pub type RequestNews = made(Request) | dropped
 
 // Both ends are included.
 pub data PriceRange { low: Price, high: Price }

@@ -43,7 +43,8 @@ test "the demo's board" with scenarios {
 
 test "one person's moves, now or at another time" with scenarios {
   with_tool(() => {
-    expect on_demo("moves bob --at 2027-01-04T13:00:00Z").stdout == "pay for b1\nback out of b1\n"
+    expect on_demo("moves bob --at 2027-01-04T13:00:00Z").stdout
+      == "pay for b1\nask to cancel b1\nback out of b1\n"
     expect on_demo("moves cat --at 2027-02-01T00:00:00Z").stdout
       == "offer 30.00 to 60.00 for boots\n"
     expect on_demo("moves ann --at 2027-02-01T00:00:00Z").stdout
@@ -393,5 +394,76 @@ test "a seller backs out" with scenarios {
         scarf (S, good) from sam: delisted
 
       """
+  })
+}
+
+const sam_cancels = on_b1("sam", "cancel")
+const bob_cancels = on_b1("bob", "cancel")
+
+test "a seller asks to cancel" with scenarios {
+  with_tool(() => {
+    expect after_b1("moves bob", []) == "pay for b1\nask to cancel b1\nback out of b1\n"
+    expect story([sam_cancels, sam_cancels, on_b1("ann", "cancel")]) == [
+      "sam wants to cancel b1",
+      "  b1: the seller asks to cancel until 2027-01-04T23:00:00Z",
+      "sam wants to cancel b1",
+      "  refused: this side has already asked to cancel b1",
+      "ann wants to cancel b1",
+      "  refused: that move on b1 is someone else's to make",
+    ]
+    expect after_b1("board", [sam_cancels]).contains(
+      ", accepted, to be paid before {lapse}, and the seller asks to cancel until 2027-01-04T23:00:00Z\n"
+    )
+    expect after_b1("moves bob", [sam_cancels])
+      == "pay for b1\nagree to cancel b1\nkeep b1\nback out of b1\n"
+    expect after_b1("moves sam", [sam_cancels]) == "keep b1\nback out of b1\n"
+  })
+}
+
+test "both sides cancel, which pauses the goods" with scenarios {
+  with_tool(() => {
+    expect story([sam_cancels, bob_cancels, buys_coat("ann")])[2..] == [
+      "bob wants to cancel b1",
+      "  b1: cancelled, so the goods are paused",
+      "ann buys coat for 100.00",
+      "  refused: coat isn't for sale",
+    ]
+    expect after_b1("board", [sam_cancels, bob_cancels]) == """
+      As of 2027-01-04T11:00:00Z
+
+      Listings
+        coat (M, new) from sam: paused at 100.00
+        scarf (S, good) from sam: paused at 20.00
+
+      """
+  })
+}
+
+test "a request ends when the deal is kept, or at the very moment that it runs out" with scenarios {
+  late = on_b1("sam", "cancel", "2027-01-05T11:00:00Z")
+  with_tool(() => {
+    expect story([bob_cancels, on_b1("sam", "keep"), bob_cancels, late]) == [
+      "bob wants to cancel b1",
+      "  b1: the buyer asks to cancel until 2027-01-05T11:00:00Z",
+      "sam keeps b1",
+      "  b1: not cancelled, so the deal stands",
+      "bob wants to cancel b1",
+      "  b1: the buyer asks to cancel until 2027-01-05T11:00:00Z",
+      "2027-01-05T11:00:00Z b1: not cancelled, so the deal stands",
+      "2027-01-05T11:00:00Z sam wants to cancel b1",
+      "  b1: the seller asks to cancel until 2027-01-05T23:00:00Z",
+    ]
+  })
+}
+
+test "only the lapse is reported if a request runs out along with its deal" with scenarios {
+  events = [on_b1("bob", "cancel", "2027-01-05T10:00:00Z"), on_b1("sam", "cancel", lapse)]
+  with_tool(() => {
+    expect story(events)[1..] == [
+      "  b1: the buyer asks to cancel until {lapse}",
+      "{lapse} b1: not paid in time, so the goods are back on sale",
+      "{lapse} sam wants to cancel b1",
+      "  refused: b1 can't be cancelled (not paid in time)",
+    ]
   })
 }
