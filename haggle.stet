@@ -33,6 +33,7 @@ pub type NewListing = actions.NewListing
 pub type NewPrice = actions.NewPrice
 pub type Revision = actions.Revision
 pub type Removal = actions.Removal
+pub type Relisting = actions.Relisting
 pub type Bid = actions.Bid
 pub type Seen = actions.Seen
 pub type Counter = actions.Counter

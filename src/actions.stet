@@ -7,6 +7,7 @@ pub type Action =
   | reprice(NewPrice)
   | revise(Revision)
   | delist(Removal)
+  | relist(Relisting)
   | offer(Bid)
   | counter(Counter)
   | accept(Reply)
@@ -23,6 +24,7 @@ pub Action is Json { tag = :member("type") }
 pub data NewListing { garment: GarmentId, price: Price, size: Text, condition: Text }
 pub data NewPrice { garment: GarmentId, price: Price }
 pub data Removal { garment: GarmentId }
+pub data Relisting { garment: GarmentId }
 
 // What's left out stays as it was.
 pub data Revision { garment: GarmentId, size: Text? = none, condition: Text? = none }
@@ -64,6 +66,7 @@ pub type Refusal =
   | nothing_to_cancel(OfferId, Status)
   | already_asked(OfferId)
   | no_request(OfferId)
+  | not_paused(GarmentId)
 
 pub Refusal is Shown {
   fn text(self) -> Text {
@@ -94,6 +97,7 @@ pub Refusal is Shown {
       :nothing_to_cancel(offer, status) => "{offer} can't be cancelled ({status})"
       :already_asked(offer) => "this side has already asked to cancel {offer}"
       :no_request(offer) => "nobody is asking to cancel {offer}"
+      :not_paused(garment) => "{garment} isn't paused"
     }
   }
 }

@@ -30,6 +30,7 @@ test "each refusal's words give its garment, offer or prices" {
     (:nothing_to_cancel("a1", :live), "a1 can't be cancelled (live)"),
     (:already_asked("a1"), "this side has already asked to cancel a1"),
     (:no_request("a1"), "nobody is asking to cancel a1"),
+    (:not_paused("hat"), "hat isn't paused"),
   ]
   for (refusal, words) in cases { expect "{refusal}" == words }
 }

@@ -66,8 +66,8 @@ pub type Book {
   }
   // An offer's terms never change, and one that has ended never comes back.
   claim every method { only_moves_on(old @offers, @offers) }
-  // A listing keeps its seller, and can only be altered while it's for sale. Selling or delisting
-  // it is final.
+  // A listing keeps its seller, and can only be altered while it's for sale or paused. Selling or
+  // delisting it is final.
   claim every method { keeps_listings(old @listings, @listings) }
   // The indexes leave nothing out.
   claim every id, offer in @offers {
@@ -138,9 +138,9 @@ pub spec fn keeps_listings(
 ) -> Bool {
   every garment, was in before {
     after.get(garment) is some(listing) and match was.availability {
-      :for_sale => listing.seller == was.seller
+      :for_sale | :paused => listing.seller == was.seller
       :reserved(_) => listing.has_terms_of(was)
-      :sold(_) | :paused | :delisted => listing == was
+      :sold(_) | :delisted => listing == was
     }
   }
 }
@@ -334,6 +334,10 @@ pub fn Book.is_for_sale(self, garment: GarmentId) -> Bool {
   @listings.get(garment) is some(listing) and listing.availability is :for_sale
 }
 
+pub fn Book.is_paused(self, garment: GarmentId) -> Bool {
+  @listings.get(garment) is some(listing) and listing.availability is :paused
+}
+
 pub fn Book.is_live(self, id: OfferId) -> Bool {
   @offers.get(id) is some(offer) and offer.status is :live
 }
@@ -368,7 +372,7 @@ internal fn Book.list(
 
 // Offers that are now above the asking price are voided, and the rest stand.
 internal fn Book.reprice(edit self, garment: GarmentId, price: Price, edit notices: List<Notice>) {
-  require @is_for_sale(garment)
+  require @is_for_sale(garment) or @is_paused(garment)
   claim never panics
   claim @now == old @now
   claim sets_only(old @listings, @listings, garment, Listing { ..old @listings[garment], price })
@@ -422,7 +426,7 @@ internal fn Book.revise(
   description: Description,
   edit notices: List<Notice>,
 ) {
-  require @is_for_sale(garment)
+  require @is_for_sale(garment) or @is_paused(garment)
   spec was = old @listings[garment]
   claim @now == old @now
   claim sets_only(old @listings, @listings, garment, Listing { ..was, description })
@@ -438,13 +442,19 @@ internal fn Book.revise(
 }
 
 internal fn Book.delist(edit self, garment: GarmentId, edit notices: List<Notice>) {
-  require @is_for_sale(garment)
+  require @is_for_sale(garment) or @is_paused(garment)
   spec was = old @listings[garment]
   claim @now == old @now and voids_only(old @offers, @offers, garment, :delisted, none)
   claim sets_only(old @listings, @listings, garment, Listing { ..was, availability: :delisted })
 
   @void_offers_on(garment, :delisted, edit notices)
   @listings[garment].availability = :delisted
+}
+
+internal fn Book.relist(edit self, garment: GarmentId) {
+  require @is_paused(garment)
+
+  @listings[garment].availability = :for_sale
 }
 
 // Makes an offer, and ends the one that it answers.

@@ -1,7 +1,7 @@
 // Ending a deal that has been struck.
 import ./helpers {
-  accept, availability, back_out, busy_shop, buy, cancel, hour, keep, list, live_ids, notice, offer,
-  pay, reprice, shop, strict,
+  accept, availability, back_out, busy_shop, buy, cancel, delist, relist, revise, hour, keep, list,
+  live_ids, notice, offer, pay, reprice, shop, strict,
 }
 import ./market { Market }
 import ./terms { Notice, Person, Request, RequestNews }
@@ -99,4 +99,37 @@ test "a request is only reported as running out if that's before its deal lapses
   if asked < hour(24) { expected.insert(0, request_notice(:dropped, hour(48) - 1us)) }
   expect market.advance(hour(99)) == expected
   expect market.act("sam", keep("both")) fails :no_request("both")
+}
+
+fn shop_after_cancelling() -> Market {
+  var market = shop_with_deal()
+  market.act("bob", cancel("both"))
+  market.act("sam", cancel("both"))
+  market
+}
+
+test "a paused garment stays off sale, however it's changed, until that one is relisted" {
+  var market = shop_after_cancelling()
+  market.act("sam", each(reprice("coat", 80), revise("coat", size: "L"), relist("scarf")))
+  market.advance(hour(1_000_000))
+  price = market.book.listings["coat"].price
+  bid = each(offer("x", ["coat"], price), buy("x", ["coat"], price))
+  expect market.act("bob", bid) fails :not_for_sale("coat")
+  expect market.act("sam", relist("coat")) == []
+  market.act("bob", bid)  // Agreeing to cancel isn't leaving it unpaid.
+}
+
+test "only its seller relists a garment, and only while it's paused" {
+  var market = shop_after_cancelling()
+  expect market.act("sam", relist("hat")) fails :unknown_garment("hat")
+  expect market.act("bob", relist("coat")) fails :not_the_seller("coat")
+  market.act("sam", delist("scarf"))
+  expect market.act("sam", relist("scarf")) fails :not_paused("scarf")
+  market.act("sam", relist("coat"))
+  for step in [buy("x", ["coat"], 100), pay("x")] {
+    expect market.act("sam", relist("coat")) fails :not_paused("coat")
+    market.act("ann", step)
+  }
+
+  expect market.act("sam", relist("coat")) fails :not_paused("coat")
 }

@@ -10,7 +10,13 @@ fn Market.payment_due(self) -> Moment { @book.now + @policy.payment_window }
 fn Market.check_may_edit(self, person: Person, garment: GarmentId) fails Refusal {
   listing = @book.listings.get(garment) else fail :unknown_garment(garment)
   if listing.seller != person { fail :not_the_seller(garment) }
-  if listing.availability is not :for_sale { fail :not_for_sale(garment) }
+  if listing.availability is not :for_sale | :paused { fail :not_for_sale(garment) }
+}
+
+fn Market.check_may_relist(self, person: Person, garment: GarmentId) fails Refusal {
+  listing = @book.listings.get(garment) else fail :unknown_garment(garment)
+  if listing.seller != person { fail :not_the_seller(garment) }
+  if listing.availability is not :paused { fail :not_paused(garment) }
 }
 
 fn Market.check_may_answer(self, person: Person, id: OfferId) fails Refusal {
@@ -151,7 +157,7 @@ spec fn Market.is_topic_of(self, topic: Topic, buyer: Person, named: [GarmentId]
     and is_permutation(topic.garments, named)
     and book.asking_cents(@book.listings, topic.garments)
       == book.asking_cents(@book.listings, named)
-    and every garment in topic.garments { @may_edit(topic.seller, garment) }
+    and every garment in topic.garments { @has_for_sale(topic.seller, garment) }
 }
 
 // Checks that these garments are ones that this person could buy together.
@@ -174,8 +180,8 @@ fn Market.topic_for(self, buyer: Person, named: [GarmentId]) -> Topic fails Refu
 
   prove garments.strictly_sorted((a, b) => a < b)
   prove garments.all_distinct(garment => garment)
-  prove every garment in garments { @may_edit(seller, garment) }
-  prove every garment in named { @may_edit(seller, garment) }
+  prove every garment in garments { @has_for_sale(seller, garment) }
+  prove every garment in named { @has_for_sale(seller, garment) }
   prove @seller_of(named) == seller
   if seller == buyer { fail :own_garments }
   if @payment_due() == @book.now { fail :out_of_time }  // Sums of times stop at the last Moment.

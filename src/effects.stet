@@ -21,7 +21,7 @@ spec fn is_edited_as_asked(
   was: Listing,
   listing: Listing,
 ) -> Bool {
-  was.availability is :for_sale and match action {
+  was.availability is :for_sale | :paused and match action {
     :reprice(change) => change.garment == garment
       and listing == Listing { ..was, price: change.price }
     :revise(change) => change.garment == garment
@@ -139,6 +139,7 @@ spec fn is_done(before: Book, after: Book, person: Person, action: Action) -> Bo
       and (change.size is none or change.size == listing.description.size)
       and (change.condition is none or change.condition == listing.description.condition)
     :delist(removal) => after.listings.get(removal.garment)?.availability == :delisted
+    :relist(item) => after.is_for_sale(item.garment)
     :offer(bid) => after.offers.get(bid.id)?.status == :live
     :counter(counter) => after.offers.get(counter.id)?.status == :live
     :accept(reply) => after.offers.get(reply.offer)?.status is some(:accepted(_))

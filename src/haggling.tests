@@ -4,8 +4,8 @@ import random { Rng }
 import ./actions { Action, Seen }
 import ./board { board_lines }
 import ./helpers {
-  accept, back_out, buy, cancel, keep, counter, decline, delist, hour, list, offer, pay, reprice,
-  revise, saw, withdraw,
+  accept, back_out, buy, relist, cancel, keep, counter, decline, delist, hour, list, offer, pay,
+  reprice, revise, saw, withdraw,
 }
 import ./market { Market, Move }
 import ./model { Model, Proposal }
@@ -68,7 +68,7 @@ fn random_action(edit rng: Rng, model: Model) -> Action {
   recent = OfferId("o{model.offers.size - 1 - rng.below(3)}")
   id = if rng.below(20) == 0 { recent } else { OfferId("o{model.offers.size}") }
   deal = model.offers.last_where(each => each.fate is :agreed(_))?.id else recent
-  match rng.below(56) {
+  match rng.below(58) {
     0 => list(garment, price)
     1..=2 => list(GarmentId("g{listed}"), cents(max_cents - rng.below(3)))
     3..=4 => reprice(garment, price)
@@ -84,6 +84,7 @@ fn random_action(edit rng: Rng, model: Model) -> Action {
     33..=49 => offer(id, goods, total, seen)
     50..=53 => cancel(deal)
     54 => keep(deal)
+    55..=56 => relist(model.items.last_where(item => model.is_paused(item.id))?.id else garment)
     else => back_out(deal)
   }
 }
@@ -178,7 +179,7 @@ fn expect_same_state(market: Market, model: Model, reported: Map<OfferId, Report
     listing = market.book.listings[item.id]
     expect (listing.availability is :for_sale) == model.is_on_sale(item.id)
     expect (listing.availability is :delisted) == not item.is_listed
-    expect (listing.availability is :paused) == (item.is_listed and item.is_paused)
+    expect (listing.availability is :paused) == model.is_paused(item.id)
     expect listing.price.units == item.cents
     expect (listing.description.size, listing.description.condition) == (item.size, item.condition)
   }
@@ -240,6 +241,7 @@ fn covers(move: Move, action: Action) -> Bool {
     (:edit_listing(garment), :reprice(change)) => garment == change.garment
     (:edit_listing(garment), :revise(change)) => garment == change.garment
     (:edit_listing(garment), :delist(change)) => garment == change.garment
+    (:relist(garment), :relist(item)) => garment == item.garment
     (:offer(garments, range), :offer(bid)) =>
       garments == bid.garments.sorted() and range.low <= bid.price <= range.high
     (:buy(garments, price), :buy(bid)) => garments == bid.garments.sorted() and price == bid.price
@@ -279,6 +281,7 @@ fn expect_legal_moves(market: Market, model: Model, person: Person) {
 
   for item in model.items {
     expect_shown(moves, model, person, [reprice(item.id, 1), revise(item.id), delist(item.id)])
+    expect_shown(moves, model, person, [relist(item.id)])
   }
 
   for goods in goods_to_try(model) {

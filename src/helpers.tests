@@ -1,5 +1,7 @@
 // Short ways to write actions, and a small shop to try them in.
-import ./actions { Action, Bid, Counter, NewListing, NewPrice, Removal, Reply, Revision, Seen }
+import ./actions {
+  Action, Bid, Counter, NewListing, NewPrice, Relisting, Removal, Reply, Revision, Seen,
+}
 import ./market { Market }
 import ./policy { LowballLimit, Policy }
 import ./terms { Notice, GarmentId, OfferId, Price, PriceRange, Status, Availability }
@@ -15,6 +17,7 @@ pub fn revise(garment: GarmentId, size: Text? = none, condition: Text? = none) -
 }
 
 pub fn delist(garment: GarmentId) -> Action { :delist(Removal { garment }) }
+pub fn relist(garment: GarmentId) -> Action { :relist(Relisting { garment }) }
 
 pub fn saw(garment: GarmentId, size: Text = "M", condition: Text = "good") -> Seen {
   Seen { garment, size, condition }

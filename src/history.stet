@@ -32,6 +32,7 @@ fn action_text(action: Action) -> Text {
       text
     }
     :delist(removal) => "delists {removal.garment}"
+    :relist(item) => "relists {item.garment}"
     :offer(bid) => "offers {bid.price} for {goods_text(bid.garments)}"
     :counter(counter) => "counters {counter.offer} with {counter.price}"
     :accept(reply) => "accepts {reply.offer}"

@@ -8,6 +8,7 @@ pub spec fn Market.is_legal(self, person: Person, action: Action) -> Bool {
     :reprice(change) => @may_edit(person, change.garment)
     :revise(change) => @may_edit(person, change.garment)
     :delist(removal) => @may_edit(person, removal.garment)
+    :relist(item) => @has_paused(person, item.garment)
     :offer(bid) => not @book.offers.has(bid.id)
       and @may_bid(person, bid.garments, bid.price)
       and @is_as_seen(bid.garments, bid.seen)
@@ -47,6 +48,16 @@ spec fn is_party(topic: Topic, person: Person) -> Bool {
 }
 
 spec fn Market.may_edit(self, person: Person, garment: GarmentId) -> Bool {
+  @has_for_sale(person, garment) or @has_paused(person, garment)
+}
+
+spec fn Market.has_paused(self, person: Person, garment: GarmentId) -> Bool {
+  @book.listings.get(garment) is some(listing)
+    and listing.seller == person
+    and listing.availability is :paused
+}
+
+spec fn Market.has_for_sale(self, person: Person, garment: GarmentId) -> Bool {
   @book.listings.get(garment) is some(listing)
     and listing.seller == person
     and listing.availability is :for_sale
@@ -74,7 +85,7 @@ spec fn Market.may_shop(self, buyer: Person, garments: [GarmentId]) -> Bool {
     and @seller_of(garments) is some(seller)
     and seller != buyer
     and garments.all_distinct(garment => garment)
-    and every garment in garments { @may_edit(seller, garment) }
+    and every garment in garments { @has_for_sale(seller, garment) }
 }
 
 spec fn Market.has_left_any_unpaid(self, buyer: Person, garments: [GarmentId]) -> Bool {
@@ -139,6 +150,7 @@ pub spec fn Move.covers(self, action: Action) -> Bool {
     :reprice(change) => self == :edit_listing(change.garment)
     :revise(change) => self == :edit_listing(change.garment)
     :delist(removal) => self == :edit_listing(removal.garment)
+    :relist(item) => self == :relist(item.garment)
     :offer(bid) => self is :offer(garments, range)
       and is_permutation(garments, bid.garments)
       and range.low <= bid.price <= range.high
@@ -192,7 +204,7 @@ pub spec fn offer_in(action: Action) -> OfferId? {
     :counter(counter) => counter.offer
     :accept(reply) | :decline(reply) | :withdraw(reply) => reply.offer
     :pay(reply) | :cancel(reply) | :keep(reply) | :back_out(reply) => reply.offer
-    :list(_) | :reprice(_) | :revise(_) | :delist(_) | :offer(_) | :buy(_) => none
+    :list(_) | :reprice(_) | :revise(_) | :delist(_) | :relist(_) | :offer(_) | :buy(_) => none
   }
 }
 
@@ -218,6 +230,7 @@ pub spec fn garment_in(action: Action) -> GarmentId? {
     :reprice(change) => change.garment
     :revise(change) => change.garment
     :delist(removal) => removal.garment
+    :relist(item) => item.garment
     else => none
   }
 }

@@ -262,6 +262,10 @@ pub fn Market.act(edit self, person: Person, action: Action) -> ignorable List<N
       @check_may_edit(person, removal.garment)
       @book.delist(removal.garment, edit notices)
     }
+    :relist(item) => {
+      @check_may_relist(person, item.garment)
+      @book.relist(item.garment)
+    }
     :offer(bid) => @open(bid.id, @terms_of_bid(person, bid), edit notices)
     :counter(counter) => @open(counter.id, @terms_of_counter(person, counter), edit notices)
     :accept(reply) => {

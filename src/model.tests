@@ -67,6 +67,10 @@ pub fn Model.is_on_sale(self, garment: GarmentId) -> Bool {
     )
 }
 
+pub fn Model.is_paused(self, garment: GarmentId) -> Bool {
+  @items.any(item => item.id == garment and item.is_listed and item.is_paused)
+}
+
 fn Model.asking(self, garments: Set<GarmentId>) -> Int {
   @items.filter(item => garments.has(item.id)).sum(item => item.cents)
 }
@@ -76,7 +80,7 @@ fn Model.seller_of(self, garment: GarmentId) -> Person? {
 }
 
 fn Model.may_edit(self, person: Person, garment: GarmentId) -> Bool {
-  @seller_of(garment) == person and @is_on_sale(garment)
+  @seller_of(garment) == person and (@is_on_sale(garment) or @is_paused(garment))
 }
 
 fn Model.may_shop(self, buyer: Person, garments: [GarmentId]) -> Bool {
@@ -136,6 +140,7 @@ pub fn Model.allows(self, person: Person, action: Action) -> Bool {
     :reprice(change) => @may_edit(person, change.garment)
     :revise(change) => @may_edit(person, change.garment)
     :delist(change) => @may_edit(person, change.garment)
+    :relist(item) => @seller_of(item.garment) == person and @is_paused(item.garment)
     :offer(bid) => {
       if not @is_new(bid.id) or not @may_shop(person, bid.garments) { return false }
       if not @saw_rightly(bid) { return false }
@@ -204,6 +209,7 @@ pub fn Model.apply(edit self, person: Person, action: Action) {
       @item(change.garment).is_listed = false
       @end_offers_with(change.garment)
     }
+    :relist(item) => @item(item.garment).is_paused = false
     :offer(bid) => {
       seller = @seller_of(bid.garments[0]) else panic("it's on sale")
       @propose(bid.id, person, seller, person, Set.of(bid.garments), bid.price.units)

@@ -3,6 +3,7 @@ part of market
 
 pub type Move =
   | edit_listing(GarmentId)  // Reprice, revise or delist it.
+  | relist(GarmentId)
   | offer(List<GarmentId>, PriceRange)
   | buy(List<GarmentId>, Price)
   | accept(OfferId)
@@ -19,6 +20,7 @@ pub Move is Shown {
   fn text(self) -> Text {
     match self {
       :edit_listing(garment) => "reprice, revise or delist {garment}"
+      :relist(garment) => "relist {garment}"
       :offer(garments, range) => "offer {range_text(range)} for {goods_text(garments)}"
       :buy(garments, price) => "buy {goods_text(garments)} for {price}"
       :accept(id) => "accept {id}"
@@ -61,7 +63,11 @@ pub fn Market.moves(self, person: Person) -> List<Move> {
     }
 
     prove @dealings.has_listed(person, garment)
-    if @book.is_for_sale(garment) { moves.push(:edit_listing(garment)) }
+    match @book.listings[garment].availability {
+      :for_sale => moves.push(:edit_listing(garment))
+      :paused => moves.append([:edit_listing(garment), :relist(garment)])
+      :reserved(_) | :sold(_) | :delisted => {}
+    }
   }
 
   for index, topic in own.topics {

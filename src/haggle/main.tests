@@ -348,6 +348,8 @@ fn buys_coat(by: Str) -> Text {
   event(eleven, by, "buy", `"id":"x","garments":["coat"],"price":100`)
 }
 
+const sam_relists = event(eleven, "sam", "relist", `"garment":"coat"`)
+
 // Prints a report on these events, which come after Bob's purchase b1 has voided Ann's offer a1.
 fn after_b1(arguments: Str, events: [Text]) -> Text {
   opening: List<Text> = [
@@ -366,23 +368,45 @@ fn story(events: [Text], options: Str = "") -> List<Text> {
   short.lines()[7..].map(line => Text(line))
 }
 
-test "a buyer backs out" with scenarios {
+test "a buyer who backs out is barred, even after a later deal is cancelled" with scenarios {
+  events = [
+    on_b1("bob", "back_out"),
+    buys_coat("bob"),
+    event(eleven, "bob", "offer", `"id":"b2","garments":["coat"],"price":80`),
+    event(eleven, "sam", "accept", `"offer":"b2"`),
+    event(eleven, "sam", "cancel", `"offer":"b2"`),
+    event(eleven, "bob", "cancel", `"offer":"b2"`),
+    sam_relists,
+    buys_coat("bob"),
+    buys_coat("ann"),
+  ]
   with_tool(() => {
-    expect story([on_b1("bob", "back_out"), buys_coat("bob")], "--at {lapse}") == [
+    lines = story(events, "--at {lapse}")
+    expect lines[..4] == [
       "bob backs out of b1",
       "  b1: the buyer backed out, so the goods are back on sale",
       "bob buys coat for 100.00",
       "  refused: this buyer left coat unpaid, so can only make an offer",
     ]
+    expect lines[11..] == [
+      "  b2 (80.00 for coat): cancelled, so the goods are paused",
+      "sam relists coat",
+      "bob buys coat for 100.00",
+      "  refused: this buyer left coat unpaid, so can only make an offer",
+      "ann buys coat for 100.00",
+      "  x (100.00 for coat): accepted, to be paid before 2027-01-06T11:00:00Z",
+    ]
   })
 }
 
 test "a seller backs out" with scenarios {
-  events = [on_b1("sam", "back_out"), on_b1("bob", "pay")]
+  events = [on_b1("sam", "back_out"), sam_relists, on_b1("bob", "pay")]
   with_tool(() => {
     expect story(events) == [
       "sam backs out of b1",
       "  b1: the seller backed out, so the goods are delisted",
+      "sam relists coat",
+      "  refused: coat isn't paused",
       "bob pays for b1",
       "  refused: b1 isn't waiting for payment (the seller backed out)",
     ]
@@ -435,7 +459,36 @@ test "both sides cancel, which pauses the goods" with scenarios {
         coat (M, new) from sam: paused at 100.00
         scarf (S, good) from sam: paused at 20.00
 
+      sam may
+        reprice, revise or delist coat
+        relist coat
+        reprice, revise or delist scarf
+        relist scarf
+
       """
+  })
+}
+
+test "a seller revises one paused garment and relists it" with scenarios {
+  revision = event(eleven, "sam", "revise", `"garment":"coat","condition":"torn"`)
+  acceptance = event(eleven, "sam", "accept", `"offer":"a1"`)
+  events = [sam_cancels, bob_cancels, revision, sam_relists, acceptance]
+  with_tool(() => {
+    expect after_b1("moves sam", events[..2]).lines() == [
+      "reprice, revise or delist coat",
+      "relist coat",
+      "reprice, revise or delist scarf",
+      "relist scarf",
+    ]
+    expect story(events)[4..] == [
+      "sam revises coat, condition: torn",
+      "sam relists coat",
+      "sam accepts a1",
+      "  refused: a1 is no longer live (voided because coat went to another deal)",
+    ]
+    expect after_b1("moves bob coat", events)
+      == "offer 50.00 to 100.00 for coat\nbuy coat for 100.00\n"
+    expect after_b1("moves bob coat scarf", events) == "no moves\n"
   })
 }
 
