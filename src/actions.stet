@@ -65,6 +65,7 @@ pub type Refusal =
   | not_as_seen(GarmentId, Description)
   | nothing_to_cancel(OfferId, Status)
   | already_asked(OfferId)
+  | deal_is_final(OfferId)
   | no_request(OfferId)
   | not_paused(GarmentId)
 
@@ -94,8 +95,9 @@ pub Refusal is Shown {
       :left_unpaid(garment) => "this buyer left {garment} unpaid, so can only make an offer"
       :not_among_goods(garment) => "{garment} isn't one of these goods"
       :not_as_seen(garment, now) => "{garment} is now ({now.size}, {now.condition})"
-      :nothing_to_cancel(offer, status) => "{offer} can't be cancelled ({status})"
+      :nothing_to_cancel(offer, status) => "{offer} isn't a standing deal ({status})"
       :already_asked(offer) => "this side has already asked to cancel {offer}"
+      :deal_is_final(offer) => "{offer} has been paid for, and it's too late to ask to cancel"
       :no_request(offer) => "nobody is asking to cancel {offer}"
       :not_paused(garment) => "{garment} isn't paused"
     }

@@ -27,8 +27,9 @@ test "each refusal's words give its garment, offer or prices" {
     (:left_unpaid("hat"), "this buyer left hat unpaid, so can only make an offer"),
     (:not_among_goods("hat"), "hat isn't one of these goods"),
     (:not_as_seen("hat", Description { size: "M", condition: "torn" }), "hat is now (M, torn)"),
-    (:nothing_to_cancel("a1", :live), "a1 can't be cancelled (live)"),
+    (:nothing_to_cancel("a1", :live), "a1 isn't a standing deal (live)"),
     (:already_asked("a1"), "this side has already asked to cancel a1"),
+    (:deal_is_final("a1"), "a1 has been paid for, and it's too late to ask to cancel"),
     (:no_request("a1"), "nobody is asking to cancel a1"),
     (:not_paused("hat"), "hat isn't paused"),
   ]

@@ -66,8 +66,8 @@ pub type Book {
   }
   // An offer's terms never change, and one that has ended never comes back.
   claim every method { only_moves_on(old @offers, @offers) }
-  // A listing keeps its seller, and can only be altered while it's for sale or paused. Selling or
-  // delisting it is final.
+  // A listing keeps its seller, and can only be altered while it's for sale or paused. Delisting it
+  // is final, and one that's sold can only become paused.
   claim every method { keeps_listings(old @listings, @listings) }
   // The indexes leave nothing out.
   claim every id, offer in @offers {
@@ -140,7 +140,8 @@ pub spec fn keeps_listings(
     after.get(garment) is some(listing) and match was.availability {
       :for_sale | :paused => listing.seller == was.seller
       :reserved(_) => listing.has_terms_of(was)
-      :sold(_) | :delisted => listing == was
+      :sold(_) => listing == was or listing == Listing { ..was, availability: :paused }
+      :delisted => listing == was
     }
   }
 }
@@ -534,8 +535,10 @@ internal fn Book.pay(edit self, id: OfferId, edit notices: List<Notice>) {
   claim marks_only(old @listings, @listings, was.terms.topic.garments, :sold(id))
 
   set_availability(edit @listings, @offers[id].terms.topic.garments, :sold(id))
-  @offers[id].status = :paid
-  @offers[id].request = none
+  edit offer = @offers[id]
+  offer.status = :paid
+  offer.request = none
+  offer.paid_at = @now
   notices.push(Notice { at: @now, offer: id, status: :paid })
 }
 
@@ -545,7 +548,8 @@ internal fn Book.ask_to_cancel(
   request: Request,
   edit notices: List<Notice>,
 ) {
-  require @offers.get(id) is some(deal) and deal.status is :accepted(_), request.expires > @now
+  require @offers.get(id) is some(deal) and deal.status is :accepted(_) | :paid,
+    request.expires > @now
 
   @offers[id].request = request
   _ = @deadlines.put((request.expires, id), ())
@@ -565,7 +569,7 @@ internal fn Book.cancel(edit self, id: OfferId, edit notices: List<Notice>) {
   require @has_request(id)
 
   edit offer = @offers[id]
-  offer.status = :cancelled
+  offer.status = :cancelled(if offer.status is :paid { offer.terms.price } else { none })
   offer.request = none
   set_availability(edit @listings, offer.terms.topic.garments, :paused)
   notices.push(Notice { at: @now, offer: id, status: offer.status })

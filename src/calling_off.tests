@@ -1,9 +1,10 @@
 // Ending a deal that has been struck.
 import ./helpers {
-  accept, availability, back_out, busy_shop, buy, cancel, delist, relist, revise, hour, keep, list,
-  live_ids, notice, offer, pay, reprice, shop, strict,
+  accept, availability, back_out, busy_shop, buy, cancel, lenient, delist, relist, revise, hour,
+  keep, list, live_ids, notice, offer, pay, reprice, shop, strict,
 }
 import ./market { Market }
+import ./policy { Policy }
 import ./terms { Notice, Person, Request, RequestNews }
 
 // Sam has accepted Bob's 90 for the coat and the scarf, which voided two other offers.
@@ -86,7 +87,7 @@ test "a request that has been ended can't be agreed to, and its deadline doesn't
   expect market.act("bob", cancel("both"))
     == [request_notice(:made(Request { side: :buyer, expires: hour(24) }), hour(0))]
   expect market.advance(hour(24) - 1us) == []
-  expect market.act("sam", cancel("both")) == [notice("both", :cancelled, hour(24) - 1us)]
+  expect market.act("sam", cancel("both")) == [notice("both", :cancelled(none), hour(24) - 1us)]
   expect availability(market, each("coat", "scarf")) == :paused
 }
 
@@ -132,4 +133,55 @@ test "only its seller relists a garment, and only while it's paused" {
   }
 
   expect market.act("sam", relist("coat")) fails :not_paused("coat")
+}
+
+// Bob has paid 70 for the coat at the first hour, and either side has until the third to ask.
+fn shop_after_paying() -> Market {
+  var market = shop(Policy { ..lenient, cancel_window: 2h })
+  market.act("bob", offer("b", ["coat"], 70))
+  market.act("sam", accept("b"))
+  market.advance(hour(1))
+  market.act("bob", pay("b"))
+  market
+}
+
+test "the refund is the deal's price and not the asking price, and is given once" {
+  var market = shop_after_paying()
+  (asker, other) = each((Person("sam"), Person("bob")), (Person("bob"), Person("sam")))
+  market.advance(hour(3) - 1us)
+  market.act(asker, cancel("b"))
+  market.advance(hour(14))
+  expect market.act(other, cancel("b")) == [notice("b", :cancelled(70), hour(14))]
+  expect availability(market, "coat") == :paused
+  expect market.act(each(asker, other), cancel("b")) fails :nothing_to_cancel("b", _)
+  expect market.advance(hour(1_000_000)) == []
+}
+
+test "a seller alone can't end a paid deal" {
+  var market = shop_after_paying()
+  market.act("sam", cancel("b"))
+  expect market.act("sam", each(cancel("b"), back_out("b"), relist("coat"), delist("coat"))) fails _
+  expect market.advance(hour(99))
+    == [Notice { at: hour(13), offer: "b", status: :paid, request: :dropped }]
+  expect availability(market, "coat") == :sold("b")
+}
+
+test "a paid deal is final once a request has ended after the time for asking" {
+  var market = shop_after_paying()
+  market.act("bob", cancel("b"))
+  market.advance(hour(3))
+  if each(false, true) { market.act("sam", keep("b")) } else { market.advance(hour(25)) }
+  expect market.act(each("sam", "bob"), cancel("b")) fails :deal_is_final("b")
+}
+
+test "a request ends at the last moment that the clock can tell, and none is made then" {
+  longest = Duration.from_seconds(Int.max_value())
+  end = hour(0) + longest
+  var market = shop(Policy { ..lenient, cancel_window: longest })
+  market.advance(end - 1us)
+  market.act("bob", buy("b", ["coat"], 100))
+  market.act("bob", pay("b"))
+  market.act("bob", cancel("b"))
+  expect market.advance(end) == [Notice { at: end, offer: "b", status: :paid, request: :dropped }]
+  expect market.act("sam", cancel("b")) fails :deal_is_final("b")
 }

@@ -48,9 +48,17 @@ fn Market.side_in(self, person: Person, id: OfferId) -> Side fails Refusal {
 fn Market.check_may_cancel(self, person: Person, id: OfferId) -> ignorable Side fails Refusal {
   side = @side_in(person, id)
   deal = @book.offers[id]
-  if deal.status is not :accepted(_) { fail :nothing_to_cancel(id, deal.status) }
+  if deal.status is not :accepted(_) | :paid { fail :nothing_to_cancel(id, deal.status) }
   if deal.request?.side == side { fail :already_asked(id) }
+  if deal.request is none and @is_final(deal) { fail :deal_is_final(id) }
   side
+}
+
+// Whether a deal has been paid for, and the time for asking to cancel it is over.
+fn Market.is_final(self, deal: Offer) -> Bool {
+  paid_at = deal.paid_at else return false
+  window = @policy.cancel_window else return true
+  @book.now >= paid_at + window
 }
 
 fn Market.check_may_keep(self, person: Person, id: OfferId) fails Refusal {

@@ -89,7 +89,7 @@ spec fn is_caused(
     :paid => person == terms.topic.buyer
       and action == :pay(Reply { offer: id })
       and before.offers.get(id)?.status is some(:accepted(_))
-    :cancelled => action == :cancel(Reply { offer: id })
+    :cancelled(_) => action == :cancel(Reply { offer: id })
       and before.offers.get(id)?.request is some(request)
       and person == terms.topic.person(request.side.other())
     :backed_out(side) => person == terms.topic.person(side)
@@ -146,13 +146,16 @@ spec fn is_done(before: Book, after: Book, person: Person, action: Action) -> Bo
     :decline(reply) => after.offers.get(reply.offer)?.status == :declined
     :withdraw(reply) => after.offers.get(reply.offer)?.status == :withdrawn
     :buy(bid) => after.offers.get(bid.id)?.status is some(:accepted(_))
-    :pay(reply) => after.offers.get(reply.offer)?.status == :paid
+    :pay(reply) => after.offers.get(reply.offer) is some(deal)
+      and deal.status is :paid
+      and deal.paid_at == before.now
+      and deal.request is none
     :cancel(reply) => before.offers.get(reply.offer) is some(was)
       and after.offers.get(reply.offer) is some(deal)
       and if was.request is none {
         deal.status == was.status and deal.request is not none
       } else {
-        deal.status is :cancelled
+        deal.status is :cancelled(_)
       }
     :keep(reply) => before.offers.get(reply.offer) is some(was)
       and after.offers.get(reply.offer) == Offer { ..was, request: none }

@@ -31,6 +31,7 @@ fn random_policy(edit rng: Rng) -> Policy {
       max_bids: rng.below(4),
       window: (1 + rng.below(6)) * 1h,
     },
+    cancel_window: if rng.below(4) == 0 { none } else { (1 + rng.below(3)) * 1h },
   }
 }
 
@@ -67,8 +68,7 @@ fn random_action(edit rng: Rng, model: Model) -> Action {
   total = cents(1 + rng.below(max_cents * max(goods.size, 1)))
   recent = OfferId("o{model.offers.size - 1 - rng.below(3)}")
   id = if rng.below(20) == 0 { recent } else { OfferId("o{model.offers.size}") }
-  deal = model.offers.last_where(each => each.fate is :agreed(_))?.id else recent
-  match rng.below(58) {
+  match rng.below(50) {
     0 => list(garment, price)
     1..=2 => list(GarmentId("g{listed}"), cents(max_cents - rng.below(3)))
     3..=4 => reprice(garment, price)
@@ -79,13 +79,29 @@ fn random_action(edit rng: Rng, model: Model) -> Action {
     12 => decline(recent)
     13 => withdraw(recent)
     14..=15 => buy(id, goods, total, seen)
-    16..=17 => pay(deal)
+    16..=17 => pay(model.offers.last_where(each => each.fate is :agreed(_))?.id else recent)
     18..=32 => counter(id, recent, price)
-    33..=49 => offer(id, goods, total, seen)
-    50..=53 => cancel(deal)
-    54 => keep(deal)
-    55..=56 => relist(model.items.last_where(item => model.is_paused(item.id))?.id else garment)
-    else => back_out(deal)
+    else => offer(id, goods, total, seen)
+  }
+}
+
+// Haggling alone strikes too few deals for a paid one to be cancelled, so this buys outright too.
+fn random_deal_action(edit rng: Rng, model: Model) -> Action {
+  deal = model.offers.last_where(each => each.fate is :agreed(_) | :paid(_))?.id else "o0"
+  any_offer = OfferId("o{rng.below(model.offers.size + 1)}")
+  id = if rng.below(8) == 0 { any_offer } else { deal }
+  garment = random_garment(edit rng, model)
+  match rng.below(16) {
+    0 => list(GarmentId("g{model.items.size}"), cents(max_cents))
+    1..=3 => {
+      asking = model.items.first_where(item => item.id == garment)?.cents else max_cents
+      buy(OfferId("o{model.offers.size}"), [garment], cents(asking))
+    }
+    4..=6 => pay(id)
+    7..=11 => cancel(id)
+    12 => keep(id)
+    13 => back_out(id)
+    else => relist(garment)
   }
 }
 
@@ -118,6 +134,7 @@ fn report_after(was: Report?, notice: Notice) -> Report {
 fn haggle(seed: Int, steps: Int, check: fn(Market, Model, Map<OfferId, Report>)) {
   var rng = random.new(seed)
   policy = random_policy(edit rng)
+  deal_percent = pick(edit rng, [0, 10, 50])
   var market = Market.new(policy, hour(0)), model = Model { policy, now: hour(0) }
   var reported = Map<OfferId, Report>()
   for step in 0..steps {
@@ -135,6 +152,8 @@ fn haggle(seed: Int, steps: Int, check: fn(Market, Model, Map<OfferId, Report>))
 
     action = if step < 3 {
       list(GarmentId("g{step}"), cents(max_cents))
+    } else if rng.below(100) < deal_percent {
+      random_deal_action(edit rng, model)
     } else {
       random_action(edit rng, model)
     }
@@ -167,8 +186,12 @@ fn expect_same_state(market: Market, model: Model, reported: Map<OfferId, Report
     expect terms.topic.garments == expected.garments.keys().sorted()
     expect (actual.status is :live) == model.is_open(expected)
     expect (actual.status is :accepted(_)) == model.is_owed(expected)
-    expect (actual.status is :paid) == (expected.fate is :paid)
-    expect (actual.status is :cancelled) == (expected.fate is :cancelled)
+    expect (actual.status is :paid) == (expected.fate is :paid(_))
+    expect (actual.status is :cancelled(_)) == (expected.fate is :cancelled(_))
+    if actual.status is :cancelled(refund) {
+      expect expected.fate == :cancelled(refund?.units else 0)
+    }
+
     expect actual.request.map(request => (terms.topic.person(request.side), request.expires))
       == model.live_plea(expected).map(plea => (plea.from, plea.until))
     expect reported.get(expected.id) == Report { status: actual.status, request: actual.request }
@@ -227,7 +250,7 @@ test "the board has just the model's live offers and deals, and everyone's moves
   haggle(seed, 150, (market, model, _) => {
     board = board_lines(market)
     live = model.offers.filter(made => model.is_open(made))
-    deals = model.offers.filter(made => model.is_owed(made) or made.fate is :paid)
+    deals = model.offers.filter(made => model.is_owed(made) or made.fate is :paid(_))
     expect section(board, "Live offers") == live.map(made => live_line(model, made))
     expect section(board, "Deals") == deals.map(made => deal_line(model, made))
     for person in people {
@@ -332,12 +355,13 @@ test "random haggling reaches every status, and bundles of more than two" {
           :countered(_) => "countered"
           :accepted(_) => "accepted"
           :voided(_, cause) => cause.name
+          :cancelled(some(_)) => "refunded"
           else => "{report.status}"
         })
       }
     })
   }
 
-  expect seen.size == 15  // There are nine others, four causes of being voided and two sides.
+  expect seen.size == 16  // Being voided has four causes, and backing out and cancelling two kinds.
   expect largest_bundle >= 3
 }

@@ -62,7 +62,8 @@ fn status_text(terms: Terms, status: Status) -> Text {
     :live => "{status} until {time_text(terms.expires)}"
     :unpaid | :backed_out(:buyer) => "{status}, so the goods are back on sale"
     :backed_out(:seller) => "{status}, so the goods are delisted"
-    :cancelled => "{status}, so the goods are paused"
+    :cancelled(none) => "{status}, so the goods are paused"
+    :cancelled(some(refund)) => "{status}, so {refund} is to be refunded and the goods are paused"
     else => "{status}"
   }
 }

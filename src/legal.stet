@@ -32,7 +32,7 @@ pub spec fn Market.is_legal(self, person: Person, action: Action) -> Bool {
       and is_party(deal.terms.topic, person)
       and match deal.request {
         some(request) => person != deal.terms.topic.person(request.side)
-        none => deal.status is :accepted(_)
+        none => deal.status is :accepted(_) or @was_just_paid(deal)
       }
     :keep(reply) => @book.offers.get(reply.offer) is some(deal)
       and is_party(deal.terms.topic, person)
@@ -45,6 +45,13 @@ pub spec fn Market.is_legal(self, person: Person, action: Action) -> Bool {
 
 spec fn is_party(topic: Topic, person: Person) -> Bool {
   person == topic.buyer or person == topic.seller
+}
+
+spec fn Market.was_just_paid(self, deal: Offer) -> Bool {
+  deal.status is :paid
+    and deal.paid_at is some(paid_at)
+    and @policy.cancel_window is some(window)
+    and @book.now < paid_at + window
 }
 
 spec fn Market.may_edit(self, person: Person, garment: GarmentId) -> Bool {

@@ -15,7 +15,13 @@ pub data Item {
   is_paused: Bool = false,
 }
 
-pub type Fate = unanswered | ended | agreed(Moment) | paid | cancelled | dropped_by(Person)
+pub type Fate =
+  | unanswered
+  | ended
+  | agreed(Moment)
+  | paid(Moment)
+  | cancelled(refund_cents: Int)
+  | dropped_by(Person)
 
 pub data Plea { from: Person, until: Moment }
 
@@ -51,19 +57,19 @@ pub fn Model.deadline(self, id: OfferId) -> Moment? {
     :unanswered if offer.from == offer.buyer => offer.made + @policy.buyer_offer_lifetime
     :unanswered => offer.made + @policy.seller_offer_lifetime
     :agreed(when) => when + @policy.payment_window
-    :ended | :paid | :cancelled | :dropped_by(_) => none
+    :ended | :paid(_) | :cancelled(_) | :dropped_by(_) => none
   }
 }
 
 pub fn Model.live_plea(self, offer: Proposal) -> Plea? {
   plea = try offer.plea
-  if @now < plea.until and @is_owed(offer) { plea } else { none }
+  if @now < plea.until and (@is_owed(offer) or offer.fate is :paid(_)) { plea } else { none }
 }
 
 pub fn Model.is_on_sale(self, garment: GarmentId) -> Bool {
   @items.any(item => item.id == garment and item.is_listed and not item.is_paused)
     and not @offers.any(
-      offer => offer.garments.has(garment) and (offer.fate is :paid or @is_owed(offer))
+      offer => offer.garments.has(garment) and (offer.fate is :paid(_) or @is_owed(offer))
     )
 }
 
@@ -173,7 +179,9 @@ pub fn Model.allows(self, person: Person, action: Action) -> Bool {
       @offers.any(offer => offer.id == reply.offer and @is_owed(offer) and offer.buyer == person)
     :cancel(reply) => {
       deal = @own_offer(person, reply.offer) else return false
-      if @live_plea(deal) is some(plea) { plea.from != person } else { @is_owed(deal) }
+      if @live_plea(deal) is some(plea) { return plea.from != person }
+      window = @policy.cancel_window else return @is_owed(deal)
+      @is_owed(deal) or (deal.fate is :paid(when) and @now - when < window)
     }
     :keep(reply) => @own_offer(person, reply.offer) is some(deal) and @live_plea(deal) is not none
     :back_out(reply) => @own_offer(person, reply.offer) is some(deal) and @is_owed(deal)
@@ -229,13 +237,13 @@ pub fn Model.apply(edit self, person: Person, action: Action) {
       @agree(bid.id)
     }
     :pay(reply) => {
-      @offer(reply.offer).fate = :paid
+      @offer(reply.offer).fate = :paid(@now)
       @offer(reply.offer).plea = none
     }
     :cancel(reply) => {
       deal = copy @offer(reply.offer)
       if @live_plea(deal) is not none {
-        @offer(deal.id).fate = :cancelled
+        @offer(deal.id).fate = :cancelled(if deal.fate is :paid(_) { deal.cents } else { 0 })
         for garment in deal.garments { @item(garment).is_paused = true }
       } else if person == deal.buyer {
         @offer(deal.id).plea = Plea { from: person, until: @now + @policy.buyer_offer_lifetime }

@@ -19,6 +19,8 @@ pub data Policy {
   floor_price: Price,
   floor_percent: Percent,
   lowballs: LowballLimit,
+  // For this long after payment, either side may ask to cancel. Without it, paid deals are final.
+  cancel_window: Period? = none,
 }
 
 pub LowballLimit is Json { window as "window_seconds" }
@@ -27,6 +29,7 @@ pub Policy is Json {
   buyer_offer_lifetime as "buyer_offer_seconds"
   seller_offer_lifetime as "seller_offer_seconds"
   payment_window as "payment_seconds"
+  cancel_window as "cancel_seconds"
 }
 
 pub fn Policy.lifetime(self, side: Side) -> Period {

@@ -81,7 +81,7 @@ pub type Status =
   | accepted(due: Moment)
   | paid
   | unpaid
-  | cancelled
+  | cancelled(refund: Price?)
   | backed_out(Side)
 
 pub spec fn Status.is_deal(self) -> Bool { self is :accepted(_) | :paid }
@@ -91,7 +91,8 @@ pub spec fn Status.is_left_unpaid(self) -> Bool { self is :unpaid | :backed_out(
 pub spec fn Status.may_become(self, next: Status) -> Bool {
   next == self
     or self is :live
-    or (self is :accepted(_) and next is :paid | :unpaid | :cancelled | :backed_out(_))
+    or (self is :accepted(_) and next is :paid | :unpaid | :cancelled(_) | :backed_out(_))
+    or (self is :paid and next is :cancelled(_))
 }
 
 pub Status is Shown {
@@ -106,7 +107,7 @@ pub Status is Shown {
       :accepted(due) => "accepted, to be paid before {time_text(due)}"
       :paid => "paid"
       :unpaid => "not paid in time"
-      :cancelled => "cancelled"
+      :cancelled(_) => "cancelled"
       :backed_out(side) => "the {side} backed out"
     }
   }
@@ -120,7 +121,7 @@ pub Request is Shown {
 }
 
 // Only a deal has a request, and only while that lives.
-pub data Offer { terms: Terms, status: Status, request: Request? = none }
+pub data Offer { terms: Terms, status: Status, request: Request? = none, paid_at: Moment? = none }
 
 pub spec fn Offer.is_live_on(self, garment: GarmentId) -> Bool {
   @status is :live and @terms.topic.garments.has(garment)
@@ -132,7 +133,7 @@ pub fn Offer.deadline(self) -> Moment? {
     :live => @terms.expires
     :accepted(due) => due
     :countered(_) | :declined | :withdrawn | :voided(_, _) | :expired | :paid | :unpaid => none
-    :cancelled | :backed_out(_) => none
+    :cancelled(_) | :backed_out(_) => none
   }
 }
 

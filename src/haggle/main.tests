@@ -173,6 +173,7 @@ test "a bad policy is refused" with scenarios {
     ("86400", "0", "buyer_offer_seconds"),
     (`percent": 50`, `percent": 101`, "floor_percent"),
     (`bids": 2`, `bids": -1`, "lowballs.max_bids"),
+    (`"floor_price"`, `"cancel_seconds": 0, "floor_price"`, "cancel_seconds"),
   )
   with_tool(() => {
     scenarios.write_file("policy", demo_policy.replace(good, bad))
@@ -342,6 +343,18 @@ test "an entry with no condition stops the replay" with scenarios {
 
 const eleven = "2027-01-04T11:00:00Z"
 
+fn set_cancel_seconds(value: Str) {
+  policy = demo_policy.replace(`"floor_price"`, "\"cancel_seconds\": {value}, \"floor_price\"")
+  scenarios.write_file("policy", policy)
+}
+
+fn with_cancel_window(scene: fn()) {
+  with_tool(() => {
+    set_cancel_seconds("259200")
+    scene()
+  })
+}
+
 fn on_b1(by: Str, kind: Str, at: Str = eleven) -> Text { event(at, by, kind, `"offer":"b1"`) }
 
 fn buys_coat(by: Str) -> Text {
@@ -380,7 +393,7 @@ test "a buyer who backs out is barred, even after a later deal is cancelled" wit
     buys_coat("bob"),
     buys_coat("ann"),
   ]
-  with_tool(() => {
+  with_cancel_window(() => {
     lines = story(events, "--at {lapse}")
     expect lines[..4] == [
       "bob backs out of b1",
@@ -401,7 +414,7 @@ test "a buyer who backs out is barred, even after a later deal is cancelled" wit
 
 test "a seller backs out" with scenarios {
   events = [on_b1("sam", "back_out"), sam_relists, on_b1("bob", "pay")]
-  with_tool(() => {
+  with_cancel_window(() => {
     expect story(events) == [
       "sam backs out of b1",
       "  b1: the seller backed out, so the goods are delisted",
@@ -425,7 +438,7 @@ const sam_cancels = on_b1("sam", "cancel")
 const bob_cancels = on_b1("bob", "cancel")
 
 test "a seller asks to cancel" with scenarios {
-  with_tool(() => {
+  with_cancel_window(() => {
     expect after_b1("moves bob", []) == "pay for b1\nask to cancel b1\nback out of b1\n"
     expect story([sam_cancels, sam_cancels, on_b1("ann", "cancel")]) == [
       "sam wants to cancel b1",
@@ -445,7 +458,7 @@ test "a seller asks to cancel" with scenarios {
 }
 
 test "both sides cancel, which pauses the goods" with scenarios {
-  with_tool(() => {
+  with_cancel_window(() => {
     expect story([sam_cancels, bob_cancels, buys_coat("ann")])[2..] == [
       "bob wants to cancel b1",
       "  b1: cancelled, so the goods are paused",
@@ -473,7 +486,7 @@ test "a seller revises one paused garment and relists it" with scenarios {
   revision = event(eleven, "sam", "revise", `"garment":"coat","condition":"torn"`)
   acceptance = event(eleven, "sam", "accept", `"offer":"a1"`)
   events = [sam_cancels, bob_cancels, revision, sam_relists, acceptance]
-  with_tool(() => {
+  with_cancel_window(() => {
     expect after_b1("moves sam", events[..2]).lines() == [
       "reprice, revise or delist coat",
       "relist coat",
@@ -494,7 +507,7 @@ test "a seller revises one paused garment and relists it" with scenarios {
 
 test "a request ends when the deal is kept, or at the very moment that it runs out" with scenarios {
   late = on_b1("sam", "cancel", "2027-01-05T11:00:00Z")
-  with_tool(() => {
+  with_cancel_window(() => {
     expect story([bob_cancels, on_b1("sam", "keep"), bob_cancels, late]) == [
       "bob wants to cancel b1",
       "  b1: the buyer asks to cancel until 2027-01-05T11:00:00Z",
@@ -511,12 +524,54 @@ test "a request ends when the deal is kept, or at the very moment that it runs o
 
 test "only the lapse is reported if a request runs out along with its deal" with scenarios {
   events = [on_b1("bob", "cancel", "2027-01-05T10:00:00Z"), on_b1("sam", "cancel", lapse)]
-  with_tool(() => {
+  with_cancel_window(() => {
     expect story(events)[1..] == [
       "  b1: the buyer asks to cancel until {lapse}",
       "{lapse} b1: not paid in time, so the goods are back on sale",
       "{lapse} sam wants to cancel b1",
-      "  refused: b1 can't be cancelled (not paid in time)",
+      "  refused: b1 isn't a standing deal (not paid in time)",
     ]
+  })
+}
+
+const bob_pays = on_b1("bob", "pay")
+
+test "paying ends a request, and a new one that's made in time leads to a refund" with scenarios {
+  agreement = on_b1("sam", "cancel", "2027-01-08T10:00:00Z")
+  asked = [sam_cancels, bob_pays, on_b1("bob", "cancel", "2027-01-07T10:59:59Z")]
+  with_cancel_window(() => {
+    for by in ["sam", "bob"] {
+      expect story([sam_cancels, bob_pays, on_b1(by, "keep"), on_b1(by, "back_out")])[2..] == [
+        "bob pays for b1",
+        "  b1: paid",
+        "{by} keeps b1",
+        "  refused: nobody is asking to cancel b1",
+        "{by} backs out of b1",
+        "  refused: b1 isn't waiting for payment (paid)",
+      ]
+      again = agreement.replace("sam", by)
+      expect story(asked + [agreement, again])[4..] == [
+        "2027-01-07T10:59:59Z bob wants to cancel b1",
+        "  b1: the buyer asks to cancel until 2027-01-08T10:59:59Z",
+        "2027-01-08T10:00:00Z sam wants to cancel b1",
+        "  b1: cancelled, so 120.00 is to be refunded and the goods are paused",
+        "2027-01-08T10:00:00Z {by} wants to cancel b1",
+        "  refused: b1 isn't a standing deal (cancelled)",
+      ]
+    }
+
+    expect after_b1("board", asked)
+      .contains(", paid, and the buyer asks to cancel until 2027-01-08T10:59:59Z\n")
+  })
+}
+
+test "a paid deal is final after `cancel_seconds`, or at once without it" with scenarios {
+  (seconds, at) = each(("259200", "2027-01-07T11:00:00Z"), ("", eleven), ("null", eleven))
+  events = [bob_pays, on_b1("bob", "cancel", at)]
+  with_tool(() => {
+    if seconds != "" { set_cancel_seconds(seconds) }
+    expect story(events)[3..]
+      == ["  refused: b1 has been paid for, and it's too late to ask to cancel"]
+    expect after_b1("moves bob", events) == "no moves\n"
   })
 }
