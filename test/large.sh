@@ -1,7 +1,8 @@
 #!/bin/sh
 # Replays a large log through each command. It has the shapes that would be slow without the indexes:
 # one garment with a crowd of bidders, one seller with many garments, and one huge bundle. A second
-# log has a huge bundle that's all in `seen`, and is then left unpaid.
+# log has a huge bundle that's all in `seen`, and is then left unpaid. A third calls off a huge
+# bundle, a crowd of small deals, and deal after deal on one garment.
 set -eu
 folder=$(mktemp -d)
 trap 'rm -rf "$folder"' EXIT
@@ -10,7 +11,7 @@ count=${COUNT:-50000}
 
 cat > policy.json <<'END'
 {"buyer_offer_seconds": 86400, "seller_offer_seconds": 86400, "payment_seconds": 3600,
- "floor_price": 1, "floor_percent": 50,
+ "cancel_seconds": 3600, "floor_price": 1, "floor_percent": 50,
  "lowballs": {"below_percent": 70, "max_bids": 2, "window_seconds": 86400}}
 END
 
@@ -92,3 +93,47 @@ expect_lines 0 '^  buy '
 haggle moves ann --at 2027-02-01T00:00:00Z
 expect_lines "$count" '^offer '
 expect_lines 0 '^buy '
+
+awk -v count="$count" '
+function start(by, type) {
+  printf "{\"at\":\"2027-01-04T09:00:00Z\",\"by\":\"%s\",\"type\":\"%s\",", by, type
+}
+function on_deal(by, type, id) { start(by, type); print "\"offer\":\"" id "\"}" }
+function relist(garment) { start("sam", "relist"); print "\"garment\":\"" garment "\"}" }
+function buy(by, id, first, end,  i) {
+  start(by, "buy")
+  printf "\"id\":\"%s\",\"price\":%d,\"garments\":[\"g%d\"", id, (end - first) * 10, first
+  for (i = first + 1; i < end; i++) printf ",\"g%d\"", i
+  print "]}"
+}
+BEGIN {
+  for (i = 0; i < count; i++) {
+    start("sam", "list")
+    print "\"garment\":\"g" i "\",\"price\":10,\"size\":\"M\",\"condition\":\"good\"}"
+  }
+  buy("bob", "dropped", 0, count); on_deal("bob", "back_out", "dropped")
+  buy("ann", "all", 0, count); on_deal("ann", "pay", "all")
+  on_deal("sam", "cancel", "all"); on_deal("ann", "cancel", "all")
+  for (i = 0; i < count; i++) {
+    relist("g0"); buy("ann", "a" i, 0, 1)
+    on_deal("ann", "cancel", "a" i); on_deal("sam", "cancel", "a" i)
+  }
+  for (i = 0; i < count; i++) {
+    relist("g" i); buy("p" i, "b" i, i, i + 1); on_deal("p" i, "pay", "b" i)
+    on_deal("sam", "cancel", "b" i); on_deal("p" i, "keep", "b" i); on_deal("p" i, "cancel", "b" i)
+  }
+}' > events.jsonl
+
+haggle history --at 2027-02-01T00:00:00Z
+expect_lines 0 refused
+expect_lines 1 'the buyer backed out'
+expect_lines 1 "cancelled, so $((count * 10)).00 is to be refunded"
+expect_lines "$count" 'cancelled, so the goods are paused'
+expect_lines $((count * 2)) 'not cancelled'
+
+haggle board
+expect_lines "$count" 'paid, and the buyer asks to cancel'
+expect_lines $((count * 2)) '^  keep '
+
+haggle moves sam
+expect_lines "$count" '^agree to cancel '

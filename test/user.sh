@@ -12,8 +12,8 @@ stet add "$library" shop/haggle
 
 cat > src/main.stet <<'END'
 import shop/haggle {
-  Bid, Counter, LowballLimit, Market, NewListing, NewPrice, Policy, Removal, Replay, Reply, Revision,
-  Seen,
+  Bid, Counter, LowballLimit, Market, NewListing, NewPrice, Policy, Relisting, Removal, Replay, Reply,
+  Revision, Seen,
 }
 
 fn main() {
@@ -24,6 +24,7 @@ fn main() {
     floor_price: 5,
     floor_percent: 50,
     lowballs: LowballLimit { below_percent: 70, max_bids: 2, window: 168h },
+    cancel_window: 72h,
   }
 
   var market = Market.new(policy, Moment.epoch())
@@ -52,6 +53,21 @@ fn main() {
   for id, offer in market.book.offers { Console.print("{id}: {offer.terms.price}, {offer.status}") }
   if market.book.listings["coat"].availability is :sold(id) { Console.print("sold in {id}") }
 
+  deal = Reply { offer: "c" }
+  for notice in market.act("sam", :cancel(deal)) {
+    if notice.request is some(:made(request)) { Console.print("{request}") }
+  }
+
+  market.act("bob", :keep(deal))
+  market.act("bob", :cancel(deal))
+  for notice in market.act("sam", :cancel(deal)) {
+    if notice.status is :cancelled(some(refund)) { Console.print("refund {refund}") }
+  }
+
+  market.act("sam", :relist(Relisting { garment: "coat" }))
+  market.act("bob", :buy(Bid { ..purchase, id: "d" }))
+  for notice in market.act("sam", :back_out(Reply { offer: "d" })) { Console.print("{notice.status}") }
+
   var replay = Replay.new(policy)
   step = replay.play(`{"at":"2027-01-04T09:00:00Z","by":"sam","type":"pay","offer":"z"}`)
   if step?.outcome is some(:refused(refusal)) { Console.print("{refusal}") }
@@ -76,6 +92,9 @@ a: 70.00, countered by b
 b: 90.00, not paid in time
 c: 100.00, paid
 sold in c
+the seller asks to cancel until 1970-01-03T12:00:00Z
+refund 100.00
+the seller backed out
 there's no offer z
 END
 
