@@ -53,6 +53,14 @@ pub type Book {
     (if offer.status is :live { @now < offer.terms.expires })
       and (if offer.status is :accepted(due) { @now < due })
   }
+  // Only a deal has a request to cancel, and none outlives its time.
+  claim every _, offer in @offers {
+    if offer.request is some(request) { offer.status.is_deal() and @now < request.expires }
+  }
+  // A deal has a time of payment just if it's paid, or has been refunded.
+  claim every _, offer in @offers {
+    (offer.paid_at is not none) == (offer.status is :paid | :cancelled(some(_)))
+  }
   claim every _, offer in @offers { is_between_owner_and_other(@listings, offer.terms.topic) }
   // No offer is for nothing, and none charges for a garment twice.
   claim every _, offer in @offers { offer.terms.topic.is_tidy() }
@@ -89,6 +97,9 @@ pub type Book {
   }
   claim every id, offer in @offers {
     if offer.deadline() is some(at) { @deadlines.has((at, id)) }
+  }
+  claim every id, offer in @offers {
+    if offer.request is some(request) { @deadlines.has((request.expires, id)) }
   }
   // A garment is held against a buyer just when they've left a deal for it unpaid.
   claim every _, deal in @offers {
@@ -287,17 +298,33 @@ pub spec fn only_reopens(before: Map<GarmentId, Listing>, after: Map<GarmentId, 
   }
 }
 
-// Just the offers and deals whose time is up have ended, and an unpaid deal's garments are for
-// sale.
+// Just the offers, deals and requests whose time is up have ended, and an unpaid deal's garments
+// are for sale.
 pub spec fn has_run_down(before: Book, after: Book) -> Bool {
   every id, was in before.offers {
     after.offers.get(id) is some(offer)
       and if was.deadline() is some(at) and at <= after.now {
         has_lapsed(was, offer, after.listings, after.now)
+      } else if was.request is some(request) and request.expires <= after.now {
+        offer == Offer { ..was, request: none }
       } else {
         offer == was
       }
   }
+}
+
+// Anything that has happened to an offer is that it, or its request, has run out by now.
+spec fn has_only_aged(
+  was: Offer,
+  offer: Offer,
+  listings: Map<GarmentId, Listing>,
+  now: Moment,
+) -> Bool {
+  offer == was
+    or has_lapsed(was, offer, listings, now)
+    or (was.request is some(request)
+      and request.expires <= now
+      and offer == Offer { ..was, request: none })
 }
 
 spec fn has_lapsed(
@@ -454,6 +481,9 @@ internal fn Book.delist(edit self, garment: GarmentId, edit notices: List<Notice
 
 internal fn Book.relist(edit self, garment: GarmentId) {
   require @is_paused(garment)
+  spec was = old @listings[garment]
+  claim @now == old @now and identical(@offers, old @offers)
+  claim sets_only(old @listings, @listings, garment, Listing { ..was, availability: :for_sale })
 
   @listings[garment].availability = :for_sale
 }
@@ -531,7 +561,14 @@ internal fn Book.buy(
 internal fn Book.pay(edit self, id: OfferId, edit notices: List<Notice>) {
   require @offers.get(id) is some(deal) and deal.status is :accepted(_)
   spec was = old @offers[id]
-  claim @now == old @now and sets_only(old @offers, @offers, id, Offer { ..was, status: :paid })
+  claim @now == old @now
+  claim sets_only(old @offers, @offers, id, Offer {
+    ..was,
+    status: :paid,
+    request: none,
+    paid_at: @now,
+  })
+
   claim marks_only(old @listings, @listings, was.terms.topic.garments, :sold(id))
 
   set_availability(edit @listings, @offers[id].terms.topic.garments, :sold(id))
@@ -550,6 +587,9 @@ internal fn Book.ask_to_cancel(
 ) {
   require @offers.get(id) is some(deal) and deal.status is :accepted(_) | :paid,
     request.expires > @now
+  claim never panics except [sorted.SortedMap.count_one_more]
+  claim @now == old @now and identical(@listings, old @listings)
+  claim sets_only(old @offers, @offers, id, Offer { ..old @offers[id], request })
 
   @offers[id].request = request
   _ = @deadlines.put((request.expires, id), ())
@@ -559,6 +599,8 @@ internal fn Book.ask_to_cancel(
 // Ends a request to cancel, and leaves the deal standing.
 internal fn Book.keep(edit self, id: OfferId, edit notices: List<Notice>) {
   require @has_request(id)
+  claim @now == old @now and identical(@listings, old @listings)
+  claim sets_only(old @offers, @offers, id, Offer { ..old @offers[id], request: none })
 
   @offers[id].request = none
   notices.push(Notice { at: @now, offer: id, status: @offers[id].status, request: :dropped })
@@ -567,6 +609,16 @@ internal fn Book.keep(edit self, id: OfferId, edit notices: List<Notice>) {
 // Grants a request to cancel. The garments are paused, since they may be flawed or in the post.
 internal fn Book.cancel(edit self, id: OfferId, edit notices: List<Notice>) {
   require @has_request(id)
+  spec was = old @offers[id]
+  spec refund = if was.status is :paid { some(was.terms.price) } else { none }
+  claim @now == old @now
+  claim sets_only(old @offers, @offers, id, Offer {
+    ..was,
+    status: :cancelled(refund),
+    request: none,
+  })
+
+  claim marks_only(old @listings, @listings, was.terms.topic.garments, :paused)
 
   edit offer = @offers[id]
   offer.status = :cancelled(if offer.status is :paid { offer.terms.price } else { none })
@@ -579,6 +631,16 @@ internal fn Book.cancel(edit self, id: OfferId, edit notices: List<Notice>) {
 // buyer for a better price doesn't pay.
 internal fn Book.back_out(edit self, id: OfferId, side: Side, edit notices: List<Notice>) {
   require @offers.get(id) is some(deal) and deal.status is :accepted(_)
+  spec was = old @offers[id]
+  spec availability = if side is :buyer { Availability.for_sale } else { Availability.delisted }
+  claim @now == old @now
+  claim sets_only(old @offers, @offers, id, Offer {
+    ..was,
+    status: :backed_out(side),
+    request: none,
+  })
+
+  claim marks_only(old @listings, @listings, was.terms.topic.garments, availability)
 
   edit offer = @offers[id]
   offer.status = :backed_out(side)
@@ -601,7 +663,7 @@ internal fn Book.advance(edit self, to: Moment, edit notices: List<Notice>) {
 
   while @deadlines.first() is some(next) and next.key.0 <= to {
     invariant every id, was in old @offers {
-      @offers.get(id) is some(offer) and (offer == was or has_lapsed(was, offer, @listings, to))
+      @offers.get(id) is some(offer) and has_only_aged(was, offer, @listings, to)
     }
 
     (at, id) = copy next.key
@@ -610,6 +672,10 @@ internal fn Book.advance(edit self, to: Moment, edit notices: List<Notice>) {
 
   prove every _, offer in @offers {
     if offer.deadline() is some(at) { to < at }
+  }
+
+  prove every _, offer in @offers {
+    if offer.request is some(request) { to < request.expires }
   }
 
   @now = to
@@ -624,7 +690,7 @@ fn Book.pass_first_deadline(edit self, at: Moment, id: OfferId, edit notices: Li
 
   claim (old @offers).get(id) is some(was)
     and @offers.get(id) is some(offer)
-    and (offer == was or has_lapsed(was, offer, @listings, at))
+    and has_only_aged(was, offer, @listings, at)
 
   _ = @deadlines.pop_first()
   edit offer = @offers[id]

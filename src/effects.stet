@@ -15,6 +15,18 @@ spec fn is_unedited(was: Listing, listing: Listing) -> Bool {
     and (listing.availability is :delisted) == (was.availability is :delisted)
 }
 
+spec fn is_dropped_by_seller(
+  person: Person,
+  action: Action,
+  was: Listing,
+  listing: Listing,
+) -> Bool {
+  person == was.seller
+    and action is :back_out(reply)
+    and was.availability == :reserved(reply.offer)
+    and listing == Listing { ..was, availability: :delisted }
+}
+
 spec fn is_edited_as_asked(
   action: Action,
   garment: GarmentId,
@@ -108,6 +120,25 @@ spec fn is_caused(
   }
 }
 
+// Whether this person's action is a reason for a deal to have gained or lost a request.
+spec fn is_request_caused(
+  policy: Policy,
+  before: Book,
+  person: Person,
+  action: Action,
+  id: OfferId,
+  deal: Offer,
+) -> Bool {
+  before.offers.get(id) is some(was) and match deal.request {
+    some(request) => was.request is none
+      and action == :cancel(Reply { offer: id })
+      and person == deal.terms.topic.person(request.side)
+      and request.expires == before.now + lifetime_for(policy, request.side)
+    none => is_party(deal.terms.topic, person)
+      and (action == :keep(Reply { offer: id }) or deal.status != was.status)
+  }
+}
+
 // The seller is accepting this offer, or it's a live counteroffer of theirs.
 spec fn is_sellers_choice(
   before: Book,
@@ -170,8 +201,10 @@ spec fn are_all(after: Book, topic: Topic, availability: Availability) -> Bool {
   every garment in topic.garments { after.listings.get(garment)?.availability == availability }
 }
 
-spec fn lifetime_of(policy: Policy, terms: Terms) -> Duration {
-  if terms.side is :buyer { policy.buyer_offer_lifetime } else { policy.seller_offer_lifetime }
+spec fn lifetime_of(policy: Policy, terms: Terms) -> Duration { lifetime_for(policy, terms.side) }
+
+spec fn lifetime_for(policy: Policy, side: Side) -> Duration {
+  if side is :buyer { policy.buyer_offer_lifetime } else { policy.seller_offer_lifetime }
 }
 
 spec fn new_offer(action: Action) -> OfferId? {

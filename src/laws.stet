@@ -33,6 +33,11 @@ spec fn Market.sees_same_goods(
     and book.asking_cents(@book.listings, garments) == book.asking_cents(@book.listings, named)
 }
 
+spec fn Market.shows_listing(self, moves: [Move], garment: GarmentId) -> Bool {
+  (if @book.is_for_sale(garment) or @book.is_paused(garment) { moves.has(:edit_listing(garment)) })
+    and (if @book.is_paused(garment) { moves.has(:relist(garment)) })
+}
+
 spec fn Market.is_on_topic(self, action: Action, topic: Topic) -> Bool {
   is_on_goods(action, topic.garments)
     or (offer_in(action) is some(id) and @dealings.latest.get(topic) == id)
@@ -43,7 +48,7 @@ proof fn index_leads_to(market: Market, person: Person, action: Action) {
   require market.is_legal(person, action), market.is_under_way(person, action)
   claim market.dealings.by_person.get(person) is some(own)
     and if garment_in(action) is some(garment) {
-      own.garments.has(garment) and market.book.is_for_sale(garment)
+      own.garments.has(garment)
     } else {
       any topic in own.topics { market.is_on_topic(action, topic) }
     }

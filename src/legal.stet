@@ -178,10 +178,12 @@ pub spec fn Move.covers(self, action: Action) -> Bool {
 }
 
 // The move can be made, and every way of making it is legal, given an id that hasn't been used and
-// a `seen` that's right or absent.
+// a `seen` that's right or absent. A `cancel` is shown as agreeing just if it would be.
 pub spec fn Market.is_legal_move(self, person: Person, move: Move) -> Bool {
   opaque
   (if move is :offer(_, range) | :counter(_, range) { range.low <= range.high })
+    and (if move is :ask_to_cancel(id) { not @book.has_request(id) })
+    and (if move is :agree_to_cancel(id) { @book.has_request(id) })
     and every action: Action {
       if move.covers(action) and not @reuses_id(action) and not @has_wrong_seen(action) {
         @is_legal(person, action)

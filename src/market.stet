@@ -23,10 +23,10 @@ pub type Market {
   // These hold of a whole action, and not only of each step that the book takes for it.
   claim every method { book.only_moves_on(old @book.offers, @book.offers) }
   claim every method { book.keeps_listings(old @book.listings, @book.listings) }
-  // The index has each topic's newest offer, and no other is live or waiting for payment.
+  // The index has each topic's newest offer, and no other is live or a deal.
   claim every id, offer in @book.offers {
     @dealings.latest.get(offer.terms.topic) is some(latest)
-      and (if offer.status is :live | :accepted(_) { latest == id })
+      and (if offer.status is :live | :accepted(_) | :paid { latest == id })
   }
   claim every topic, id in @dealings.latest { @book.offers.get(id)?.terms.topic == topic }
   // It also has each person's own listings, and nobody else's.
@@ -123,6 +123,7 @@ pub fn Market.act(edit self, person: Person, action: Action) -> ignorable List<N
   claim every garment, was in before.listings {
     @book.listings.get(garment) is some(listing)
       and (is_unedited(was, listing)
+        or is_dropped_by_seller(person, action, was, listing)
         or (person == was.seller and is_edited_as_asked(action, garment, was, listing)))
   } by {
     cases action
@@ -193,10 +194,22 @@ pub fn Market.act(edit self, person: Person, action: Action) -> ignorable List<N
     cases action
   }
 
-  // An offer only ends, and a deal is only paid, for the cause that its new status gives.
+  // An offer only ends, and a deal is only paid or called off, for the cause that its new status
+  // gives.
   claim every id, was in before.offers {
     @book.offers.get(id) is some(offer)
-      and (offer == was or is_caused(before, @book, person, action, id, offer))
+      and (offer == Offer { ..was, request: offer.request }
+        or is_caused(before, @book, person, action, id, offer))
+  } by {
+    cases action
+  }
+
+  // A request is only made by the person who acts, and only ends if they keep the deal or move it
+  // on.
+  claim every id, offer in @book.offers {
+    if offer.request != before.offers.get(id)?.request {
+      is_request_caused(old @policy, before, person, action, id, offer)
+    }
   } by {
     cases action
   }
@@ -310,11 +323,13 @@ pub fn Market.act(edit self, person: Person, action: Action) -> ignorable List<N
   // These are the type's own claims, which the prover only finds if it takes them one at a time.
   prove every _, offer in @book.offers {
     if offer.status is :live and offer.terms.side is :seller { offer.terms.answers is not none }
+  } by {
+    cases action
   }
 
   prove every id, offer in @book.offers {
     @dealings.latest.get(offer.terms.topic) is some(latest)
-      and (if offer.status is :live | :accepted(_) { latest == id })
+      and (if offer.status is :live | :accepted(_) | :paid { latest == id })
   }
 
   prove every topic, id in @dealings.latest { @book.offers.get(id)?.terms.topic == topic }
@@ -328,6 +343,8 @@ pub fn Market.act(edit self, person: Person, action: Action) -> ignorable List<N
     (if offer.status is :live {
       offer.terms.expires - @book.now <= lifetime_of(@policy, offer.terms)
     }) and (if offer.status is :accepted(due) { due - @book.now <= @policy.payment_window })
+  } by {
+    cases action
   }
 
   notices

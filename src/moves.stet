@@ -58,9 +58,7 @@ pub fn Market.moves(self, person: Person) -> List<Move> {
   var moves = List<Move>()
   for index, garment in own.garments {
     invariant every move in moves { @is_legal_move(person, move) }
-    invariant every done in own.garments[..index] {
-      if @book.is_for_sale(done) { moves.has(:edit_listing(done)) }
-    }
+    invariant every done in own.garments[..index] { @shows_listing(moves, done) }
 
     prove @dealings.has_listed(person, garment)
     match @book.listings[garment].availability {
@@ -72,9 +70,7 @@ pub fn Market.moves(self, person: Person) -> List<Move> {
 
   for index, topic in own.topics {
     invariant every move in moves { @is_legal_move(person, move) }
-    invariant every garment in own.garments {
-      if @book.is_for_sale(garment) { moves.has(:edit_listing(garment)) }
-    }
+    invariant every garment in own.garments { @shows_listing(moves, garment) }
 
     invariant every done in own.topics[..index] {
       every action: Action {
