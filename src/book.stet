@@ -244,6 +244,22 @@ pub spec fn marks_only(
   }
 }
 
+// Just the garments that this deal held have a new availability.
+pub spec fn releases_only(
+  before: Map<GarmentId, Listing>,
+  after: Map<GarmentId, Listing>,
+  id: OfferId,
+  availability: Availability,
+) -> Bool {
+  every garment, was in before {
+    if was.availability == :reserved(id) or was.availability == :sold(id) {
+      after.get(garment) == Listing { ..was, availability }
+    } else {
+      after.get(garment) == was
+    }
+  }
+}
+
 spec fn suits(availability: Availability, id: OfferId, status: Status) -> Bool {
   match status {
     :live => availability is :for_sale
@@ -619,6 +635,7 @@ internal fn Book.cancel(edit self, id: OfferId, edit notices: List<Notice>) {
   })
 
   claim marks_only(old @listings, @listings, was.terms.topic.garments, :paused)
+  claim releases_only(old @listings, @listings, id, :paused)
 
   edit offer = @offers[id]
   offer.status = :cancelled(if offer.status is :paid { offer.terms.price } else { none })
@@ -641,6 +658,7 @@ internal fn Book.back_out(edit self, id: OfferId, side: Side, edit notices: List
   })
 
   claim marks_only(old @listings, @listings, was.terms.topic.garments, availability)
+  claim releases_only(old @listings, @listings, id, availability)
 
   edit offer = @offers[id]
   offer.status = :backed_out(side)

@@ -139,6 +139,35 @@ spec fn is_request_caused(
   }
 }
 
+// The buyer is the one who acts, or is asking to cancel.
+spec fn has_buyers_consent(person: Person, deal: Offer) -> Bool {
+  person == deal.terms.topic.buyer or deal.request?.side == :buyer
+}
+
+spec fn is_newly_cancelled(before: Book, id: OfferId, deal: Offer) -> Bool {
+  deal.status is :cancelled(_) and before.offers.get(id)?.status != deal.status
+}
+
+spec fn is_agreed_and_settled(
+  before: Book,
+  person: Person,
+  action: Action,
+  id: OfferId,
+  deal: Offer,
+) -> Bool {
+  action == :cancel(Reply { offer: id })
+    and before.offers.get(id) is some(was)
+    and was.request is some(request)
+    and before.now < request.expires
+    and person
+      == (if request.side is :buyer { was.terms.topic.seller } else { was.terms.topic.buyer })
+    and match was.status {
+      :accepted(_) => deal.status == :cancelled(none)
+      :paid => deal.status == :cancelled(was.terms.price)
+      else => false
+    }
+}
+
 // The seller is accepting this offer, or it's a live counteroffer of theirs.
 spec fn is_sellers_choice(
   before: Book,

@@ -91,6 +91,12 @@ pub fn Market.advance(edit self, to: Moment) -> ignorable List<Notice> fails Tim
     }
   }
 
+  // Time alone never ends a paid deal, or cancels one.
+  claim every id, offer in @book.offers {
+    (old @book.offers).get(id) is some(was)
+      and (if was.status is :paid or offer.status is :cancelled(_) { offer.status == was.status })
+  }
+
   if to < @book.now { fail TimeWentBack { from: @book.now, to } }
   var notices = List<Notice>()
   @book.advance(to, edit notices)
@@ -164,6 +170,60 @@ pub fn Market.act(edit self, person: Person, action: Action) -> ignorable List<N
   // Nobody's bid or purchase goes through on a garment that isn't as they say they saw it.
   claim if succeeds and action is :offer(bid) | :buy(bid) {
     every entry in bid.seen { gets_as_seen(@book, bid.id, entry) }
+  } by {
+    cases action
+  }
+
+  // A seller alone can never end a paid deal, or get a reserved garment back on sale.
+  claim every id, was in before.offers {
+    if was.status is :paid and not has_buyers_consent(person, was) {
+      @book.offers.get(id)?.status == :paid
+    }
+  } by {
+    cases action
+  }
+
+  claim every garment, was in before.listings {
+    if was.availability is :reserved(id) and person == was.seller {
+      @book.listings.get(garment) is some(listing)
+        and (listing == was
+          or listing.availability is :delisted
+          or (listing.availability is :paused
+            and before.offers.get(id) is some(deal)
+            and has_buyers_consent(person, deal)))
+    }
+  } by {
+    cases action
+  }
+
+  // A deal is cancelled only when one side agrees to the other's live request, and it's refunded
+  // just if it was paid.
+  claim every id, deal in @book.offers {
+    if is_newly_cancelled(before, id, deal) {
+      is_agreed_and_settled(before, person, action, id, deal)
+        and are_all(@book, deal.terms.topic, :paused)
+    }
+  } by {
+    cases action
+  }
+
+  // A cancelled deal's garment is never on sale again until its seller relists it.
+  claim every garment, was in before.listings {
+    if was.availability is :paused {
+      @book.listings.get(garment) is some(listing)
+        and (listing.availability is :paused | :delisted
+          or (person == was.seller and action is :relist(item) and item.garment == garment))
+    }
+  } by {
+    cases action
+  }
+
+  // A garment is only paused by the cancelling of its own deal.
+  claim every garment, listing in @book.listings {
+    if listing.availability is :paused and not before.is_paused(garment) {
+      before.listings.get(garment)?.availability is some(:reserved(id) | :sold(id))
+        and @book.offers.get(id)?.status is some(:cancelled(_))
+    }
   } by {
     cases action
   }
