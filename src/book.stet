@@ -260,6 +260,15 @@ pub spec fn releases_only(
   }
 }
 
+// A notice of cancellation is what tells the site to pay a refund.
+pub spec fn has_no_cancellation(notices: [Notice]) -> Bool {
+  every notice in notices { notice.status is not :cancelled(_) }
+}
+
+pub spec fn adds_no_cancellation(before: [Notice], after: [Notice]) -> Bool {
+  if has_no_cancellation(before) { has_no_cancellation(after) }
+}
+
 spec fn suits(availability: Availability, id: OfferId, status: Status) -> Bool {
   match status {
     :live => availability is :for_sale
@@ -418,6 +427,7 @@ internal fn Book.list(
 internal fn Book.reprice(edit self, garment: GarmentId, price: Price, edit notices: List<Notice>) {
   require @is_for_sale(garment) or @is_paused(garment)
   claim never panics
+  claim adds_no_cancellation(old notices, notices)
   claim @now == old @now
   claim sets_only(old @listings, @listings, garment, Listing { ..old @listings[garment], price })
   claim every id: OfferId {
@@ -433,6 +443,7 @@ internal fn Book.reprice(edit self, garment: GarmentId, price: Price, edit notic
   @listings[garment].price = price
   ids = @offers_on[garment]
   for index, id in ids {
+    invariant adds_no_cancellation(old notices, notices)
     invariant every other: OfferId {
       if (old @offers).get(other) is some(was)
           and was.status is :live
@@ -472,6 +483,7 @@ internal fn Book.revise(
 ) {
   require @is_for_sale(garment) or @is_paused(garment)
   spec was = old @listings[garment]
+  claim adds_no_cancellation(old notices, notices)
   claim @now == old @now
   claim sets_only(old @listings, @listings, garment, Listing { ..was, description })
   claim if description == was.description {
@@ -488,6 +500,7 @@ internal fn Book.revise(
 internal fn Book.delist(edit self, garment: GarmentId, edit notices: List<Notice>) {
   require @is_for_sale(garment) or @is_paused(garment)
   spec was = old @listings[garment]
+  claim adds_no_cancellation(old notices, notices)
   claim @now == old @now and voids_only(old @offers, @offers, garment, :delisted, none)
   claim sets_only(old @listings, @listings, garment, Listing { ..was, availability: :delisted })
 
@@ -509,6 +522,7 @@ internal fn Book.open(edit self, id: OfferId, terms: Terms, edit notices: List<N
   require not @offers.has(id), terms.expires > @now
   proved require @can_hold(terms) and if terms.answers is some(answered) { @is_live(answered) }
   claim never panics except [sorted.SortedMap.count_one_more]
+  claim adds_no_cancellation(old notices, notices)
   claim @now == old @now and identical(@listings, old @listings)
   claim adds_only(old @offers, @offers, id, terms)
 
@@ -522,6 +536,7 @@ internal fn Book.open(edit self, id: OfferId, terms: Terms, edit notices: List<N
 // Ends a live offer without a deal.
 internal fn Book.end(edit self, id: OfferId, status: Status, edit notices: List<Notice>) {
   require @is_live(id), status is :countered(_) | :declined | :withdrawn | :voided(_, _)
+  claim adds_no_cancellation(old notices, notices)
   claim @now == old @now and identical(@listings, old @listings)
   claim sets_only(old @offers, @offers, id, Offer { ..old @offers[id], status })
 
@@ -533,11 +548,13 @@ internal fn Book.end(edit self, id: OfferId, status: Status, edit notices: List<
 internal fn Book.accept(edit self, id: OfferId, due: Moment, edit notices: List<Notice>) {
   require @is_live(id), due > @now
   claim never panics except [sorted.SortedMap.count_one_more]
+  claim adds_no_cancellation(old notices, notices)
   claim @now == old @now and strikes_only(old self, self, id, old @offers[id].terms, due)
 
   notices.push(Notice { at: @now, offer: id, status: :accepted(due) })
   garments = @offers[id].terms.topic.garments
   for index, garment in garments {
+    invariant adds_no_cancellation(old notices, notices)
     invariant @now == old @now and identical(@listings, old @listings)
     invariant @offers.get(id) == (old @offers).get(id)
     invariant every other: OfferId {
@@ -567,6 +584,7 @@ internal fn Book.buy(
   proved require @can_hold(terms) and terms.answers is none
   proved require not @offers.has(id) and terms.expires > @now and due > @now
   claim never panics except [sorted.SortedMap.count_one_more]
+  claim adds_no_cancellation(old notices, notices)
   claim @now == old @now and strikes_only(old self, self, id, terms, due)
 
   var unsent = List<Notice>()
@@ -577,6 +595,7 @@ internal fn Book.buy(
 internal fn Book.pay(edit self, id: OfferId, edit notices: List<Notice>) {
   require @offers.get(id) is some(deal) and deal.status is :accepted(_)
   spec was = old @offers[id]
+  claim adds_no_cancellation(old notices, notices)
   claim @now == old @now
   claim sets_only(old @offers, @offers, id, Offer {
     ..was,
@@ -604,6 +623,7 @@ internal fn Book.ask_to_cancel(
   require @offers.get(id) is some(deal) and deal.status is :accepted(_) | :paid,
     request.expires > @now
   claim never panics except [sorted.SortedMap.count_one_more]
+  claim adds_no_cancellation(old notices, notices)
   claim @now == old @now and identical(@listings, old @listings)
   claim sets_only(old @offers, @offers, id, Offer { ..old @offers[id], request })
 
@@ -615,6 +635,7 @@ internal fn Book.ask_to_cancel(
 // Ends a request to cancel, and leaves the deal standing.
 internal fn Book.keep(edit self, id: OfferId, edit notices: List<Notice>) {
   require @has_request(id)
+  claim adds_no_cancellation(old notices, notices)
   claim @now == old @now and identical(@listings, old @listings)
   claim sets_only(old @offers, @offers, id, Offer { ..old @offers[id], request: none })
 
@@ -627,6 +648,7 @@ internal fn Book.cancel(edit self, id: OfferId, edit notices: List<Notice>) {
   require @has_request(id)
   spec was = old @offers[id]
   spec refund = if was.status is :paid { some(was.terms.price) } else { none }
+  claim notices == old notices + [Notice { at: @now, offer: id, status: :cancelled(refund) }]
   claim @now == old @now
   claim sets_only(old @offers, @offers, id, Offer {
     ..was,
@@ -650,6 +672,7 @@ internal fn Book.back_out(edit self, id: OfferId, side: Side, edit notices: List
   require @offers.get(id) is some(deal) and deal.status is :accepted(_)
   spec was = old @offers[id]
   spec availability = if side is :buyer { Availability.for_sale } else { Availability.delisted }
+  claim adds_no_cancellation(old notices, notices)
   claim @now == old @now
   claim sets_only(old @offers, @offers, id, Offer {
     ..was,
@@ -675,11 +698,13 @@ internal fn Book.back_out(edit self, id: OfferId, side: Side, edit notices: List
 // so puts its garments back on sale.
 internal fn Book.advance(edit self, to: Moment, edit notices: List<Notice>) {
   require to >= @now
+  claim adds_no_cancellation(old notices, notices)
   claim @now == to and has_run_down(old self, self)
   claim only_reopens(old @listings, @listings)
   claim every id: OfferId { @offers.has(id) == (old @offers).has(id) }
 
   while @deadlines.first() is some(next) and next.key.0 <= to {
+    invariant adds_no_cancellation(old notices, notices)
     invariant every id, was in old @offers {
       @offers.get(id) is some(offer) and has_only_aged(was, offer, @listings, to)
     }
@@ -701,6 +726,7 @@ internal fn Book.advance(edit self, to: Moment, edit notices: List<Notice>) {
 
 fn Book.pass_first_deadline(edit self, at: Moment, id: OfferId, edit notices: List<Notice>) {
   proved require @deadlines.first() is some(next) and next.key == (at, id)
+  claim adds_no_cancellation(old notices, notices)
   claim @now == old @now and only_reopens(old @listings, @listings)
   claim every other: OfferId {
     other == id or @offers.get(other) == (old @offers).get(other)
@@ -739,11 +765,13 @@ fn Book.void_offers_on(
 ) {
   proved require @listings.has(garment)
   claim never panics
+  claim adds_no_cancellation(old notices, notices)
   claim @now == old @now and identical(@listings, old @listings)
   claim voids_only(old @offers, @offers, garment, cause, spared)
 
   ids = copy @offers_on[garment]
   for index, id in ids {
+    invariant adds_no_cancellation(old notices, notices)
     invariant @now == old @now and identical(@listings, old @listings)
     invariant identical(@offers_on, old @offers_on)
     invariant every other: OfferId {

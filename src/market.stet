@@ -97,6 +97,8 @@ pub fn Market.advance(edit self, to: Moment) -> ignorable List<Notice> fails Tim
       and (if was.status is :paid or offer.status is :cancelled(_) { offer.status == was.status })
   }
 
+  claim if succeeds { book.has_no_cancellation(result) }
+
   if to < @book.now { fail TimeWentBack { from: @book.now, to } }
   var notices = List<Notice>()
   @book.advance(to, edit notices)
@@ -202,6 +204,18 @@ pub fn Market.act(edit self, person: Person, action: Action) -> ignorable List<N
     if is_newly_cancelled(before, id, deal) {
       is_agreed_and_settled(before, person, action, id, deal)
         and are_all(@book, deal.terms.topic, :paused)
+    }
+  } by {
+    cases action
+  }
+
+  // The site is told of a cancellation, and so of its refund, once.
+  claim if succeeds {
+    if action is :cancel(reply) and before.has_request(reply.offer) {
+      @book.offers.get(reply.offer) is some(deal)
+        and result == [Notice { at: before.now, offer: reply.offer, status: deal.status }]
+    } else {
+      book.has_no_cancellation(result)
     }
   } by {
     cases action
@@ -433,6 +447,7 @@ fn Market.open(edit self, id: OfferId, terms: Terms, edit notices: List<Notice>)
   claim never panics except [sorted.SortedMap.count_one_more]
   claim @book.now == old @book.now and identical(@book.listings, old @book.listings)
   claim book.adds_only(old @book.offers, @book.offers, id, terms)
+  claim book.adds_no_cancellation(old notices, notices)
   claim counts_just_lowballs(old @lowballs, @lowballs, old @book, terms)
 
   @book.open(id, terms, edit notices)
