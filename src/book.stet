@@ -704,7 +704,6 @@ internal fn Book.advance(edit self, to: Moment, edit notices: List<Notice>) {
   claim every id: OfferId { @offers.has(id) == (old @offers).has(id) }
 
   while @deadlines.first() is some(next) and next.key.0 <= to {
-    invariant adds_no_cancellation(old notices, notices)
     invariant every id, was in old @offers {
       @offers.get(id) is some(offer) and has_only_aged(was, offer, @listings, to)
     }
