@@ -107,17 +107,28 @@ spec fn is_caused(
     :backed_out(side) => person == terms.topic.person(side)
       and action == :back_out(Reply { offer: id })
       and before.offers.get(id)?.status is some(:accepted(_))
-    :voided(garment, cause) => terms.topic.garments.has(garment)
-      and before.listings.get(garment) is some(was)
-      and after.listings.get(garment) is some(listing)
-      and match cause {
-        :changed => listing.description != was.description
-        :delisted => listing.availability is :delisted
-        :undercut => listing.price != was.price and book.is_too_high(after.listings, terms)
-        :taken => listing.availability is :reserved(deal) and deal != id
-      }
+    :voided(garment, cause) => is_void_for(before, after, id, terms, garment, cause)
     :live | :expired | :unpaid => false
   }
+}
+
+spec fn is_void_for(
+  before: Book,
+  after: Book,
+  id: OfferId,
+  terms: Terms,
+  garment: GarmentId,
+  cause: Cause,
+) -> Bool {
+  terms.topic.garments.has(garment)
+    and before.listings.get(garment) is some(was)
+    and after.listings.get(garment) is some(listing)
+    and match cause {
+      :changed => listing.description != was.description
+      :delisted => listing.availability is :delisted
+      :undercut => listing.price != was.price and book.is_too_high(after.listings, terms)
+      :taken => listing.availability is :reserved(deal) and deal != id
+    }
 }
 
 // Whether this person's action is a reason for a deal to have gained or lost a request.

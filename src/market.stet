@@ -8,8 +8,8 @@ import ./dealings { Dealings }
 import ./lowballs { Lowballs }
 import ./policy { Policy }
 import ./terms {
-  Availability, Description, GarmentId, Listing, Money, Notice, Offer, OfferId, Person, Price,
-  PriceRange, Request, Side, Terms, Topic, goods_text, time_text,
+  Availability, Cause, Description, GarmentId, Listing, Money, Notice, Offer, OfferId, Person,
+  Price, PriceRange, Request, Side, Terms, Topic, goods_text, time_text,
 }
 
 pub type Market {
@@ -392,6 +392,15 @@ pub fn Market.act(edit self, person: Person, action: Action) -> ignorable List<N
       side = @check_may_back_out(person, reply.offer)
       @book.back_out(reply.offer, side, edit notices)
     }
+  }
+
+  // Voiding has the most causes, so this makes the proof that each status has one much quicker.
+  prove every id, offer in @book.offers {
+    if offer.status is :voided(garment, cause) and before.offers.get(id)?.status != offer.status {
+      is_void_for(before, @book, id, offer.terms, garment, cause)
+    }
+  } by {
+    cases action
   }
 
   // These are the type's own claims, which the prover only finds if it takes them one at a time.
