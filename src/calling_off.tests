@@ -1,7 +1,7 @@
 // Ending a deal that has been struck.
 import ./helpers {
-  accept, availability, back_out, busy_shop, buy, cancel, lenient, delist, relist, revise, hour,
-  keep, list, live_ids, notice, offer, pay, reprice, shop, strict,
+  accept, availability, back_out, busy_shop, buy, cancel, delist, hour, keep, lenient, list,
+  live_ids, notice, offer, pay, relist, reprice, revise, shop, strict,
 }
 import ./market { Market }
 import ./policy { Policy }

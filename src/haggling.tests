@@ -4,7 +4,7 @@ import random { Rng }
 import ./actions { Action, Seen }
 import ./board { board_lines }
 import ./helpers {
-  accept, back_out, buy, relist, cancel, keep, counter, decline, delist, hour, list, offer, pay,
+  accept, back_out, buy, cancel, counter, decline, delist, hour, keep, list, offer, pay, relist,
   reprice, revise, saw, withdraw,
 }
 import ./market { Market, Move }

@@ -120,7 +120,7 @@ pub Request is Shown {
   fn text(self) -> Text { "the {@side} asks to cancel until {time_text(@expires)}" }
 }
 
-// Only a deal has a request, and only while that lives.
+// Only a deal has a request, and only while that lives. The time to ask runs from `paid_at`.
 pub data Offer { terms: Terms, status: Status, request: Request? = none, paid_at: Moment? = none }
 
 pub spec fn Offer.is_live_on(self, garment: GarmentId) -> Bool {
