@@ -1,10 +1,12 @@
 # Notes
 
 ## Open questions
-- Should a deal that lapses, or that its buyer backs out of, be treated differently while the seller
-  is asking to cancel it? Today it isn't, as the ticket says. So a coat whose seller has found a tear
-  goes back on sale as it was described, and a buyer who took the seller at their word and just didn't
-  pay is barred from buying it outright.
+- Should a seller be able to bring a payment deadline forward? The ticket on rescheduling allows any
+  `due` that's later than the event. But a seller could then make a deal lapse a second later, which
+  puts the goods back on sale and bars the buyer, against rule 11. So a `due` that's earlier than the
+  deal's current deadline is refused, even if it only takes back part of an extension. The cost is that
+  a seller who mistypes a far-off date can't correct it, and can only ask to cancel or back out.
+  Allowing it would take the buyer's agreement, or a change to rule 11.
 
 ## Rules that must always hold
 1. A garment is never part of two accepted deals at once.
@@ -25,6 +27,8 @@
 12. A deal is cancelled only when one side agrees to the other's live request, and it's refunded just
     if it was paid: once, and exactly its price.
 13. A cancelled deal's garment is never on sale again until its seller relists it.
+14. Only its seller can change a deal's deadline, and doing so changes nothing else about the deal.
+15. An unpaid deal lapses just at the deadline that the board shows.
 
 ## Other rules
 - A deadline is missed at its very moment, so an answer, a payment or a `cancel` that arrives just
@@ -65,6 +69,7 @@
 - Paying, lapsing or backing out ends a request, with no notice of its own. If a request and its deal
   run out together, only the lapse is reported. Reports give a request's own end, even if payment is
   due sooner.
+- A lapse, or a buyer's backing out, works the same while the seller is asking to cancel.
 - A request that's made within `cancel_seconds` of payment may be agreed to for its whole life. Once a
   request has ended, either side may ask again, if there's still time to ask. No notice says when that
   time is up.
@@ -75,7 +80,11 @@
 - A buyer who backs out puts the garments straight back on sale. A seller who does so delists them all.
 - A deal that has been called off is over for good. It leaves the board, holds no garment and has no
   deadline, and its id stays used.
-- A deal's moves come in the order pay, cancel, keep, back out.
+- While a deal waits for payment, its seller may reschedule it any number of times, and the latest
+  counts. `due` may be any time from the current deadline on, whatever `payment_seconds` is.
+- Each `reschedule` has one notice, even if `due` is the deadline that the deal already had. A request
+  to cancel keeps its own end.
+- A deal's moves come in the order reschedule, pay, cancel, keep, back out.
 - Only a garment that's for sale or paused can be repriced, revised or delisted.
 - Sizes, conditions and names are compared exactly, so "M" to "m" is a change. A revision that changes
   nothing voids nothing.
