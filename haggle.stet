@@ -38,6 +38,7 @@ pub type Bid = actions.Bid
 pub type Seen = actions.Seen
 pub type Counter = actions.Counter
 pub type Reply = actions.Reply
+pub type NewDeadline = actions.NewDeadline
 
 // What they're told.
 pub type Notice = terms.Notice

@@ -1,6 +1,6 @@
 // What people ask the market to do, and why it may refuse.
 import json { Json }
-import ./terms { Description, GarmentId, OfferId, Price, PriceRange, Status }
+import ./terms { Description, GarmentId, OfferId, Price, PriceRange, Status, time_text }
 
 pub type Action =
   | list(NewListing)
@@ -14,6 +14,7 @@ pub type Action =
   | decline(Reply)
   | withdraw(Reply)
   | buy(Bid)
+  | reschedule(NewDeadline)
   | pay(Reply)
   | cancel(Reply)
   | keep(Reply)
@@ -38,6 +39,9 @@ pub data Seen { garment: GarmentId, size: Text, condition: Text }
 
 pub data Counter { id: OfferId, offer: OfferId, price: Price }
 pub data Reply { offer: OfferId }
+
+// When a deal has to be paid by. That can't be earlier than the deadline that it has now.
+pub data NewDeadline { offer: OfferId, due: Moment }
 
 pub type Refusal =
   | garment_id_taken(GarmentId)
@@ -68,6 +72,7 @@ pub type Refusal =
   | deal_is_final(OfferId)
   | no_request(OfferId)
   | not_paused(GarmentId)
+  | due_too_soon(OfferId, earliest: Moment)
 
 pub Refusal is Shown {
   fn text(self) -> Text {
@@ -100,6 +105,8 @@ pub Refusal is Shown {
       :deal_is_final(offer) => "{offer} has been paid for, and it's too late to ask to cancel"
       :no_request(offer) => "nobody is asking to cancel {offer}"
       :not_paused(garment) => "{garment} isn't paused"
+      :due_too_soon(offer, earliest) =>
+        "{offer}'s deadline can't be brought forward from {time_text(earliest)}"
     }
   }
 }

@@ -32,6 +32,10 @@ test "each refusal's words give its garment, offer or prices" {
     (:deal_is_final("a1"), "a1 has been paid for, and it's too late to ask to cancel"),
     (:no_request("a1"), "nobody is asking to cancel a1"),
     (:not_paused("hat"), "hat isn't paused"),
+    (
+      :due_too_soon("a1", Moment.epoch()),
+      "a1's deadline can't be brought forward from 1970-01-01T00:00:00Z",
+    ),
   ]
   for (refusal, words) in cases { expect "{refusal}" == words }
 }

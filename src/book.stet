@@ -592,6 +592,19 @@ internal fn Book.buy(
   @accept(id, due, edit notices)
 }
 
+// The old deadline stays in `deadlines`, since a request to cancel may end at the same time.
+internal fn Book.reschedule(edit self, id: OfferId, due: Moment, edit notices: List<Notice>) {
+  require @offers.get(id) is some(deal) and deal.status is :accepted(current) and due >= current
+  claim never panics except [sorted.SortedMap.count_one_more]
+  claim notices == old notices + [Notice { at: @now, offer: id, status: :accepted(due) }]
+  claim @now == old @now and identical(@listings, old @listings)
+  claim sets_only(old @offers, @offers, id, Offer { ..old @offers[id], status: :accepted(due) })
+
+  @offers[id].status = :accepted(due)
+  _ = @deadlines.put((due, id), ())
+  notices.push(Notice { at: @now, offer: id, status: :accepted(due) })
+}
+
 internal fn Book.pay(edit self, id: OfferId, edit notices: List<Notice>) {
   require @offers.get(id) is some(deal) and deal.status is :accepted(_)
   spec was = old @offers[id]

@@ -31,6 +31,15 @@ fn Market.check_may_withdraw(self, person: Person, id: OfferId) fails Refusal {
   if offer.status is not :live { fail :not_live(id, offer.status) }
 }
 
+// The earliest that a seller may make their deal due, which is its deadline and so later than now.
+// With an earlier one, they could make the deal lapse and get its garments back on sale.
+fn Market.earliest_due(self, person: Person, id: OfferId) -> Moment fails Refusal {
+  deal = @book.offers.get(id) else fail :unknown_offer(id)
+  if deal.terms.topic.seller != person { fail :not_yours(id) }
+  :accepted(due) = deal.status else fail :nothing_to_pay(id, deal.status)
+  due
+}
+
 fn Market.check_may_pay(self, person: Person, id: OfferId) fails Refusal {
   deal = @book.offers.get(id) else fail :unknown_offer(id)
   if deal.terms.topic.buyer != person { fail :not_yours(id) }

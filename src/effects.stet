@@ -97,7 +97,11 @@ spec fn is_caused(
       and counter.id == answer
     :declined => person == terms.recipient() and action == :decline(Reply { offer: id })
     :withdrawn => person == terms.maker() and action == :withdraw(Reply { offer: id })
-    :accepted(_) => person == terms.recipient() and action == :accept(Reply { offer: id })
+    :accepted(due) => if before.is_deal(id) {
+      person == terms.topic.seller and action == :reschedule(NewDeadline { offer: id, due })
+    } else {
+      person == terms.recipient() and action == :accept(Reply { offer: id })
+    }
     :paid => person == terms.topic.buyer
       and action == :pay(Reply { offer: id })
       and before.offers.get(id)?.status is some(:accepted(_))
@@ -217,6 +221,7 @@ spec fn is_done(before: Book, after: Book, person: Person, action: Action) -> Bo
     :decline(reply) => after.offers.get(reply.offer)?.status == :declined
     :withdraw(reply) => after.offers.get(reply.offer)?.status == :withdrawn
     :buy(bid) => after.offers.get(bid.id)?.status is some(:accepted(_))
+    :reschedule(change) => after.offers.get(change.offer)?.status == :accepted(change.due)
     :pay(reply) => after.offers.get(reply.offer) is some(deal)
       and deal.status is :paid
       and deal.paid_at == before.now

@@ -1,6 +1,7 @@
 // Short ways to write actions, and a small shop to try them in.
 import ./actions {
-  Action, Bid, Counter, NewListing, NewPrice, Relisting, Removal, Reply, Revision, Seen,
+  Action, Bid, Counter, NewDeadline, NewListing, NewPrice, Relisting, Removal, Reply, Revision,
+  Seen,
 }
 import ./market { Market }
 import ./policy { LowballLimit, Policy }
@@ -42,6 +43,10 @@ pub fn withdraw(id: OfferId) -> Action { :withdraw(Reply { offer: id }) }
 pub fn cancel(id: OfferId) -> Action { :cancel(Reply { offer: id }) }
 pub fn keep(id: OfferId) -> Action { :keep(Reply { offer: id }) }
 pub fn back_out(id: OfferId) -> Action { :back_out(Reply { offer: id }) }
+
+pub fn reschedule(id: OfferId, due: Moment) -> Action {
+  :reschedule(NewDeadline { offer: id, due })
+}
 
 pub fn between(low: Price, high: Price) -> PriceRange { PriceRange { low, high } }
 

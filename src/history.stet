@@ -39,6 +39,7 @@ fn action_text(action: Action) -> Text {
     :decline(reply) => "declines {reply.offer}"
     :withdraw(reply) => "withdraws {reply.offer}"
     :buy(bid) => "buys {goods_text(bid.garments)} for {bid.price}"
+    :reschedule(change) => "reschedules {change.offer} to {time_text(change.due)}"
     :pay(reply) => "pays for {reply.offer}"
     :cancel(reply) => "wants to cancel {reply.offer}"
     :keep(reply) => "keeps {reply.offer}"

@@ -25,6 +25,11 @@ pub spec fn Market.is_legal(self, person: Person, action: Action) -> Bool {
       and bid.price.units == book.asking_cents(@book.listings, bid.garments)
       and not @has_left_any_unpaid(person, bid.garments)
       and @is_as_seen(bid.garments, bid.seen)
+    :reschedule(change) => @book.offers.get(change.offer) is some(deal)
+      and deal.status is :accepted(due)
+      and deal.terms.topic.seller == person
+      and change.due > @book.now
+      and change.due >= due
     :pay(reply) => @book.offers.get(reply.offer) is some(deal)
       and deal.status is :accepted(_)
       and deal.terms.topic.buyer == person
@@ -170,6 +175,7 @@ pub spec fn Move.covers(self, action: Action) -> Bool {
     :buy(bid) => self is :buy(garments, price)
       and is_permutation(garments, bid.garments)
       and price == bid.price
+    :reschedule(_) => false
     :pay(reply) => self == :pay(reply.offer)
     :cancel(reply) => self == :ask_to_cancel(reply.offer) or self == :agree_to_cancel(reply.offer)
     :keep(reply) => self == :keep(reply.offer)
@@ -212,6 +218,7 @@ pub spec fn offer_in(action: Action) -> OfferId? {
   match action {
     :counter(counter) => counter.offer
     :accept(reply) | :decline(reply) | :withdraw(reply) => reply.offer
+    :reschedule(change) => change.offer
     :pay(reply) | :cancel(reply) | :keep(reply) | :back_out(reply) => reply.offer
     :list(_) | :reprice(_) | :revise(_) | :delist(_) | :relist(_) | :offer(_) | :buy(_) => none
   }

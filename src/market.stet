@@ -2,7 +2,7 @@
 part checks, moves, legal, effects, laws
 
 import sorted
-import ./actions { Action, Bid, Counter, Refusal, Reply, Seen }
+import ./actions { Action, Bid, Counter, NewDeadline, Refusal, Reply, Seen }
 import ./book { Book }
 import ./dealings { Dealings }
 import ./lowballs { Lowballs }
@@ -35,11 +35,11 @@ pub type Market {
       @dealings.has_listed(person, garment) == (@book.listings.get(garment)?.seller == person)
     }
   }
-  // Nobody is ever left waiting longer than the policy says, for an answer or for payment.
+  // Nobody is ever left waiting for an answer longer than the policy says.
   claim every _, offer in @book.offers {
-    (if offer.status is :live {
+    if offer.status is :live {
       offer.terms.expires - @book.now <= lifetime_of(@policy, offer.terms)
-    }) and (if offer.status is :accepted(due) { due - @book.now <= @policy.payment_window })
+    }
   }
   // The only offers of a seller's that wait for an answer are their counteroffers.
   claim every _, offer in @book.offers {
@@ -242,7 +242,7 @@ pub fn Market.act(edit self, person: Person, action: Action) -> ignorable List<N
     cases action
   }
 
-  // An offer lasts for its side's lifetime, and a deal for the payment window.
+  // An offer lasts for its side's lifetime, and a new deal is due after the payment window.
   claim every id, offer in @book.offers {
     if not before.offers.has(id) {
       offer.terms.expires == before.now + lifetime_of(old @policy, offer.terms)
@@ -268,8 +268,8 @@ pub fn Market.act(edit self, person: Person, action: Action) -> ignorable List<N
     cases action
   }
 
-  // An offer only ends, and a deal is only paid or called off, for the cause that its new status
-  // gives.
+  // An offer only ends, and a deal is only rescheduled, paid or called off, for the cause that its
+  // new status gives.
   claim every id, was in before.offers {
     @book.offers.get(id) is some(offer)
       and (offer == Offer { ..was, request: offer.request }
@@ -372,6 +372,11 @@ pub fn Market.act(edit self, person: Person, action: Action) -> ignorable List<N
       @book.buy(bid.id, terms, @payment_due(), edit notices)
       @dealings.add_offer(terms.topic, bid.id)
     }
+    :reschedule(change) => {
+      earliest = @earliest_due(person, change.offer)
+      if change.due < earliest { fail :due_too_soon(change.offer, earliest) }
+      @book.reschedule(change.offer, change.due, edit notices)
+    }
     :pay(reply) => {
       @check_may_pay(person, reply.offer)
       @book.pay(reply.offer, edit notices)
@@ -423,9 +428,9 @@ pub fn Market.act(edit self, person: Person, action: Action) -> ignorable List<N
   }
 
   prove every _, offer in @book.offers {
-    (if offer.status is :live {
+    if offer.status is :live {
       offer.terms.expires - @book.now <= lifetime_of(@policy, offer.terms)
-    }) and (if offer.status is :accepted(due) { due - @book.now <= @policy.payment_window })
+    }
   } by {
     cases action
   }

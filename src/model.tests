@@ -18,7 +18,7 @@ pub data Item {
 pub type Fate =
   | unanswered
   | ended
-  | agreed(Moment)
+  | agreed(due: Moment)
   | paid(Moment)
   | cancelled(refund_cents: Int)
   | dropped_by(Person)
@@ -46,9 +46,7 @@ pub fn Model.is_open(self, offer: Proposal) -> Bool {
   offer.fate is :unanswered and @now - offer.made < lifetime
 }
 
-pub fn Model.is_owed(self, offer: Proposal) -> Bool {
-  offer.fate is :agreed(when) and @now - when < @policy.payment_window
-}
+pub fn Model.is_owed(self, offer: Proposal) -> Bool { offer.fate is :agreed(due) and @now < due }
 
 // When an offer that nobody answers, or a deal that nobody pays for, runs out.
 pub fn Model.deadline(self, id: OfferId) -> Moment? {
@@ -56,7 +54,7 @@ pub fn Model.deadline(self, id: OfferId) -> Moment? {
   match offer.fate {
     :unanswered if offer.from == offer.buyer => offer.made + @policy.buyer_offer_lifetime
     :unanswered => offer.made + @policy.seller_offer_lifetime
-    :agreed(when) => when + @policy.payment_window
+    :agreed(due) => due
     :ended | :paid(_) | :cancelled(_) | :dropped_by(_) => none
   }
 }
@@ -175,6 +173,11 @@ pub fn Model.allows(self, person: Person, action: Action) -> Bool {
       and bid.price.units == @asking(Set.of(bid.garments))
       and not bid.garments.any(garment => @has_left_unpaid(person, garment))
       and @saw_rightly(bid)
+    :reschedule(change) => {
+      deal = @own_offer(person, change.offer) else return false
+      cuts_time_short = deal.fate is :agreed(due) and change.due < due
+      person != deal.buyer and @is_owed(deal) and change.due > @now and not cuts_time_short
+    }
     :pay(reply) =>
       @offers.any(offer => offer.id == reply.offer and @is_owed(offer) and offer.buyer == person)
     :cancel(reply) => {
@@ -236,6 +239,7 @@ pub fn Model.apply(edit self, person: Person, action: Action) {
       @propose(bid.id, seller, person, person, Set.of(bid.garments), bid.price.units)
       @agree(bid.id)
     }
+    :reschedule(change) => @offer(change.offer).fate = :agreed(change.due)
     :pay(reply) => {
       @offer(reply.offer).fate = :paid(@now)
       @offer(reply.offer).plea = none
@@ -294,7 +298,7 @@ fn Model.propose(
 }
 
 fn Model.agree(edit self, id: OfferId) {
-  @offer(id).fate = :agreed(@now)
+  @offer(id).fate = :agreed(@now + @policy.payment_window)
   for garment in copy @offer(id).garments { @end_offers_with(garment) }
 }
 

@@ -91,6 +91,7 @@ pub spec fn Status.is_left_unpaid(self) -> Bool { self is :unpaid | :backed_out(
 pub spec fn Status.may_become(self, next: Status) -> Bool {
   next == self
     or self is :live
+    or (self is :accepted(due) and next is :accepted(later) and due < later)
     or (self is :accepted(_) and next is :paid | :unpaid | :cancelled(_) | :backed_out(_))
     or (self is :paid and next is :cancelled(_))
 }
@@ -138,7 +139,8 @@ pub fn Offer.deadline(self) -> Moment? {
 }
 
 // Says that an offer was made or has a new status, so that the operator can tell both sides. One
-// with a `request` is news of that alone, and its status is the one that the deal already had.
+// with a `request` is news of that alone, and its status is the one that the deal already had. A
+// deal that's rescheduled is reported as `accepted` again, with its new deadline.
 pub data Notice { at: Moment, offer: OfferId, status: Status, request: RequestNews? = none }
 
 // A request is dropped when either side keeps the deal, or when it runs out.
