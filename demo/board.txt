@@ -21,6 +21,7 @@ sam may
   decline b2
 
 tia may
+  reschedule c3
   ask to cancel c3
   back out of c3
 

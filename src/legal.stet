@@ -175,7 +175,8 @@ pub spec fn Move.covers(self, action: Action) -> Bool {
     :buy(bid) => self is :buy(garments, price)
       and is_permutation(garments, bid.garments)
       and price == bid.price
-    :reschedule(_) => false
+    :reschedule(change) =>
+      self is :reschedule(id, earliest) and id == change.offer and change.due >= earliest
     :pay(reply) => self == :pay(reply.offer)
     :cancel(reply) => self == :ask_to_cancel(reply.offer) or self == :agree_to_cancel(reply.offer)
     :keep(reply) => self == :keep(reply.offer)

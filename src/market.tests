@@ -457,7 +457,8 @@ test "each side's moves follow a negotiation from the first offer to payment" {
 
   market.act("ann", accept("b"))
   expect market.moves("ann") == [:pay("b"), :ask_to_cancel("b"), :back_out("b")]
-  expect market.moves("sam") == [:edit_listing("scarf"), :ask_to_cancel("b"), :back_out("b")]
+  expect market.moves("sam")
+    == [:edit_listing("scarf"), :reschedule("b", hour(48)), :ask_to_cancel("b"), :back_out("b")]
 
   market.advance(hour(48))
   expect market.moves("ann") == [:offer(["coat"], between(50, 100))]

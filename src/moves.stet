@@ -10,6 +10,7 @@ pub type Move =
   | counter(OfferId, PriceRange)
   | decline(OfferId)
   | withdraw(OfferId)
+  | reschedule(OfferId, earliest: Moment)
   | pay(OfferId)
   | ask_to_cancel(OfferId)
   | agree_to_cancel(OfferId)
@@ -27,6 +28,7 @@ pub Move is Shown {
       :counter(id, range) => "counter {id} with {range_text(range)}"
       :decline(id) => "decline {id}"
       :withdraw(id) => "withdraw {id}"
+      :reschedule(id, _) => "reschedule {id}"
       :pay(id) => "pay for {id}"
       :ask_to_cancel(id) => "ask to cancel {id}"
       :agree_to_cancel(id) => "agree to cancel {id}"
@@ -85,7 +87,8 @@ pub fn Market.moves(self, person: Person) -> List<Move> {
   moves
 }
 
-// The ways that a person may answer or withdraw one offer, or pay for or call off its deal.
+// The ways that a person may answer or withdraw one offer, or reschedule, pay for or call off its
+// deal.
 pub fn Market.moves_on_offer(self, person: Person, id: OfferId) -> List<Move> {
   claim never panics
   claim every move in result { @is_legal_move(person, move) }
@@ -104,6 +107,10 @@ pub fn Market.moves_on_offer(self, person: Person, id: OfferId) -> List<Move> {
   }
 
   if passes(() => @check_may_withdraw(person, id)) { moves.push(:withdraw(id)) }
+  if allowed(() => @earliest_due(person, id)) is some(earliest) {
+    moves.push(:reschedule(id, earliest))
+  }
+
   if passes(() => @check_may_pay(person, id)) { moves.push(:pay(id)) }
   if passes(() => @check_may_cancel(person, id)) {
     moves.push(if @book.has_request(id) { :agree_to_cancel(id) } else { :ask_to_cancel(id) })

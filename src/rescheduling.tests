@@ -108,3 +108,12 @@ test "a deal may be put off until the last moment that the clock can tell" {
   expect market.advance(end - 1us) == []
   expect market.advance(end) == [notice("b", :unpaid, end)]
 }
+
+test "the seller's move comes first, and gives the earliest deadline that they may set" {
+  var market = shop_with_deal()
+  market.act("sam", reschedule("both", hour(99)))
+  expect market.moves_on_offer("sam", "both")
+    == [:reschedule("both", hour(99)), :ask_to_cancel("both"), :back_out("both")]
+  expect market.moves_on_offer("bob", "both")
+    == [:pay("both"), :ask_to_cancel("both"), :back_out("both")]
+}

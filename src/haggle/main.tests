@@ -453,7 +453,7 @@ test "a seller asks to cancel" with scenarios {
     )
     expect after_b1("moves bob", [sam_cancels])
       == "pay for b1\nagree to cancel b1\nkeep b1\nback out of b1\n"
-    expect after_b1("moves sam", [sam_cancels]) == "keep b1\nback out of b1\n"
+    expect after_b1("moves sam", [sam_cancels]) == "reschedule b1\nkeep b1\nback out of b1\n"
   })
 }
 
