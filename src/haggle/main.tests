@@ -575,3 +575,138 @@ test "a paid deal is final after `cancel_seconds`, or at once without it" with s
     expect after_b1("moves bob", events) == "no moves\n"
   })
 }
+
+const friday = "2027-01-08T18:00:00Z"
+
+fn reschedules(by: Str, due: Str, at: Str = eleven, id: Str = "b1") -> Text {
+  event(at, by, "reschedule", "\"offer\":\"{id}\",\"due\":\"{due}\"")
+}
+
+const sam_waits = reschedules("sam", friday)
+
+test "a seller reschedules a payment" with scenarios {
+  with_tool(() => {
+    expect after_b1("moves sam", []) == "reschedule b1\nask to cancel b1\nback out of b1\n"
+    expect after_b1("moves bob", []) == "pay for b1\nask to cancel b1\nback out of b1\n"
+    expect story([sam_waits])
+      == ["sam reschedules b1 to {friday}", "  b1: accepted, to be paid before {friday}"]
+    expect after_b1("board", [sam_waits]).contains(
+      "  b1: bob buys coat + scarf from sam for 120.00, accepted, to be paid before {friday}\n"
+    )
+  })
+}
+
+test "the goods stay reserved past the old deadline, and the buyer can pay" with scenarios {
+  just_in_time = "2027-01-08T17:59:59Z"
+  events = [
+    sam_waits,
+    buys_coat("ann").replace(eleven, "2027-01-07T10:00:00Z"),
+    on_b1("bob", "pay", just_in_time),
+    reschedules("sam", friday, just_in_time),
+  ]
+  with_tool(() => {
+    expect story(events)[2..] == [
+      "2027-01-07T10:00:00Z ann buys coat for 100.00",
+      "  refused: coat isn't for sale",
+      "{just_in_time} bob pays for b1",
+      "  b1: paid",
+      "{just_in_time} sam reschedules b1 to {friday}",
+      "  refused: b1 isn't waiting for payment (paid)",
+    ]
+    expect after_b1("moves sam", events) == "no moves\n"
+  })
+}
+
+test "a rescheduled deal lapses at the very moment of its new deadline" with scenarios {
+  events = [
+    sam_waits,
+    on_b1("bob", "pay", friday),
+    reschedules("sam", "2027-01-09T18:00:00Z", friday),
+    buys_coat("bob").replace(eleven, friday),
+  ]
+  with_tool(() => {
+    expect story(events)[2..] == [
+      "{friday} b1: not paid in time, so the goods are back on sale",
+      "{friday} bob pays for b1",
+      "  refused: b1 isn't waiting for payment (not paid in time)",
+      "{friday} sam reschedules b1 to 2027-01-09T18:00:00Z",
+      "  refused: b1 isn't waiting for payment (not paid in time)",
+      "{friday} bob buys coat for 100.00",
+      "  refused: this buyer left coat unpaid, so can only make an offer",
+    ]
+  })
+}
+
+test "the latest rescheduling counts, and is shown in UTC" with scenarios {
+  again = reschedules("sam", "2027-02-01T10:00:00+01:00", "2027-01-07T12:00:00Z")
+  with_tool(() => {
+    expect story([sam_waits, again], "--at 2027-03-01T00:00:00Z")[2..] == [
+      "2027-01-07T12:00:00Z sam reschedules b1 to 2027-02-01T09:00:00Z",
+      "  b1: accepted, to be paid before 2027-02-01T09:00:00Z",
+      "2027-02-01T09:00:00Z b1: not paid in time, so the goods are back on sale",
+    ]
+  })
+}
+
+test "a `reschedule` that's refused leaves the deadline as it was" with scenarios {
+  too_soon = "b1's deadline can't be brought forward from {lapse}"
+  (attempt, reason) = each(
+    (reschedules("bob", friday), Text("that move on b1 is someone else's to make")),
+    (reschedules("ann", friday), Text("that move on b1 is someone else's to make")),
+    (
+      reschedules("sam", friday, id: "a1"),
+      Text("a1 isn't waiting for payment (voided because coat went to another deal)"),
+    ),
+    (reschedules("sam", eleven), too_soon),
+    (reschedules("sam", "2027-01-04T11:00:01Z"), too_soon),
+  )
+  with_tool(() => {
+    expect story([attempt], "--at {friday}")[1..]
+      == ["  refused: {reason}", "{lapse} b1: not paid in time, so the goods are back on sale"]
+    expect after_b1("board", [attempt]).contains(", accepted, to be paid before {lapse}\n")
+  })
+}
+
+test "a `due` that's missing or isn't a time stops the replay" with scenarios {
+  attempt = each(on_b1("sam", "reschedule"), reschedules("sam", "soon"))
+  with_tool(() => {
+    result = in_shop("board", [bob_buys_both, attempt])
+    expect result.exit_code == 1 and result.stderr.starts_with(`haggle: line 4: "due": `)
+  })
+}
+
+test "a request to cancel keeps its own end when its deal is rescheduled" with scenarios {
+  noon = "2027-01-06T12:00:00Z"
+  events: List<Text> = [
+    on_b1("bob", "cancel", "2027-01-05T12:00:00Z"),
+    reschedules("sam", friday, "2027-01-05T13:00:00Z"),
+  ]
+  agreement = on_b1("sam", "cancel", "2027-01-06T11:00:00Z")
+  with_tool(() => {
+    expect after_b1("board", events).contains(
+      ", accepted, to be paid before {friday}, and the buyer asks to cancel until {noon}\n"
+    )
+    expect story(events, "--at {noon}")[4..] == ["{noon} b1: not cancelled, so the deal stands"]
+    expect story(events + [agreement], "--at {friday}")[4..]
+      == ["2027-01-06T11:00:00Z sam wants to cancel b1", "  b1: cancelled, so the goods are paused"]
+  })
+}
+
+test "a deal lapses at the deadline that the board shows, to the microsecond" with scenarios {
+  events = [reschedules("sam", "2027-01-08T18:00:00.0000019Z")]
+  shown = "2027-01-08T18:00:00.000001Z"
+  with_tool(() => {
+    expect after_b1("board --at {friday}", events).contains("to be paid before {shown}\n")
+    expect story(events, "--at {shown}")[2..]
+      == ["{shown} b1: not paid in time, so the goods are back on sale"]
+  })
+}
+
+test "a seller's request to cancel doesn't spare a buyer who doesn't pay" with scenarios {
+  late = "2027-01-06T09:00:00Z"
+  var events: List<Text> = [on_b1("sam", "cancel", late)]
+  if each(false, true) { events.push(on_b1("bob", "back_out", late)) }
+  with_tool(() => {
+    expect after_b1("moves bob coat --at {lapse}", events) == "offer 50.00 to 100.00 for coat\n"
+  })
+}
