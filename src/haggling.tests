@@ -5,7 +5,7 @@ import ./actions { Action, Seen }
 import ./board { board_lines }
 import ./helpers {
   accept, back_out, buy, cancel, counter, decline, delist, hour, keep, list, offer, pay, relist,
-  reprice, revise, saw, withdraw,
+  reprice, reschedule, revise, saw, withdraw,
 }
 import ./market { Market, Move }
 import ./model { Model, Proposal }
@@ -91,7 +91,7 @@ fn random_deal_action(edit rng: Rng, model: Model) -> Action {
   any_offer = OfferId("o{rng.below(model.offers.size + 1)}")
   id = if rng.below(8) == 0 { any_offer } else { deal }
   garment = random_garment(edit rng, model)
-  match rng.below(16) {
+  match rng.below(18) {
     0 => list(GarmentId("g{model.items.size}"), cents(max_cents))
     1..=3 => {
       asking = model.items.first_where(item => item.id == garment)?.cents else max_cents
@@ -101,6 +101,7 @@ fn random_deal_action(edit rng: Rng, model: Model) -> Action {
     7..=11 => cancel(id)
     12 => keep(id)
     13 => back_out(id)
+    14..=15 => reschedule(id, model.now + (rng.below(8) - 1) * 1h)
     else => relist(garment)
   }
 }
@@ -130,6 +131,12 @@ fn report_after(was: Report?, notice: Notice) -> Report {
   Report { status: notice.status, request: if news is :made(request) { request } else { none } }
 }
 
+fn add_reports(edit reported: Map<OfferId, Report>, notices: [Notice]) {
+  for notice in notices {
+    reported[notice.offer] = report_after(reported.get(notice.offer), notice)
+  }
+}
+
 // Calls `check` after each step, with what the notices so far have reported.
 fn haggle(seed: Int, steps: Int, check: fn(Market, Model, Map<OfferId, Report>)) {
   var rng = random.new(seed)
@@ -139,7 +146,7 @@ fn haggle(seed: Int, steps: Int, check: fn(Market, Model, Map<OfferId, Report>))
   var reported = Map<OfferId, Report>()
   for step in 0..steps {
     if rng.below(12) == 0 { model.now += pick(edit rng, [1, 1, 2, 2, 4]) * 1h }
-    var notices = market.advance(model.now)
+    notices = market.advance(model.now)
     expect notices.map(notice => (notice.at, notice.offer)).is_sorted()
     for notice in notices {
       deadline = model.deadline(notice.offer)
@@ -150,6 +157,7 @@ fn haggle(seed: Int, steps: Int, check: fn(Market, Model, Map<OfferId, Report>))
       }
     }
 
+    add_reports(edit reported, notices)
     action = if step < 3 {
       list(GarmentId("g{step}"), cents(max_cents))
     } else if rng.below(100) < deal_percent {
@@ -162,14 +170,18 @@ fn haggle(seed: Int, steps: Int, check: fn(Market, Model, Map<OfferId, Report>))
     if model.allows(person, action) {
       caused = market.act(person, action)
       expect caused.all(notice => notice.at == model.now)
-      notices.append(caused)
+      if action is :reschedule(change) {
+        // Unlike other notices, this one may repeat a status, and doesn't end a request.
+        status = Status.accepted(change.due)
+        expect caused == [Notice { at: model.now, offer: change.offer, status }]
+        reported[change.offer].status = status
+      } else {
+        add_reports(edit reported, caused)
+      }
+
       model.apply(person, action)
     } else {
       expect market.act(person, action) fails _
-    }
-
-    for notice in notices {
-      reported[notice.offer] = report_after(reported.get(notice.offer), notice)
     }
 
     check(market, model, reported)
@@ -273,6 +285,8 @@ fn covers(move: Move, action: Action) -> Bool {
     (:accept(id), :accept(reply)) => id == reply.offer
     (:decline(id), :decline(reply)) => id == reply.offer
     (:withdraw(id), :withdraw(reply)) => id == reply.offer
+    (:reschedule(id, earliest), :reschedule(change)) =>
+      id == change.offer and change.due >= earliest
     (:pay(id), :pay(reply)) => id == reply.offer
     (:ask_to_cancel(id) | :agree_to_cancel(id), :cancel(reply)) => id == reply.offer
     (:keep(id), :keep(reply)) => id == reply.offer
@@ -292,10 +306,12 @@ fn expect_shown(moves: [Move], model: Model, person: Person, actions: [Action]) 
 fn expect_legal_moves(market: Market, model: Model, person: Person) {
   moves = market.moves(person)
   prices = List.filled_by(4 * max_cents + 1, index => cents(index + 1))
+  times = List.filled_by(9, index => model.now + (index - 1) * 1h)
   for made in model.offers {
     id = made.id
     expect_shown(moves, model, person, [accept(id), decline(id), withdraw(id), pay(id)])
     expect_shown(moves, model, person, [cancel(id), keep(id), back_out(id)])
+    expect_shown(moves, model, person, times.map(due => reschedule(id, due)))
     expect not moves.has(
       if model.live_plea(made) is none { :agree_to_cancel(id) } else { :ask_to_cancel(id) }
     )
@@ -364,4 +380,19 @@ test "random haggling reaches every status, and bundles of more than two" {
 
   expect seen.size == 16  // Being voided has four causes, and backing out and cancelling two kinds.
   expect largest_bundle >= 3
+}
+
+test "random haggling puts off deals, both with a request to cancel and without" {
+  var seen = Set<Bool>()
+  for seed in 0..30 {
+    haggle(seed, 300, (_, model, _) => {
+      for deal in model.offers {
+        if deal.fate is :agreed(due) and due > model.now + model.policy.payment_window {
+          seen.add(model.live_plea(deal) is none)
+        }
+      }
+    })
+  }
+
+  expect seen.size == 2
 }
