@@ -2,7 +2,8 @@
 # Replays a large log through each command. It has the shapes that would be slow without the indexes:
 # one garment with a crowd of bidders, one seller with many garments, and one huge bundle. A second
 # log has a huge bundle that's all in `seen`, and is then left unpaid. A third calls off a huge
-# bundle, a crowd of small deals, and deal after deal on one garment.
+# bundle, a crowd of small deals, and deal after deal on one garment. A fourth reschedules a huge
+# bundle again and again, and then a crowd of small deals.
 set -eu
 folder=$(mktemp -d)
 trap 'rm -rf "$folder"' EXIT
@@ -137,3 +138,42 @@ expect_lines $((count * 2)) '^  keep '
 
 haggle moves sam
 expect_lines "$count" '^agree to cancel '
+
+awk -v count="$count" '
+function start(by, type) {
+  printf "{\"at\":\"2027-01-04T09:00:00Z\",\"by\":\"%s\",\"type\":\"%s\",", by, type
+}
+function list(garment) {
+  start("sam", "list")
+  print "\"garment\":\"" garment "\",\"price\":10,\"size\":\"M\",\"condition\":\"good\"}"
+}
+function reschedule(id, micros) {
+  start("sam", "reschedule")
+  printf "\"offer\":\"%s\",\"due\":\"2027-01-08T18:00:00.%06dZ\"}\n", id, micros
+}
+BEGIN {
+  for (i = 0; i < count; i++) { list("g" i); list("h" i) }
+  start("bob", "buy")
+  printf "\"id\":\"all\",\"price\":%d,\"garments\":[\"g0\"", count * 10
+  for (i = 1; i < count; i++) printf ",\"g%d\"", i
+  print "]}"
+  for (i = 0; i < count; i++) reschedule("all", i)
+  for (i = 0; i < count; i++) {
+    start("p" i, "buy"); print "\"id\":\"b" i "\",\"price\":10,\"garments\":[\"h" i "\"]}"
+    reschedule("b" i, 0); reschedule("b" i, 0)
+  }
+}' > events.jsonl
+
+haggle board --at 2027-01-08T00:00:00Z
+expect_lines $((count + 1)) 'to be paid before 2027-01-08T18'
+
+haggle moves sam --at 2027-01-08T18:00:00Z
+expect_lines 1 '^reschedule '
+expect_lines "$count" '^reprice, revise or delist h'
+
+# Each of the bundle's notices names all of its garments, so the history gets just ten of them.
+awk '!/"offer":"all"/ || kept++ < 10' events.jsonl > fewer && mv fewer events.jsonl
+haggle history --at 2027-02-01T00:00:00Z
+expect_lines 0 refused
+expect_lines $((count + 1)) 'not paid in time'
+expect_lines $((count + 1)) '^2027-01-08T18.*not paid in time'

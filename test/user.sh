@@ -12,8 +12,8 @@ stet add "$library" shop/haggle
 
 cat > src/main.stet <<'END'
 import shop/haggle {
-  Bid, Counter, LowballLimit, Market, NewListing, NewPrice, Policy, Relisting, Removal, Replay, Reply,
-  Revision, Seen,
+  Bid, Counter, LowballLimit, Market, NewDeadline, NewListing, NewPrice, Policy, Relisting, Removal,
+  Replay, Reply, Revision, Seen,
 }
 
 fn main() {
@@ -66,6 +66,8 @@ fn main() {
 
   market.act("sam", :relist(Relisting { garment: "coat" }))
   market.act("bob", :buy(Bid { ..purchase, id: "d" }))
+  later = NewDeadline { offer: "d", due: Moment.epoch() + 240h }
+  for notice in market.act("sam", :reschedule(later)) { Console.print("{notice.status}") }
   for notice in market.act("sam", :back_out(Reply { offer: "d" })) { Console.print("{notice.status}") }
 
   var replay = Replay.new(policy)
@@ -94,6 +96,7 @@ c: 100.00, paid
 sold in c
 the seller asks to cancel until 1970-01-03T12:00:00Z
 refund 100.00
+accepted, to be paid before 1970-01-11T00:00:00Z
 the seller backed out
 there's no offer z
 END
