@@ -91,6 +91,13 @@ pub fn Market.advance(edit self, to: Moment) -> ignorable List<Notice> fails Tim
     }
   }
 
+  // An unpaid deal lapses just when the deadline in its status comes, whatever it was before.
+  claim every id, was in old @book.offers {
+    if was.status is :accepted(due) {
+      @book.offers.get(id)?.status == if @book.now < due { was.status } else { :unpaid }
+    }
+  }
+
   // Time alone never ends a paid deal, or cancels one.
   claim every id, offer in @book.offers {
     (old @book.offers).get(id) is some(was)
@@ -194,6 +201,29 @@ pub fn Market.act(edit self, person: Person, action: Action) -> ignorable List<N
             and before.offers.get(id) is some(deal)
             and has_buyers_consent(person, deal)))
     }
+  } by {
+    cases action
+  }
+
+  // Nor can they do it by way of a lapse, since nobody can cut short a buyer's time to pay. Only
+  // the seller can add to it.
+  claim every id, was in before.offers {
+    if was.status is :accepted(due) and @book.offers.get(id)?.status is some(:accepted(new_due)) {
+      new_due == due or (new_due > due and person == was.terms.topic.seller)
+    }
+  } by {
+    cases action
+  }
+
+  // Rescheduling sets one deadline, says so in one notice, and changes nothing else.
+  claim if succeeds and action is :reschedule(change) {
+    before.offers.get(change.offer) is some(was)
+      and book.sets_only(before.offers, @book.offers, change.offer, Offer {
+        ..was,
+        status: :accepted(change.due),
+      })
+      and identical(@book.listings, before.listings)
+      and result == [Notice { at: before.now, offer: change.offer, status: :accepted(change.due) }]
   } by {
     cases action
   }

@@ -138,11 +138,13 @@ pub fn Market.moves_on_goods(self, person: Person, garments: [GarmentId]) -> Lis
   proof index_finds_haggling(self, topic, garments)
   var moves = List<Move>()
   if allowed(() => @opening_range(topic)) is some(range) {
+    prove @is_legal_move(person, :offer(topic.garments, range))
     moves.push(:offer(topic.garments, range))
   }
 
   if allowed(() => @asking_price(topic)) is some(price)
       and passes(() => @check_none_unpaid(topic)) {
+    prove @is_legal_move(person, :buy(topic.garments, price))
     moves.push(:buy(topic.garments, price))
   }
 
