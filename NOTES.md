@@ -94,4 +94,5 @@
 - Times are kept to the microsecond, and anything finer is dropped. A leap second is read as the second
   after it, so events in those two seconds can be refused as out of order.
 - Reports give times in UTC, and show one that's outside the years 0 to 9999 as the nearer end of them.
+  So a deadline that's after the year 9999 in UTC is the one kind that the board can't show exactly.
 - Ids aren't quoted in reports, since the operator chooses them. The history doesn't mention `seen`.
