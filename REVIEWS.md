@@ -52,3 +52,45 @@ README.md or NOTES.md already names each of these gaps. Each was tried, and coul
   command. Time grew about in step with size, and the slowest took 3 seconds.
 - The library from another project: the first and last `Moment`, a copied `Market`, a `Replay` that
   goes on after a bad line, `finish` twice, and writing events and policies as JSON and reading them back.
+
+## 2027-01-07, at a5c21f1 (a second look, where the first didn't)
+No new bug. The one above is still there.
+
+### For the owner to decide
+These are besides the seven above. Each was tried with the demo's policy. The first five follow from
+README.md or NOTES.md, and the last is a cost that neither gives.
+
+1. **A buyer can wipe out rival offers for free.** Ann offers 95 for a coat that's listed at 100. Bob
+   buys it, backs out in the same second and offers 70. Ann's offer stays void, so Sam can accept only
+   Bob's. All that Bob loses is the right to buy it outright.
+2. **A flaw that's found while a garment is reserved can't be recorded.** Bob buys coat, and Sam's
+   revision to "torn" is refused. If Bob backs out, it's on sale again at once as "new", and Ann's
+   purchase goes through even with `seen`. If Bob pays instead, that ends Sam's request to cancel, and
+   without `cancel_seconds` the sale is final.
+3. **A late payment is only refused.** Bob's `pay` arrives at the deadline, and Ann then buys the coat.
+   If the site had already taken his money, no notice tells it to give that back.
+4. **One seller's text can stop everyone's reports, or mislead their reader.** A `condition` that's cut
+   off in the middle of an emoji, as in `"good \ud83d"`, makes `board` print nothing and exit with 1.
+   The error has the right line, but calls the field `"*"`. A `condition` of
+   `new) from tia: for sale at 5.00 (x` is printed as it is, ahead of the true seller and price.
+5. **Correcting a price upward leaves the seller's counteroffer binding.** Sam lists coat at 10 by
+   mistake, counters with 9, and reprices it to 100. Bob accepts, and has it for 9. Sam has to remember
+   to withdraw.
+6. **`moves` slows down with all that a person has ever sold, even when it returns nothing.** A caller
+   that asked for the seller's moves after each sale took 5 seconds for 5,000 sales and 99 for 20,000,
+   or about 10 ms a call by the end. Without that call, 200,000 sales took 1 second.
+
+### What was tried
+- `board` and `moves`, on 22,000 boards from 250 random logs and policies. The offers, deals and held
+  garments matched a copy kept from the history's notices alone, as a site would keep one. Each of
+  12,000 printed moves was allowed when sent back, with prices at the ends of their ranges, and each of
+  5,000 prices a cent outside was refused.
+- The command line: names that look like options, commands or numbers, repeated options, and 17 forms
+  of `--at`.
+- Input as other programs write it: escapes in each name and value, exponents, float noise, half an
+  emoji, JSON inside a description, two events on a line, runs of NUL, deep nesting, 16 forms of `due`,
+  and misspelled or huge policy fields.
+- Thirteen more shapes of large log, through `history` and `board`, such as long ids that are nearly
+  alike, 200,000 bundles of the same 20 garments, one endless negotiation and huge lines. Time grew in
+  step with size, and the slowest took 5 seconds. README.md's table of costs still holds for time.
+- The library from another project: an event played after `finish`, and moves asked for between actions.
