@@ -710,3 +710,57 @@ test "a seller's request to cancel doesn't spare a buyer who doesn't pay" with s
     expect after_b1("moves bob coat --at {lapse}", events) == "offer 50.00 to 100.00 for coat\n"
   })
 }
+
+// Plays these events after Sam has listed just a coat.
+fn after_coat(arguments: Str, events: [Text]) -> CommandResult {
+  on_input(arguments, [listing.replace("good", "new"), events.join("\n")])
+}
+
+fn last_line(result: CommandResult) -> Text {
+  expect result.exit_code == 0
+  result.stdout.lines().last() else ""
+}
+
+// The size and condition are written as they are in JSON.
+fn seen_field(garment: Str, size: Str, condition: Str) -> Text {
+  ",\"seen\":[\{\"garment\":\"{garment}\",\"size\":\"{size}\",\"condition\":\"{condition}\"}]"
+}
+
+test "half an emoji in a condition is read as U+FFFD, and compared as that" with scenarios {
+  hat = event(
+    morning,
+    "tia",
+    "list",
+    `"garment":"hat","price":30,"size":"S","condition":"good \ud83d"`,
+  )
+  (seen, outcome) = each(
+    ("good", "  refused: hat is now (S, good \u{FFFD})"),
+    (`good \ud83d`, "  a (30.00 for hat): accepted, to be paid before 2027-01-06T10:00:00Z"),
+    (`good \ufffd`, "  a (30.00 for hat): accepted, to be paid before 2027-01-06T10:00:00Z"),
+  )
+  fields = `"id":"a","garments":["hat"],"price":30` + seen_field("hat", "S", seen)
+  with_tool(() => {
+    board = after_coat("board", [hat])
+    expect board.exit_code == 0
+    expect board.stdout.contains("  hat (S, good \u{FFFD}) from tia: for sale at 30.00\n")
+    expect last_line(after_coat("history", [hat, event(morning, "ann", "buy", fields)])) == outcome
+  })
+}
+
+test "a whole emoji, or a backslash before a u, is read as it's written" with scenarios {
+  (written, shown) = each((`good \ud83d\ude00`, "good 😀"), (`good \\ud83d`, `good \ud83d`))
+  with_tool(() => {
+    expect after_coat("board", [coat_is_torn.replace("torn", written)]).stdout
+      .contains("  coat (M, {shown}) from sam")
+  })
+}
+
+test "half an emoji in a name or an id stops the replay" with scenarios {
+  (good, bad, field) = each((`"ann"`, `"bob\ud83d"`, "by"), (`"a"`, `"b\ude00"`, "id"))
+  seen = each(Text(""), seen_field("coat", "M", `new \ud83d`))
+  stderr = "haggle: line 2: \"{field}\": has half of a surrogate pair\n"
+  with_tool(() => {
+    expect after_coat("board", [ann_buys_coat(seen).replace(good, bad)])
+      == CommandResult { exit_code: 1, stderr }
+  })
+}
