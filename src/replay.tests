@@ -1,4 +1,5 @@
-import ./helpers { hour, lenient, list, notice, offer, saw, status }
+import ./actions { NewListing }
+import ./helpers { buy, hour, lenient, list, notice, offer, revise, saw, status }
 
 const listing = `{"at":"1970-01-01T00:00:00Z","by":"sam","type":"list","garment":"coat","price":100,"size":"M","condition":"good"}`
 const bid = `{"at":"1970-01-01T02:00:00+01:00","by":"ann","type":"offer","id":"a","garments":["coat"],"price":70.5}`
@@ -75,4 +76,82 @@ test "a damaged line never panics" (position: u8, new_byte: u8?) {
   index = Int(position) % line.size
   if new_byte is some(byte) { line[index] = byte } else { line.truncate(index) }
   _ = replay.play(line) catch _ {}
+}
+
+// Pieces of a JSON string, which look like escapes or like JSON's own marks when they're joined.
+table Piece | written: Str   | alone: Str {
+  high_half | `\ud83d`       | "\u{FFFD}"
+  low_half  | `\uDE00`       | "\u{FFFD}"
+  backslash | `\\`           | `\`
+  quote     | `\"`           | `"`
+  no_escape | "ud83d"        | "ud83d"
+  marks     | ",] NaN /* //" | ",] NaN /* //"
+  member    | `,\"size\":`   | `,"size":`
+}
+
+fn written(pieces: [Piece]) -> Text { pieces.map(piece => piece.written).join("") }
+
+// Two halves make an emoji only if the high one comes just before the low one.
+fn meant(pieces: [Piece]) -> Text {
+  match pieces {
+    [] => ""
+    [:high_half, :low_half, ..] => "😀" + meant(pieces[2..])
+    [first, ..] => first.alone + meant(pieces[1..])
+  }
+}
+
+// An event that has `words`, as they're written in JSON, wherever these fields have a ~.
+fn line_with(fields: Str, words: Str) -> Text {
+  "\{\"at\":\"1970-01-01T00:00:00Z\",\"by\":\"sam\",{fields.replace("~", words)}}"
+}
+
+const list_fields = `"type":"list","garment":"coat","price":9,"size":"~","condition":"~"`
+const revise_fields = `"type":"revise","garment":"coat","condit\u0069on":"~","size":"~"`
+const bid_fields = `"seen":[{"garment":"hat","size":"~","condition":"~"}],"type":"buy","id":"size","garments":["coat"],"price":9`
+
+test "any size or condition is read, with U+FFFD for each half of an emoji" (pieces: List<Piece>) {
+  words = meant(pieces)
+  seen = [saw("hat", words, words)]
+  cases: List<(Text, Action)> = [
+    (list_fields, :list(NewListing { garment: "coat", price: 9, size: words, condition: words })),
+    (revise_fields, revise("coat", words, words)),
+    (bid_fields, buy("size", ["coat"], 9, seen)),
+    (bid_fields.replace("buy", "offer"), offer("size", ["coat"], 9, seen)),
+  ]
+  var replay = Replay.new(lenient)
+  for (fields, action) in cases {
+    expect replay.play(line_with(fields, written(pieces)))?.event.action.value == action
+  }
+}
+
+test "half an emoji is an error in any other text, and that names the right field or none" {
+  counter_fields = `"type":"counter","id":"b","offer":"a","price":9`
+  (fields, text, path) = each(
+    (list_fields, `Z`, "at"),
+    (list_fields, `"sam`, "by"),
+    (list_fields, `"list`, "type"),
+    (list_fields, `"coat`, "garment"),
+    (list_fields, `"condition`, ""),
+    (revise_fields, `"coat`, "garment"),
+    (bid_fields, `"id":"size`, "id"),
+    (bid_fields, `"coat`, "garments[0]"),
+    (bid_fields, `"hat`, "seen[0].garment"),
+    (bid_fields, `"condition`, "seen[0]"),
+    (counter_fields, `"id":"b`, "id"),
+    (counter_fields, `"offer":"a`, "offer"),
+  )
+  line = line_with(fields, each("M", `M\ud83d`)).replace(text, text + each(`\ud83d`, `\ude00`))
+  var replay = Replay.new(lenient)
+  _ = replay.play(line) catch json.Error(e) {
+    expect e.path == path and e.logged_path() == path
+    return
+  }
+
+  panic("the line was played")
+}
+
+test "half an emoji in a condition doesn't excuse any other fault" {
+  var replay = Replay.new(lenient)
+  fault = each(",", " /* torn */", `,"size":"L"`, `,"colour":"red"`, `,"seen":[]`)
+  expect replay.play(listing.replace(`good"`, `good \ud83d"` + fault)) fails json.Error { .. }
 }
