@@ -29,6 +29,7 @@
 13. A cancelled deal's garment is never on sale again until its seller relists it.
 14. Only its seller can change a deal's deadline, and doing so changes nothing else about the deal.
 15. An unpaid deal lapses just at the deadline that the board shows.
+16. Whatever words a seller gives for a size or condition, the replay goes on.
 
 ## Other rules
 - A deadline is missed at its very moment, so an answer, a payment or a `cancel` that arrives just
@@ -88,6 +89,8 @@
 - Only a garment that's for sale or paused can be repriced, revised or delisted.
 - Sizes, conditions and names are compared exactly, so "M" to "m" is a change. A revision that changes
   nothing voids nothing.
+- A line has to be JSON in UTF-8, so a character that's cut off among its raw bytes makes it malformed,
+  even in a size or a condition.
 - A garment's or an offer's id is never used again, though a refused action doesn't use one up.
 - At the last time that a `Moment` can hold, in about the year 20,000, bids and purchases are
   refused, and a deadline that would be later falls then. Only a caller of the library can get there.

@@ -6,6 +6,7 @@ pub module
 
 import ./src/actions
 import ./src/book
+import ./src/events
 import ./src/market
 import ./src/policy
 import ./src/replay
@@ -62,6 +63,6 @@ pub type Request = terms.Request
 
 // Playing a log.
 pub type Replay = replay.Replay
-pub type Event = replay.Event
+pub type Event = events.Event
 pub type Step = replay.Step
 pub type Outcome = replay.Outcome

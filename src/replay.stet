@@ -1,13 +1,11 @@
 // Plays a log of events, one line of JSON for each, through a market.
-import format
-import json { Json }
+import json
 import time
-import ./actions { Action, Refusal }
+import ./actions { Refusal }
+import ./events { Event, read_event }
 import ./market { Market, TimeWentBack }
 import ./policy { Policy }
-import ./terms { Notice, Person }
-
-pub data Event is Json { at: Moment, by: Person, action: format.Flat<Action> }
+import ./terms { Notice }
 
 pub type Outcome = done(List<Notice>) | refused(Refusal)
 
@@ -29,7 +27,7 @@ pub fn Replay.new(policy: Policy, until: Moment? = none) -> Replay {
 // checked, since an event that's out of order among them could be one that should have been played.
 pub fn Replay.play(edit self, line: [u8]) -> Step? fails json.Error | TimeWentBack {
   if line.trim().is_empty() { return none }
-  event = json.decode_strict<Event>(line)
+  event = read_event(line)
   if event.at < @last_read { fail TimeWentBack { from: @last_read, to: event.at } }
   @last_read = event.at
   if @until is some(until) and event.at > until { return none }

@@ -1,4 +1,4 @@
-import ./actions { NewListing }
+import ./actions { Action, NewListing }
 import ./helpers { buy, hour, lenient, list, notice, offer, revise, saw, status }
 
 const listing = `{"at":"1970-01-01T00:00:00Z","by":"sam","type":"list","garment":"coat","price":100,"size":"M","condition":"good"}`
@@ -143,7 +143,9 @@ test "half an emoji is an error in any other text, and that names the right fiel
   line = line_with(fields, each("M", `M\ud83d`)).replace(text, text + each(`\ud83d`, `\ude00`))
   var replay = Replay.new(lenient)
   _ = replay.play(line) catch json.Error(e) {
-    expect e.path == path and e.logged_path() == path
+    // A message begins with its field in quotes, if it names one.
+    message = "{e}"
+    expect (message.strip_prefix(`"`)?.cut('"').0 else "") == path
     return
   }
 
