@@ -764,3 +764,37 @@ test "half an emoji in a name or an id stops the replay" with scenarios {
       == CommandResult { exit_code: 1, stderr }
   })
 }
+
+test "a condition can't pass for the rest of its line" with scenarios {
+  forged = "new) from tia: for sale at 5.00 (x"
+  fields = `"garment":"hat","price":30,"size":"M","condition":"~"`.replace("~", forged)
+  events = [event(morning, "sam", "list", fields)]
+  with_tool(() => {
+    expect last_line(after_coat("history", events))
+      == "{morning} sam lists hat (M, \"{forged}\") for 30.00"
+    expect after_coat("board", events).stdout.lines()[3..5] == [
+      "  coat (M, new) from sam: for sale at 100.00",
+      "  hat (M, \"{forged}\") from sam: for sale at 30.00",
+    ]
+  })
+}
+
+test "a revision and a refusal quote odd words, which are compared as they were given"
+    with scenarios {
+  revision =
+    event(morning, "sam", "revise", `"garment":"coat","size":"M, L","condition":"2\" tear \\ hem"`)
+  events = [
+    revision,
+    ann_buys_coat(saw_new_coat),
+    ann_buys_coat(seen_field("coat", "M, L", `2\" tear \\ hem`)),
+  ]
+  with_tool(() => {
+    expect after_coat("history", events).stdout.replace("{morning} ", "").lines()[1..] == [
+      `sam revises coat, size: "M, L", condition: "2\" tear \\ hem"`,
+      "ann buys coat for 100.00",
+      `  refused: coat is now ("M, L", "2\" tear \\ hem")`,
+      "ann buys coat for 100.00",
+      "  a (100.00 for coat): accepted, to be paid before {lapse}",
+    ]
+  })
+}
