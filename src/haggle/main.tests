@@ -798,3 +798,70 @@ test "a revision and a refusal quote odd words, which are compared as they were 
     ]
   })
 }
+
+table Mark  | given: Str | shown: Str {
+  letter    | "x"        | "x"
+  space     | " "        | " "
+  opening   | "("        | "("
+  closing   | ")"        | ")"
+  comma     | ","        | ","
+  quote     | `"`        | `"`
+  backslash | `\`        | `\`
+  accent    | "é"        | "é"
+  new_line  | "\n"       | "\u{FFFD}"
+}
+
+// Reads a size or a condition from the start of a text, as someone who doesn't know it would, and
+// returns it with the rest. It has quotes just if it needs them.
+fn read_words(text: Str) -> (Text, Str) {
+  ends = ascii_set(`(),"`)
+  quoted = text.strip_prefix(`"`) else {
+    end = text.find_in(ends) else text.size
+    return (Text(text[..end]), text[end..])
+  }
+
+  var words = List<u8>(), at = 0
+  while quoted[at] != '"' {
+    if quoted[at] == '\\' {
+      at += 1
+      expect quoted[at] is '"' | '\\'
+    }
+
+    words.push(quoted[at])
+    at += 1
+  }
+
+  expect words.find_in(ends) is not none
+  (words.utf8_lossy(), quoted[at + 1..])
+}
+
+// The form has a ~ for each size or condition. This returns them, if the line has that form.
+fn read_form(line: Str, form: Str) -> List<Text>? {
+  (fixed, more) = form.cut('~')
+  rest = try line.strip_prefix(fixed)
+  later_form = more else return if rest.is_empty() { [] } else { none }
+  (words, later) = read_words(rest)
+  [words] + (try read_form(later, later_form))
+}
+
+test "a reader can tell just where any size and condition end, wherever they're shown" (
+  size: List<Mark>,
+  condition: List<Mark>,
+) with scenarios {
+  given = [size, condition].map(marks => json.quote(marks.map(mark => mark.given).join("")))
+  shown = [size, condition].map(marks => marks.map(mark => mark.shown).join(""))
+  words = "\"size\":{given[0]},\"condition\":{given[1]}"
+  events = [
+    event(morning, "sam", "list", `"garment":"hat","price":30,` + words),
+    event(morning, "sam", "revise", `"garment":"coat",` + words),
+    ann_buys_coat(saw_new_coat),
+  ]
+  with_tool(() => {
+    history = after_coat("history", events).stdout.lines()
+    expect read_form(history[1], "{morning} sam lists hat (~, ~) for 30.00") == shown
+    expect read_form(history[2], "{morning} sam revises coat, size: ~, condition: ~") == shown
+    expect read_form(history[4], "  refused: coat is now (~, ~)") == shown
+    board = after_coat("board", events).stdout.lines()
+    expect read_form(board[3], "  coat (~, ~) from sam: for sale at 100.00") == shown
+  })
+}
