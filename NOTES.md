@@ -29,7 +29,8 @@
 13. A cancelled deal's garment is never on sale again until its seller relists it.
 14. Only its seller can change a deal's deadline, and doing so changes nothing else about the deal.
 15. An unpaid deal lapses just at the deadline that the board shows.
-16. Whatever words a seller gives for a size or condition, the replay goes on.
+16. Whatever words a seller gives for a size or condition, the replay goes on, and reports show where
+    those words end.
 
 ## Other rules
 - A deadline is missed at its very moment, so an answer, a payment or a `cancel` that arrives just

@@ -1,6 +1,8 @@
 // What people ask the market to do, and why it may refuse.
 import json { Json }
-import ./terms { Description, GarmentId, OfferId, Price, PriceRange, Status, time_text }
+import ./terms {
+  Description, GarmentId, OfferId, Price, PriceRange, Status, description_text, time_text,
+}
 
 pub type Action =
   | list(NewListing)
@@ -99,7 +101,7 @@ pub Refusal is Shown {
       :nothing_to_pay(offer, status) => "{offer} isn't waiting for payment ({status})"
       :left_unpaid(garment) => "this buyer left {garment} unpaid, so can only make an offer"
       :not_among_goods(garment) => "{garment} isn't one of these goods"
-      :not_as_seen(garment, now) => "{garment} is now ({now.size}, {now.condition})"
+      :not_as_seen(garment, now) => "{garment} is now {description_text(now.size, now.condition)}"
       :nothing_to_cancel(offer, status) => "{offer} isn't a standing deal ({status})"
       :already_asked(offer) => "this side has already asked to cancel {offer}"
       :deal_is_final(offer) => "{offer} has been paid for, and it's too late to ask to cancel"

@@ -1,6 +1,8 @@
 // Words the state of a market for people to read.
 import ./market { Market, Move }
-import ./terms { GarmentId, Listing, Offer, OfferId, Terms, goods_text, time_text }
+import ./terms {
+  GarmentId, Listing, Offer, OfferId, Terms, description_text, goods_text, time_text,
+}
 
 // The listings, the prices that are still binding, and everyone's moves.
 pub fn board_lines(market: Market) -> List<Text> {
@@ -47,8 +49,8 @@ fn listing_text(garment: GarmentId, listing: Listing) -> Text {
     :delisted => "delisted"
   }
 
-  description = listing.description
-  "{garment} ({description.size}, {description.condition}) from {listing.seller}: {state}"
+  description = description_text(listing.description.size, listing.description.condition)
+  "{garment} {description} from {listing.seller}: {state}"
 }
 
 fn offer_text(id: OfferId, terms: Terms) -> Text {

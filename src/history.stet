@@ -2,7 +2,7 @@
 import ./actions { Action }
 import ./book { Book }
 import ./replay { Step }
-import ./terms { Notice, Status, Terms, goods_text, time_text }
+import ./terms { Notice, Status, Terms, description_text, goods_text, time_text, words_text }
 
 // One line for each thing that happened, with what an event caused indented below it.
 pub fn step_lines(book: Book, step: Step) -> List<Text> {
@@ -23,12 +23,13 @@ pub fn lapse_lines(book: Book, lapsed: [Notice]) -> List<Text> {
 
 fn action_text(action: Action) -> Text {
   match action {
-    :list(item) => "lists {item.garment} ({item.size}, {item.condition}) for {item.price}"
+    :list(item) =>
+      "lists {item.garment} {description_text(item.size, item.condition)} for {item.price}"
     :reprice(change) => "reprices {change.garment} to {change.price}"
     :revise(change) => {
       var text = "revises {change.garment}"
-      if change.size is some(size) { text.add(", size: {size}") }
-      if change.condition is some(condition) { text.add(", condition: {condition}") }
+      if change.size is some(size) { text.add(", size: {words_text(size)}") }
+      if change.condition is some(condition) { text.add(", condition: {words_text(condition)}") }
       text
     }
     :delist(removal) => "delists {removal.garment}"
