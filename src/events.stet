@@ -18,7 +18,8 @@ pub fn read_event(line: [u8]) -> Event fails json.Error {
 }
 
 // Only a size or a condition may have half of a surrogate pair, since two people or ids could
-// otherwise be read as one. This is given a sound event, so its depth is small.
+// otherwise be read as one.
+// allow(may-not-terminate): it walks an event that was read, which is three levels deep at most.
 fn check_halves(node: json.Node) fails json.Error {
   match node.value() {
     :object(members) => for member in members {
