@@ -12,7 +12,7 @@ import ./model { Model, Proposal }
 import ./policy { LowballLimit, Policy }
 import ./terms { GarmentId, Money, Notice, OfferId, Person, Price, Request, Status, time_text }
 
-const people: List<Person> = ["sam", "ann", "bob"]
+pub const people: List<Person> = ["sam", "ann", "bob"]
 const max_cents = 8
 
 fn cents(count: Int) -> Price { Money.units(count) }
@@ -118,7 +118,7 @@ fn random_person(edit rng: Rng, model: Model, action: Action) -> Person {
 }
 
 // What the notices so far have said of an offer.
-data Report { status: Status, request: Request? = none }
+pub data Report { status: Status, request: Request? = none }
 
 // Each notice has to be news, of either a status or a request.
 fn report_after(was: Report?, notice: Notice) -> Report {
@@ -138,7 +138,7 @@ fn add_reports(edit reported: Map<OfferId, Report>, notices: [Notice]) {
 }
 
 // Calls `check` after each step, with what the notices so far have reported.
-fn haggle(seed: Int, steps: Int, check: fn(Market, Model, Map<OfferId, Report>)) {
+pub fn haggle(seed: Int, steps: Int, check: fn(Market, Model, Map<OfferId, Report>)) {
   var rng = random.new(seed)
   policy = random_policy(edit rng)
   deal_percent = pick(edit rng, [0, 10, 50])
