@@ -59,15 +59,15 @@ fn Market.check_may_cancel(self, person: Person, id: OfferId) -> ignorable Side 
   deal = @book.offers[id]
   if deal.status is not :accepted(_) | :paid { fail :nothing_to_cancel(id, deal.status) }
   if deal.request?.side == side { fail :already_asked(id) }
-  if deal.request is none and @is_final(deal) { fail :deal_is_final(id) }
+  if deal.request is none and is_final(@policy, @book.now, deal) { fail :deal_is_final(id) }
   side
 }
 
 // Whether a deal has been paid for, and the time for asking to cancel it is over.
-fn Market.is_final(self, deal: Offer) -> Bool {
+fn is_final(policy: Policy, now: Moment, deal: Offer) -> Bool {
   paid_at = deal.paid_at else return false
-  window = @policy.cancel_window else return true
-  @book.now >= paid_at + window
+  window = policy.cancel_window else return true
+  now >= paid_at + window
 }
 
 fn Market.check_may_keep(self, person: Person, id: OfferId) fails Refusal {

@@ -1,4 +1,4 @@
-// What each person has listed or haggled over, so that finding their moves needs no search.
+// What each person is selling or has haggled over, so that finding their moves needs no search.
 import ./book
 import ./terms { GarmentId, OfferId, Person, Topic }
 
@@ -7,18 +7,33 @@ pub type Dealings {
   pub readonly latest: Map<Topic, OfferId> = Map(),
   pub readonly by_person: Map<Person, Interests> = Map(),
 }
-  // Both sides of a topic have it among their interests, and nobody else does.
-  claim every person: Person {
-    every topic: Topic {
-      has_topic(@by_person, person, topic)
-        == (@latest.has(topic) and (person == topic.buyer or person == topic.seller))
-    }
+  // A topic's buyer always has it among their interests, and each position is a topic's.
+  claim every topic, _ in @latest { is_interested(@latest, @by_person, topic.buyer, topic) }
+  claim every _, own in @by_person {
+    every position in own.topics { 0 <= position < @latest.size }
   }
 
-pub data Interests { garments: List<GarmentId> = [], topics: List<Topic> = [] }
+// Each garment has its position among the book's listings, and each topic is given by its position
+// in `latest`. Those give their order, which a Map or a Set loses when something is removed.
+pub data Interests { garments: Map<GarmentId, Int> = Map(), topics: Set<Int> = Set() }
 
-pub spec fn has_topic(by_person: Map<Person, Interests>, person: Person, topic: Topic) -> Bool {
-  by_person.get(person) is some(own) and own.topics.has(topic)
+pub fn Interests.garments_in_order(self) -> List<GarmentId> {
+  var garments = @garments.keys()
+  if not @garments.values().is_sorted() { garments.sort_by_int(garment => @garments[garment]) }
+  garments
+}
+
+spec fn is_interested(
+  latest: Map<Topic, OfferId>,
+  by_person: Map<Person, Interests>,
+  person: Person,
+  topic: Topic,
+) -> Bool {
+  by_person.get(person) is some(own) and latest.position(topic) is some(at) and own.topics.has(at)
+}
+
+pub spec fn Dealings.has_topic(self, person: Person, topic: Topic) -> Bool {
+  is_interested(@latest, @by_person, person, topic)
 }
 
 pub spec fn Dealings.has_listed(self, person: Person, garment: GarmentId) -> Bool {
@@ -27,7 +42,7 @@ pub spec fn Dealings.has_listed(self, person: Person, garment: GarmentId) -> Boo
 
 pub fn Dealings.new() -> Dealings { Dealings {} }
 
-pub fn Dealings.add_listing(edit self, seller: Person, garment: GarmentId) {
+pub fn Dealings.add_listing(edit self, seller: Person, garment: GarmentId, position: Int) {
   claim identical(@latest, old @latest)
   claim every person: Person {
     every other: GarmentId {
@@ -36,7 +51,7 @@ pub fn Dealings.add_listing(edit self, seller: Person, garment: GarmentId) {
     }
   }
 
-  @by_person.get_or_insert(seller, Interests {}).garments.push(garment)
+  @by_person.get_or_insert(seller, Interests {}).garments[garment] = position
 }
 
 pub fn Dealings.add_offer(edit self, topic: Topic, id: OfferId) {
@@ -47,8 +62,18 @@ pub fn Dealings.add_offer(edit self, topic: Topic, id: OfferId) {
     }
   }
 
-  if @latest.put(topic, id) is none {
-    @by_person.get_or_insert(topic.buyer, Interests {}).topics.push(topic)
-    @by_person.get_or_insert(topic.seller, Interests {}).topics.push(topic)
-  }
+  position = @latest.position_or_insert(topic, id)
+  @latest.value_at(position) = id
+  @by_person.get_or_insert(topic.buyer, Interests {}).topics.add(position)
+  @by_person.get_or_insert(topic.seller, Interests {}).topics.add(position)
+}
+
+pub fn Dealings.forget_listing(edit self, seller: Person, garment: GarmentId) {
+  if edit @by_person.get(seller) is some(own) { own.garments.swap_remove(garment) }
+}
+
+// Only the seller forgets a topic, since its buyer is still shown how to bid again.
+pub fn Dealings.forget_topic(edit self, topic: Topic) {
+  position = @latest.position(topic) else return
+  if edit @by_person.get(topic.seller) is some(own) { own.topics.swap_remove(position) }
 }

@@ -361,6 +361,29 @@ test "a person is shown every move that the model allows them, and no other" (se
   })
 }
 
+test "moves come in order of listing, and then of when their haggling first began" (seed: Int) {
+  haggle(seed, 300, (market, model, _) => {
+    for person in people {
+      var expected = List<Move>()
+      for item in model.items.filter(item => item.seller == person) {
+        if model.allows(person, delist(item.id)) { expected.push(:edit_listing(item.id)) }
+        if model.allows(person, relist(item.id)) { expected.push(:relist(item.id)) }
+      }
+
+      var latest = Map<(Person, List<GarmentId>), OfferId>()
+      for made in model.offers.filter(made => person == made.from or person == made.to) {
+        latest[(made.buyer, made.garments.keys().sorted())] = made.id
+      }
+
+      for (_, goods), id in latest {
+        expected += market.moves_on_offer(person, id) + market.moves_on_goods(person, goods)
+      }
+
+      expect market.moves(person) == expected
+    }
+  })
+}
+
 test "random haggling reaches every status, and bundles of more than two" {
   var seen = Set<Text>(), largest_bundle = 0
   for seed in 0..30 {

@@ -50,13 +50,13 @@ proof fn index_leads_to(market: Market, person: Person, action: Action) {
     and if garment_in(action) is some(garment) {
       own.garments.has(garment)
     } else {
-      any topic in own.topics { market.is_on_topic(action, topic) }
+      any position in own.topics {
+        market.is_on_topic(action, market.dealings.latest.key_at(position))
+      }
     }
 
   if garment_in(action) is some(garment) { prove market.dealings.has_listed(person, garment) }
   prove every _, offer in market.book.offers {
-    if person == offer.terms.topic.buyer or person == offer.terms.topic.seller {
-      dealings.has_topic(market.dealings.by_person, person, offer.terms.topic)
-    }
+    if person == offer.terms.topic.buyer { market.dealings.has_topic(person, offer.terms.topic) }
   }
 }

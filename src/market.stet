@@ -1,5 +1,5 @@
 // A Market takes each person's actions in turn, and refuses those that the rules don't allow.
-part checks, moves, legal, effects, laws
+part checks, moves, forgetting, legal, effects, laws
 
 import sorted
 import ./actions { Action, Bid, Counter, NewDeadline, Refusal, Reply, Seen }
@@ -17,6 +17,8 @@ pub type Market {
   pub readonly book: Book,
   lowballs: Lowballs,
   dealings: Dealings,
+  // The deals that were paid for too lately to be final, oldest first.
+  recently_paid: Deque<OfferId> = Deque(),
 }
   claim @lowballs.limit == @policy.lowballs and @lowballs.has_none_after(@book.now)
   claim every method { @policy == old @policy }
@@ -29,11 +31,18 @@ pub type Market {
       and (if offer.status is :live | :accepted(_) | :paid { latest == id })
   }
   claim every topic, id in @dealings.latest { @book.offers.get(id)?.terms.topic == topic }
-  // It also has each person's own listings, and nobody else's.
+  // A seller has their own listings and nobody else's, and forgets only what's over for good.
   claim every person: Person {
     every garment: GarmentId {
-      @dealings.has_listed(person, garment) == (@book.listings.get(garment)?.seller == person)
+      if @dealings.has_listed(person, garment) { @book.listings.get(garment)?.seller == person }
     }
+  }
+  claim every garment, listing in @book.listings {
+    @dealings.has_listed(listing.seller, garment) or is_gone(@policy, @book, listing)
+  }
+  claim every _, offer in @book.offers {
+    @dealings.has_topic(offer.terms.topic.seller, offer.terms.topic)
+      or is_over(@policy, @book.now, offer)
   }
   // Nobody is ever left waiting for an answer longer than the policy says.
   claim every _, offer in @book.offers {
@@ -109,6 +118,7 @@ pub fn Market.advance(edit self, to: Moment) -> ignorable List<Notice> fails Tim
   if to < @book.now { fail TimeWentBack { from: @book.now, to } }
   var notices = List<Notice>()
   @book.advance(to, edit notices)
+  @forget_what_is_over(notices)
   notices
 }
 
@@ -362,7 +372,7 @@ pub fn Market.act(edit self, person: Person, action: Action) -> ignorable List<N
       if @book.listings.has(item.garment) { fail :garment_id_taken(item.garment) }
       description = Description { size: item.size, condition: item.condition }
       @book.list(item.garment, person, item.price, description)
-      @dealings.add_listing(person, item.garment)
+      @dealings.add_listing(person, item.garment, @book.listings.size - 1)
     }
     :reprice(change) => {
       @check_may_edit(person, change.garment)
@@ -378,6 +388,7 @@ pub fn Market.act(edit self, person: Person, action: Action) -> ignorable List<N
     :delist(removal) => {
       @check_may_edit(person, removal.garment)
       @book.delist(removal.garment, edit notices)
+      @dealings.forget_listing(person, removal.garment)
     }
     :relist(item) => {
       @check_may_relist(person, item.garment)
@@ -453,7 +464,7 @@ pub fn Market.act(edit self, person: Person, action: Action) -> ignorable List<N
   prove every topic, id in @dealings.latest { @book.offers.get(id)?.terms.topic == topic }
   prove every who: Person {
     every garment: GarmentId {
-      @dealings.has_listed(who, garment) == (@book.listings.get(garment)?.seller == who)
+      if @dealings.has_listed(who, garment) { @book.listings.get(garment)?.seller == who }
     }
   }
 
@@ -465,6 +476,7 @@ pub fn Market.act(edit self, person: Person, action: Action) -> ignorable List<N
     cases action
   }
 
+  @forget_what_is_over(notices)
   notices
 }
 

@@ -57,10 +57,12 @@ pub fn Market.moves(self, person: Person) -> List<Move> {
   }
 
   own = @dealings.by_person.get(person) else return []
+  garments = own.garments_in_order()
+  topics = own.topics.keys().sorted()
   var moves = List<Move>()
-  for index, garment in own.garments {
+  for index, garment in garments {
     invariant every move in moves { @is_legal_move(person, move) }
-    invariant every done in own.garments[..index] { @shows_listing(moves, done) }
+    invariant every done in garments[..index] { @shows_listing(moves, done) }
 
     prove @dealings.has_listed(person, garment)
     match @book.listings[garment].availability {
@@ -70,18 +72,20 @@ pub fn Market.moves(self, person: Person) -> List<Move> {
     }
   }
 
-  for index, topic in own.topics {
+  for index, position in topics {
     invariant every move in moves { @is_legal_move(person, move) }
-    invariant every garment in own.garments { @shows_listing(moves, garment) }
+    invariant every garment in garments { @shows_listing(moves, garment) }
 
-    invariant every done in own.topics[..index] {
+    invariant every done in topics[..index] {
       every action: Action {
-        if @is_on_topic(action, done) and @is_legal(person, action) { shows(moves, action) }
+        if @is_on_topic(action, @dealings.latest.key_at(done)) and @is_legal(person, action) {
+          shows(moves, action)
+        }
       }
     }
 
-    moves.append(@moves_on_offer(person, @dealings.latest[topic]))
-    moves.append(@moves_on_goods(person, topic.garments))
+    moves.append(@moves_on_offer(person, @dealings.latest.value_at(position)))
+    moves.append(@moves_on_goods(person, @dealings.latest.key_at(position).garments))
   }
 
   moves
