@@ -18,9 +18,13 @@ pub type Dealings {
 pub data Interests { garments: Map<GarmentId, Int> = Map(), topics: Set<Int> = Set() }
 
 pub fn Interests.garments_in_order(self) -> List<GarmentId> {
-  var garments = @garments.keys()
-  if not @garments.values().is_sorted() { garments.sort_by_int(garment => @garments[garment]) }
-  garments
+  claim never panics
+  claim every garment: GarmentId { result.has(garment) == @garments.has(garment) }
+
+  // Numbers are much quicker to sort than the entries themselves.
+  var order = List.filled_by(@garments.size, at => (@garments.value_at(at), at))
+  order.sort()
+  order.map(((_, at)) => @garments.key_at(at))
 }
 
 spec fn is_interested(
@@ -36,6 +40,12 @@ pub spec fn Dealings.has_topic(self, person: Person, topic: Topic) -> Bool {
   is_interested(@latest, @by_person, person, topic)
 }
 
+pub spec fn Dealings.keeps_topics(self, before: Dealings) -> Bool {
+  every topic: Topic {
+    if before.has_topic(topic.seller, topic) { @has_topic(topic.seller, topic) }
+  }
+}
+
 pub spec fn Dealings.has_listed(self, person: Person, garment: GarmentId) -> Bool {
   @by_person.get(person) is some(own) and own.garments.has(garment)
 }
@@ -43,7 +53,7 @@ pub spec fn Dealings.has_listed(self, person: Person, garment: GarmentId) -> Boo
 pub fn Dealings.new() -> Dealings { Dealings {} }
 
 pub fn Dealings.add_listing(edit self, seller: Person, garment: GarmentId, position: Int) {
-  claim identical(@latest, old @latest)
+  claim identical(@latest, old @latest) and @keeps_topics(old self)
   claim every person: Person {
     every other: GarmentId {
       @has_listed(person, other)
@@ -56,6 +66,7 @@ pub fn Dealings.add_listing(edit self, seller: Person, garment: GarmentId, posit
 
 pub fn Dealings.add_offer(edit self, topic: Topic, id: OfferId) {
   claim book.sets_only(old @latest, @latest, topic, id)
+  claim @has_topic(topic.seller, topic) and @keeps_topics(old self)
   claim every person: Person {
     every garment: GarmentId {
       @has_listed(person, garment) == (old self).has_listed(person, garment)
@@ -69,11 +80,31 @@ pub fn Dealings.add_offer(edit self, topic: Topic, id: OfferId) {
 }
 
 pub fn Dealings.forget_listing(edit self, seller: Person, garment: GarmentId) {
+  claim identical(@latest, old @latest) and @keeps_topics(old self)
+  claim every person: Person {
+    every other: GarmentId {
+      @has_listed(person, other)
+        == ((old self).has_listed(person, other) and not (person == seller and other == garment))
+    }
+  }
+
   if edit @by_person.get(seller) is some(own) { own.garments.swap_remove(garment) }
 }
 
 // Only the seller forgets a topic, since its buyer is still shown how to bid again.
 pub fn Dealings.forget_topic(edit self, topic: Topic) {
+  proved require topic.buyer != topic.seller
+  claim identical(@latest, old @latest)
+  claim every person: Person {
+    every garment: GarmentId {
+      @has_listed(person, garment) == (old self).has_listed(person, garment)
+    }
+  }
+
+  claim every other: Topic {
+    other == topic or @has_topic(other.seller, other) == (old self).has_topic(other.seller, other)
+  }
+
   position = @latest.position(topic) else return
   if edit @by_person.get(topic.seller) is some(own) { own.topics.swap_remove(position) }
 }

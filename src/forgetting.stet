@@ -12,7 +12,7 @@ fn is_over(policy: Policy, now: Moment, offer: Offer) -> Bool {
 }
 
 // The garment is delisted, or sold for good.
-spec fn is_gone(policy: Policy, book: Book, listing: Listing) -> Bool {
+fn is_gone(policy: Policy, book: Book, listing: Listing) -> Bool {
   match listing.availability {
     :for_sale | :reserved(_) | :paused => false
     :sold(id) => book.offers.get(id) is some(deal) and is_over(policy, book.now, deal)
@@ -23,6 +23,9 @@ spec fn is_gone(policy: Policy, book: Book, listing: Listing) -> Bool {
 // However an offer or deal comes to be over, there's a notice of it, except when the time to ask to
 // cancel runs out. So paid deals wait in a queue for that.
 fn Market.forget_what_is_over(edit self, notices: [Notice]) {
+  claim never panics
+  claim identical(@book, old @book) and identical(@lowballs, old @lowballs)
+
   for notice in notices {
     match notice.status {
       :live | :countered(_) | :accepted(_) => {}  // The haggling goes on.
@@ -40,11 +43,23 @@ fn Market.forget_what_is_over(edit self, notices: [Notice]) {
 }
 
 fn Market.forget_if_over(edit self, id: OfferId) {
+  claim never panics
+  claim identical(@book, old @book) and identical(@lowballs, old @lowballs)
+
   offer = @book.offers.get(id) else return
   topic = offer.terms.topic
   if not is_over(@policy, @book.now, offer) or @dealings.latest[topic] != id { return }
   @dealings.forget_topic(topic)
   if offer.status is :paid | :backed_out(:seller) {
-    for garment in topic.garments { @dealings.forget_listing(topic.seller, garment) }
+    for garment in topic.garments { @forget_if_gone(garment) }
   }
+}
+
+fn Market.forget_if_gone(edit self, garment: GarmentId) {
+  proved require @book.listings.has(garment)
+  claim never panics
+  claim identical(@book, old @book) and identical(@lowballs, old @lowballs)
+
+  listing = @book.listings[garment]
+  if is_gone(@policy, @book, listing) { @dealings.forget_listing(listing.seller, garment) }
 }
