@@ -865,3 +865,42 @@ test "a reader can tell just where any size and condition end, wherever they're 
     expect read_form(board[3], "  coat (~, ~) from sam: for sale at 100.00") == shown
   })
 }
+
+const leap = "2016-12-31T23:59:60.5Z"
+const new_year = "2017-01-01T00:00:00.2Z"
+
+fn listed_and_bought(listed: Str, bought: Str) -> List<Text> {
+  [listing.replace("2027-01-04T09:00:00Z", listed), ann_buys_coat("").replace(morning, bought)]
+}
+
+test "a time in a leap second is read as the microsecond before it" with scenarios {
+  log = listed_and_bought(each(leap, "2017-01-01T00:59:60.5+01:00"), new_year).join("\n")
+  with_tool(() => {
+    expect on_input("history", [log]).stdout.lines() == [
+      "2016-12-31T23:59:59.999999Z sam lists coat (M, good) for 100.00",
+      "{new_year} ann buys coat for 100.00",
+      "  a (100.00 for coat): accepted, to be paid before 2017-01-03T00:00:00.2Z",
+    ]
+    expect on_input("board --at 2016-12-31T23:59:60.7Z", [log]).stdout.lines()[..4] == [
+      "As of 2016-12-31T23:59:59.999999Z",
+      "",
+      "Listings",
+      "  coat (M, good) from sam: for sale at 100.00",
+    ]
+  })
+}
+
+test "a leap second that comes after the new year is out of order" with scenarios {
+  stderr = "haggle: line 2: time goes back from {new_year} to 2016-12-31T23:59:59.999999Z\n"
+  with_tool(() => {
+    expect on_input("board", [listed_and_bought(new_year, leap).join("\n")])
+      == CommandResult { exit_code: 1, stderr }
+  })
+}
+
+test "a `due` in a leap second is read as the microsecond before it" with scenarios {
+  with_tool(() => {
+    expect story([reschedules("sam", "2027-06-30T23:59:60.5Z")])[1]
+      == "  b1: accepted, to be paid before 2027-06-30T23:59:59.999999Z"
+  })
+}
