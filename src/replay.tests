@@ -1,5 +1,5 @@
 import ./actions { Action, NewListing }
-import ./helpers { buy, hour, lenient, list, notice, offer, revise, saw, status }
+import ./helpers { buy, hour, lenient, list, notice, offer, reschedule, revise, saw, status }
 
 const listing = `{"at":"1970-01-01T00:00:00Z","by":"sam","type":"list","garment":"coat","price":100,"size":"M","condition":"good"}`
 const bid = `{"at":"1970-01-01T02:00:00+01:00","by":"ann","type":"offer","id":"a","garments":["coat"],"price":70.5}`
@@ -156,4 +156,55 @@ test "half an emoji in a condition doesn't excuse any other fault" {
   var replay = Replay.new(lenient)
   fault = each(",", " /* torn */", `,"size":"L"`, `,"colour":"red"`, `,"seen":[]`)
   expect replay.play(listing.replace(`good"`, `good \ud83d"` + fault)) fails json.Error { .. }
+}
+
+// A day that ends in a leap second, and the next one, in each way that a year can be written.
+table LeapDay | date: Str       | next: Str {
+  new_year    | "2016-12-31"    | "2017-01-01"
+  summer      | "2015-06-30"    | "2015-07-01"
+  early       | "1960-12-31"    | "1961-01-01"
+  last        | "9999-12-31"    | "+010000-01-01"
+  ancient     | "-000100-06-30" | "-000100-07-01"
+}
+
+// The second before a leap second, that second, and the one after it.
+type Second = before | leap | after
+type Zone = utc | lower_case | east | west
+type Micros = Int where 0 <= it <= 999_999
+
+fn time_at(day: LeapDay, second: Second, micros: Micros, zone: Zone) -> Text {
+  is_after = second is :after
+  seconds = "{["59", "60", "00"][Int(second)]}.{micros.zero_pad(6)}"
+  date = if is_after { day.next } else { day.date }
+  match zone {
+    :utc => "{date}T{if is_after { "00:00" } else { "23:59" }}:{seconds}Z"
+    :lower_case => "{date} {if is_after { "00:00" } else { "23:59" }}:{seconds}999z"
+    :east => "{day.next}T{if is_after { "05:30" } else { "05:29" }}:{seconds}+05:30"
+    :west => "{day.date}t{if is_after { "16:00" } else { "15:59" }}:{seconds}-08"
+  }
+}
+
+test "times that are in order are all played, each as the right moment" (
+  day: LeapDay,
+  times: List<(Second, Micros, Zone)>,
+) {
+  midnight = time.parse_moment("{day.next}T00:00:00Z") else panic("that's a time")
+  var replay = Replay.new(lenient)
+  for (second, micros, zone) in times.sorted_by(((second, micros, _)) => (Int(second), micros)) {
+    at = time_at(day, second, micros, zone)
+    expected = match second {
+      :before => midnight - 1s + micros * 1us
+      :leap => midnight - 1us
+      :after => midnight + micros * 1us
+    }
+
+    line = `{"at":"~","by":"sam","type":"reschedule","offer":"a","due":"~"}`.replace("~", at)
+    event = replay.play(line)?.event else panic("it's played")
+    expect event.at == expected and event.action.value == reschedule("a", expected)
+  }
+}
+
+test "the first event may be in any year" {
+  var replay = Replay.new(lenient)
+  expect replay.play(listing.replace("1970", "-016000")) is not none
 }
