@@ -31,6 +31,7 @@
 15. An unpaid deal lapses just at the deadline that the board shows.
 16. Whatever words a seller gives for a size or condition, the replay goes on, and reports show where
     those words end.
+17. A log that's in order is never refused as out of order.
 
 ## Other rules
 - A deadline is missed at its very moment, so an answer, a payment or a `cancel` that arrives just
@@ -99,8 +100,8 @@
 - A garment's or an offer's id is never used again, though a refused action doesn't use one up.
 - At the last time that a `Moment` can hold, in about the year 20,000, bids and purchases are
   refused, and a deadline that would be later falls then. Only a caller of the library can get there.
-- Times are kept to the microsecond, and anything finer is dropped. A leap second is read as the second
-  after it, so events in those two seconds can be refused as out of order.
+- Times are kept to the microsecond, and anything finer is dropped. Events within one leap second all
+  have the same time, so they happen in the order of the log.
 - Reports give times in UTC, and show one that's outside the years 0 to 9999 as the nearer end of them.
   So a deadline that's after the year 9999 in UTC is the one kind that the board can't show exactly.
 - Ids aren't quoted in reports, since the operator chooses them. The history doesn't mention `seen`.

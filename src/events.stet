@@ -7,6 +7,28 @@ import ./terms { Person }
 pub data Event is Json { at: Moment, by: Person, action: format.Flat<Action> }
 
 pub fn read_event(line: [u8]) -> Event fails json.Error {
+  var event = decode(line)
+  event.at = time_in(line, "at", event.at)
+  if edit event.action.value is :reschedule(change) {
+    change.due = time_in(line, "due", change.due)
+  }
+
+  event
+}
+
+// Only a time that was read as the first second of a day needs its text looked at again.
+fn time_in(line: [u8], field: Str, parsed: Moment) -> Moment fails json.Error {
+  if parsed - parsed.round_down(24h) >= 1s { return parsed }
+  without_leap_second(json.parse(line).at(field).text(), parsed)
+}
+
+// Stet's parsers read a leap second as the second after it, which would put events out of order.
+// This makes it the microsecond before. No other part of a valid time can have ":60".
+pub fn without_leap_second(written: Str, parsed: Moment) -> Moment {
+  if written.contains(":60") { parsed.round_down(1s) - 1us } else { parsed }
+}
+
+fn decode(line: [u8]) -> Event fails json.Error {
   if not json.has_lone_surrogate(line) { return json.decode_strict<Event>(line) }
 
   // `make_strict` turns each half of a surrogate pair into U+FFFD. It would also forgive faults

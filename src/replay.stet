@@ -1,6 +1,5 @@
 // Plays a log of events, one line of JSON for each, through a market.
 import json
-import time
 import ./actions { Refusal }
 import ./events { Event, read_event }
 import ./market { Market, TimeWentBack }
@@ -14,13 +13,12 @@ pub data Step { lapsed: List<Notice>, event: Event, outcome: Outcome }
 
 pub type Replay { pub readonly market: Market, until: Moment?, last_read: Moment }
 
-// No event can be earlier, whatever its offset from UTC.
-const earliest = (time.parse("0000-01-01T00:00:00Z") else panic("that's a time")) - 24h
+// No event can be earlier, since a difference stops at the first Moment.
+const earliest = Moment.epoch() - Duration.from_ms(Int.max_value())
 
 // The replay stops at `until`, or if that's none, at the last event.
 pub fn Replay.new(policy: Policy, until: Moment? = none) -> Replay {
-  start = min(earliest, until else earliest)
-  Replay { market: Market.new(policy, start), until, last_read: start }
+  Replay { market: Market.new(policy, earliest), until, last_read: earliest }
 }
 
 // Plays one line, or returns none if it's blank or later than `until`. Later lines are still

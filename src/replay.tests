@@ -1,3 +1,4 @@
+import time
 import ./actions { Action, NewListing }
 import ./helpers { buy, hour, lenient, list, notice, offer, reschedule, revise, saw, status }
 

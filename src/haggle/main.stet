@@ -6,16 +6,17 @@ import printf
 import system
 import time
 import ../board
+import ../events { without_leap_second }
 import ../history
 import ../policy { Policy }
 import ../replay { Replay, Step }
-import ../terms { GarmentId, Person }
+import ../terms { GarmentId, Person, time_text }
 
 // Replays haggling over secondhand clothes.
 data Options {
   policy: cli.File,        // the operator's rules, as JSON
   events: cli.FileOrDash,  // the log, with a line of JSON for each event
-  at: time.Timestamp?,     // stop at this time, and not at the last event
+  at: StopTime?,           // stop at this time, and not at the last event
   command: Command,
 }
 
@@ -26,6 +27,18 @@ type Command =
   | moves(person: Name, garments: List<Name>)
 
 type Name = Text where not it.is_empty(), "can't be empty"
+
+data StopTime { moment: Moment }
+
+StopTime is Shown, FromText {
+  misfit = "must be a date and time, such as 2026-01-02T03:04:05Z"
+
+  fn text(self) -> Text { time_text(@moment) }
+
+  fn read(text: Str) -> StopTime? {
+    StopTime { moment: without_leap_second(text, try time.parse(text)) }
+  }
+}
 
 Options is cli.Cli {
   policy as "--policy FILE"
@@ -63,7 +76,7 @@ fn print_lines(lines: [Text]) {
 }
 
 fn run(options: Options) {
-  var replay = Replay.new(read_policy(options.policy), options.at?.moment())
+  var replay = Replay.new(read_policy(options.policy), options.at?.moment)
   play_log(edit replay, options.events, (so_far, step) => {
     if options.command is :history { print_lines(history.step_lines(so_far.market.book, step)) }
   })
