@@ -904,3 +904,14 @@ test "a `due` in a leap second is read as the microsecond before it" with scenar
       == "  b1: accepted, to be paid before 2027-06-30T23:59:59.999999Z"
   })
 }
+
+test "a wrong field in an entry of `seen` is reported on its own line" with scenarios {
+  (good, bad, reason) = each(
+    ("condition", "conditon", "conditon isn't allowed here. Did you mean condition?"),
+    (`"new"`, `"new","colour":"red"`, "the name at column 150 isn't allowed here"),
+  )
+  with_tool(() => {
+    expect after_coat("board", [ann_buys_coat(saw_new_coat.replace(good, bad))])
+      == CommandResult { exit_code: 1, stderr: "haggle: line 2: \"seen[0]\": {reason}\n" }
+  })
+}
