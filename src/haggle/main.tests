@@ -915,3 +915,18 @@ test "a wrong field in an entry of `seen` is reported on its own line" with scen
       == CommandResult { exit_code: 1, stderr: "haggle: line 2: \"seen[0]\": {reason}\n" }
   })
 }
+
+test "damage to any byte of an event, at any depth, is blamed on that line alone" with scenarios {
+  entries = `"seen":[{"garment":"coat","size":"M\ud83d","condition":"new"},{"garment":"scarf","size":"S","condition":"good"}]`
+  sound = each(ann_buys_coat(saw_new_coat), ann_buys_coat(",{entries}"), sam_waits)
+  stray = each("x", `"`, "\r")
+  with_tool(() => {
+    for at in 0..sound.size {
+      result = after_coat("board", [sound[..at] + stray + sound[at + 1..]])
+      if result.exit_code != 0 {
+        expect result.exit_code == 1 and result.stderr.starts_with("haggle: line 2: ")
+        expect result.stderr.count("line ") == 1
+      }
+    }
+  })
+}
