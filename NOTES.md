@@ -31,7 +31,8 @@
 15. An unpaid deal lapses just at the deadline that the board shows.
 16. Whatever words a seller gives for a size or condition, the replay goes on, and reports show where
     those words end.
-17. A log that's in order is never refused as out of order.
+17. A log that's in order is never refused as out of order, and an error names the damaged event's line
+    and no other.
 
 ## Other rules
 - A deadline is missed at its very moment, so an answer, a payment or a `cancel` that arrives just

@@ -62,8 +62,8 @@ fn play_log(edit replay: Replay, events: cli.FileOrDash, on_step: fn(Replay, Ste
     line_number += 1
     played = replay.play(line) catch e {
       // The JSON reader is given one line at a time, so any line that it names is its first.
-      reason = "{e}"
-      fail BadInput { message: "line {line_number}: {reason.trim_prefix("line 1: ")}" }
+      reason = "{e}".replace("line 1: ", "")
+      fail BadInput { message: "line {line_number}: {reason}" }
     }
 
     if played is some(step) { on_step(replay, step) }
