@@ -1,12 +1,7 @@
 # Notes
 
 ## Open questions
-- Should a seller be able to bring a payment deadline forward? The ticket on rescheduling allows any
-  `due` that's later than the event. But a seller could then make a deal lapse a second later, which
-  puts the goods back on sale and bars the buyer, against rule 11. So a `due` that's earlier than the
-  deal's current deadline is refused, even if it only takes back part of an extension. The cost is that
-  a seller who mistypes a far-off date can't correct it, and can only ask to cancel or back out.
-  Allowing it would take the buyer's agreement, or a change to rule 11.
+None.
 
 ## Rules that must always hold
 1. A garment is never part of two accepted deals at once.
@@ -89,7 +84,8 @@
 - A deal that has been called off is over for good. It leaves the board, holds no garment and has no
   deadline, and its id stays used.
 - While a deal waits for payment, its seller may reschedule it any number of times, and the latest
-  counts. `due` may be any time from the current deadline on, whatever `payment_seconds` is.
+  counts. `due` may be any time from the current deadline on, whatever `payment_seconds` is. An
+  earlier one is refused, even if it only takes back an extension.
 - Each `reschedule` has one notice, even if `due` is the deadline that the deal already had. A request
   to cancel keeps its own end.
 - A deal's moves come in the order reschedule, pay, cancel, keep, back out.
