@@ -3,7 +3,8 @@
 # one garment with a crowd of bidders, one seller with many garments, and one huge bundle. A second
 # log has a huge bundle that's all in `seen`, and is then left unpaid. A third calls off a huge
 # bundle, a crowd of small deals, and deal after deal on one garment. A fourth reschedules a huge
-# bundle again and again, and then a crowd of small deals.
+# bundle again and again, and then a crowd of small deals. A fifth is all in a leap second, with
+# half an emoji in each entry of a huge `seen`, and a huge condition that has to be quoted.
 set -eu
 folder=$(mktemp -d)
 trap 'rm -rf "$folder"' EXIT
@@ -177,3 +178,34 @@ haggle history --at 2027-02-01T00:00:00Z
 expect_lines 0 refused
 expect_lines $((count + 1)) 'not paid in time'
 expect_lines $((count + 1)) '^2027-01-08T18.*not paid in time'
+
+awk -v count="$count" '
+function start(by, type) {
+  printf "{\"at\":\"2016-12-31T23:59:60.5Z\",\"by\":\"%s\",\"type\":\"%s\",", by, type
+}
+BEGIN {
+  words = "\"size\":\"M, L\",\"condition\":\"good \\ud83d\""
+  for (i = 0; i < count; i++) { start("sam", "list"); print "\"garment\":\"g" i "\",\"price\":10," words "}" }
+  start("ann", "buy")
+  printf "\"id\":\"all\",\"price\":%d,\"garments\":[\"g0\"", count * 10
+  for (i = 1; i < count; i++) printf ",\"g%d\"", i
+  printf "],\"seen\":[{\"garment\":\"g0\",%s}", words
+  for (i = 1; i < count; i++) printf ",{\"garment\":\"g%d\",%s}", i, words
+  print "]}"
+  start("ann", "pay"); print "\"offer\":\"all\"}"
+  start("sam", "list")
+  printf "\"garment\":\"wordy\",\"price\":10,\"size\":\"M\",\"condition\":\""
+  for (i = 0; i < count * 10; i++) printf "\\\"\\ud83d"
+  print "\"}"
+}' > events.jsonl
+
+haggle history
+expect_lines 0 refused
+expect_lines "$count" '^2016-12-31T23:59:59.999999Z sam lists g[0-9]* ("M, L", good '
+
+haggle board
+expect_lines "$count" 'from sam: sold in all$'
+expect_lines 1 '") from sam: for sale at 10.00$'
+
+haggle moves sam --at 2017-01-01T01:00:00Z
+[ "$(cat out)" = 'reprice, revise or delist wordy' ]
