@@ -41,8 +41,6 @@ None.
 - A buyer has one live offer at most on the same set of garments, counting the seller's
   counteroffer. They may haggle over sets that overlap, and a live offer doesn't stop them buying
   outright.
-- The time to find a seller's moves doesn't grow with garments that are delisted or sold for good, or
-  with past haggling over them.
 - A person's moves on their listings come first, in order of listing. The rest are in the order that
   each buyer first bid on or bought those goods.
 - An offer may be withdrawn by its maker until it's accepted.

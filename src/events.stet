@@ -41,11 +41,11 @@ fn decode(line: [u8]) -> Event fails json.Error {
 
 // Only a size or a condition may have half of a surrogate pair, since two people or ids could
 // otherwise be read as one.
-// allow(may-not-terminate): it walks an event that was read, which is three levels deep at most.
 fn check_halves(node: json.Node) fails json.Error {
   match node.value() {
     :object(members) => for member in members {
       // An error only names a field that was reached by `at`.
+      // allow(may-not-terminate): an event that was read is three levels deep at most.
       if member.name is not "size" | "condition" { check_halves(node.at(member.name)) }
     }
     :list(items) => for item in items { check_halves(item) }

@@ -42,6 +42,7 @@ fn Market.forget_what_is_over(edit self, notices: [Notice]) {
   }
 }
 
+// A topic stays if it has a newer offer, as when a bidder buys the same goods outright.
 fn Market.forget_if_over(edit self, id: OfferId) {
   claim never panics
   claim identical(@book, old @book) and identical(@lowballs, old @lowballs)
