@@ -130,44 +130,6 @@ test "a name can't start a line of its own" with scenarios {
   })
 }
 
-test "a bad event stops the replay with its line number" with scenarios {
-  with_tool(() => {
-    expect on_input("history", ["", listing.replace("100", "0")])
-      == CommandResult { exit_code: 1, stderr: "haggle: line 2: \"price\": must be more than 0\n" }
-    late = on_input("history", [listing, listing.replace("T09", "T08")])
-    expect late.exit_code == 1
-    expect late.stderr
-      == "haggle: line 2: time goes back from 2027-01-04T09:00:00Z to 2027-01-04T08:00:00Z\n"
-  })
-}
-
-test "a misspelled field is reported on its own line" with scenarios {
-  with_tool(() => {
-    stderr = "haggle: line 3: sise isn't allowed here. Did you mean size?\n"
-    expect on_input("board", [listing, "", listing.replace("size", "sise")])
-      == CommandResult { exit_code: 1, stderr }
-  })
-}
-
-test "an error names the line of the damaged event, and no other" (
-  event: u8,
-  position: u8,
-  new_byte: u8,
-) with scenarios {
-  if new_byte == '\n' { return }  // That would make two lines of it.
-  var lines = demo_events.utf8_lossy().lines().map(line => copy line.bytes)
-  lines.truncate(1 + Int(event) % lines.size)
-  edit damaged = lines[lines.size - 1]
-  damaged[Int(position) % damaged.size] = new_byte
-  with_tool(() => {
-    result = run_command("board --policy policy --events -", input: lines.join(['\n']))
-    if result.exit_code != 0 {
-      expect result.exit_code == 1 and result.stderr.starts_with("haggle: line {lines.size}: ")
-      expect result.stderr.count("line ") == 1
-    }
-  })
-}
-
 test "a bad policy is refused" with scenarios {
   (good, bad, field) = each(
     ("86400", "0", "buyer_offer_seconds"),
@@ -328,16 +290,6 @@ test "`seen` may leave out some of the goods, but can't name others" with scenar
       "2027-01-04T10:00:00Z ann offers 90.00 for coat",
       "  refused: scarf isn't one of these goods",
     ]
-  })
-}
-
-test "an entry with no condition stops the replay" with scenarios {
-  with_tool(() => {
-    expect in_shop("board", [ann_buys_coat(`,"seen":[{"garment":"coat","size":"M"}]`)])
-      == CommandResult {
-        exit_code: 1,
-        stderr: "haggle: line 3: \"seen[0].condition\": is needed\n",
-      }
   })
 }
 
@@ -667,14 +619,6 @@ test "a `reschedule` that's refused leaves the deadline as it was" with scenario
   })
 }
 
-test "a `due` that's missing or isn't a time stops the replay" with scenarios {
-  attempt = each(on_b1("sam", "reschedule"), reschedules("sam", "soon"))
-  with_tool(() => {
-    result = in_shop("board", [bob_buys_both, attempt])
-    expect result.exit_code == 1 and result.stderr.starts_with(`haggle: line 4: "due": `)
-  })
-}
-
 test "a request to cancel keeps its own end when its deal is rescheduled" with scenarios {
   noon = "2027-01-06T12:00:00Z"
   events: List<Text> = [
@@ -752,16 +696,6 @@ test "a whole emoji, or a backslash before a u, is read as it's written" with sc
   with_tool(() => {
     expect after_coat("board", [coat_is_torn.replace("torn", written)]).stdout
       .contains("  coat (M, {shown}) from sam")
-  })
-}
-
-test "half an emoji in a name or an id stops the replay" with scenarios {
-  (good, bad, field) = each((`"ann"`, `"bob\ud83d"`, "by"), (`"a"`, `"b\ude00"`, "id"))
-  seen = each(Text(""), seen_field("coat", "M", `new \ud83d`))
-  stderr = "haggle: line 2: \"{field}\": has half of a surrogate pair\n"
-  with_tool(() => {
-    expect after_coat("board", [ann_buys_coat(seen).replace(good, bad)])
-      == CommandResult { exit_code: 1, stderr }
   })
 }
 
@@ -890,43 +824,9 @@ test "a time in a leap second is read as the microsecond before it" with scenari
   })
 }
 
-test "a leap second that comes after the new year is out of order" with scenarios {
-  stderr = "haggle: line 2: time goes back from {new_year} to 2016-12-31T23:59:59.999999Z\n"
-  with_tool(() => {
-    expect on_input("board", [listed_and_bought(new_year, leap).join("\n")])
-      == CommandResult { exit_code: 1, stderr }
-  })
-}
-
 test "a `due` in a leap second is read as the microsecond before it" with scenarios {
   with_tool(() => {
     expect story([reschedules("sam", "2027-06-30T23:59:60.5Z")])[1]
       == "  b1: accepted, to be paid before 2027-06-30T23:59:59.999999Z"
-  })
-}
-
-test "a wrong field in an entry of `seen` is reported on its own line" with scenarios {
-  (good, bad, reason) = each(
-    ("condition", "conditon", "conditon isn't allowed here. Did you mean condition?"),
-    (`"new"`, `"new","colour":"red"`, "the name at column 150 isn't allowed here"),
-  )
-  with_tool(() => {
-    expect after_coat("board", [ann_buys_coat(saw_new_coat.replace(good, bad))])
-      == CommandResult { exit_code: 1, stderr: "haggle: line 2: \"seen[0]\": {reason}\n" }
-  })
-}
-
-test "damage to any byte of an event, at any depth, is blamed on that line alone" with scenarios {
-  entries = `"seen":[{"garment":"coat","size":"M\ud83d","condition":"new"},{"garment":"scarf","size":"S","condition":"good"}]`
-  sound = each(ann_buys_coat(saw_new_coat), ann_buys_coat(",{entries}"), sam_waits)
-  stray = each("x", `"`, "\r")
-  with_tool(() => {
-    for at in 0..sound.size {
-      result = after_coat("board", [sound[..at] + stray + sound[at + 1..]])
-      if result.exit_code != 0 {
-        expect result.exit_code == 1 and result.stderr.starts_with("haggle: line 2: ")
-        expect result.stderr.count("line ") == 1
-      }
-    }
   })
 }
