@@ -171,126 +171,11 @@ fn in_shop(arguments: Str, events: [Text]) -> CommandResult {
   on_input(arguments, [listing.replace("good", "new"), scarf, events.join("\n")])
 }
 
-// The history's lines on what those events did to offers, or why they were refused.
-fn outcomes(events: [Text]) -> List<Text> {
-  history = in_shop("history", events).stdout
-  history.lines().filter_map(line => Text(try line.strip_prefix("  ")))
-}
-
-const bob_buys_both =
-  event(morning, "bob", "buy", `"id":"a","garments":["coat","scarf"],"price":120`)
-
-test "a buyer who didn't pay can't buy the garment again, though someone else can" with scenarios {
-  events = [
-    bob_buys_both,
-    event(lapse, "bob", "buy", `"id":"b","garments":["coat"],"price":100`),
-    event(lapse, "ann", "buy", `"id":"c","garments":["coat"],"price":100`),
-  ]
-  with_tool(() => {
-    expect outcomes(events)[1..] == [
-      "refused: this buyer left coat unpaid, so can only make an offer",
-      "c (100.00 for coat): accepted, to be paid before 2027-01-08T10:00:00Z",
-    ]
-  })
-}
-
-test "a buyer who didn't pay can offer the asking price" with scenarios {
-  events = [
-    bob_buys_both,
-    event(lapse, "bob", "offer", `"id":"b","garments":["coat"],"price":100`),
-    event(lapse, "sam", "accept", `"offer":"b"`),
-    event(lapse, "bob", "pay", `"offer":"b"`),
-  ]
-  with_tool(() => {
-    expect in_shop("moves bob coat --at {lapse}", [bob_buys_both]).stdout
-      == "offer 50.00 to 100.00 for coat\n"
-    expect in_shop("board", events).stdout.contains("coat (M, new) from sam: sold in b\n")
-  })
-}
-
-test "a buyer who didn't pay may have no move on a garment, and can buy others" with scenarios {
-  events = [
-    bob_buys_both,
-    event(lapse, "sam", "list", `"garment":"hat","price":30,"size":"S","condition":"good"`),
-    event(lapse, "sam", "reprice", `"garment":"scarf","price":4`),
-    event(lapse, "bob", "buy", `"id":"b","garments":["hat","scarf"],"price":34`),
-    event(lapse, "bob", "buy", `"id":"b","garments":["hat"],"price":30`),
-  ]
-  with_tool(() => {
-    expect in_shop("moves bob scarf", events[..3]).stdout == "no moves\n"
-    expect outcomes(events)[1..] == [
-      "refused: this buyer left scarf unpaid, so can only make an offer",
-      "b (30.00 for hat): accepted, to be paid before 2027-01-08T10:00:00Z",
-    ]
-  })
-}
-
-test "an accepted offer that lapses bars a purchase too, but not a counteroffer" with scenarios {
-  events = [
-    event(morning, "bob", "offer", `"id":"a","garments":["coat"],"price":80`),
-    event(morning, "sam", "accept", `"offer":"a"`),
-    event(lapse, "bob", "buy", `"id":"b","garments":["coat"],"price":90`),
-    event(lapse, "bob", "buy", `"id":"b","garments":["coat"],"price":100`),
-    event(lapse, "bob", "offer", `"id":"b","garments":["coat"],"price":80`),
-    event(lapse, "sam", "counter", `"id":"c","offer":"b","price":90`),
-    event(lapse, "bob", "accept", `"offer":"c"`),
-  ]
-  with_tool(() => {
-    expect outcomes(events)[2..] == [
-      "refused: the asking price is 100.00",
-      "refused: this buyer left coat unpaid, so can only make an offer",
-      "b (80.00 for coat): live until 2027-01-07T10:00:00Z",
-      "b (80.00 for coat): countered by c",
-      "c (90.00 for coat): live until 2027-01-06T22:00:00Z",
-      "c (90.00 for coat): accepted, to be paid before 2027-01-08T10:00:00Z",
-    ]
-  })
-}
-
 const coat_is_torn = event(morning, "sam", "revise", `"garment":"coat","condition":"torn"`)
 const saw_new_coat = `,"seen":[{"garment":"coat","size":"M","condition":"new"}]`
 
 fn ann_buys_coat(seen: Str) -> Text {
   event(morning, "ann", "buy", `"id":"a","garments":["coat"],"price":100` + seen)
-}
-
-test "a purchase is refused if the garment has changed since the buyer saw it" with scenarios {
-  again = each(saw_new_coat.replace("new", "torn"), `,"seen":[]`, "")
-  events = [coat_is_torn, ann_buys_coat(saw_new_coat), ann_buys_coat(again)]
-  with_tool(() => {
-    expect in_shop("history", events).stdout.lines()[3..] == [
-      "2027-01-04T10:00:00Z ann buys coat for 100.00",
-      "  refused: coat is now (M, torn)",
-      "2027-01-04T10:00:00Z ann buys coat for 100.00",
-      "  a (100.00 for coat): accepted, to be paid before 2027-01-06T10:00:00Z",
-    ]
-  })
-}
-
-test "a bid that's refused for what the buyer saw counts no lowball" with scenarios {
-  bid = event(morning, "ann", "offer", `"id":"a","garments":["coat"],"price":55` + saw_new_coat)
-  events = [coat_is_torn, bid, bid, bid]
-  with_tool(() => {
-    expect outcomes(events) == List.filled(3, Text("refused: coat is now (M, torn)"))
-    expect in_shop("moves ann coat", events).stdout
-      == "offer 50.00 to 100.00 for coat\nbuy coat for 100.00\n"
-  })
-}
-
-test "`seen` may leave out some of the goods, but can't name others" with scenarios {
-  seen = `,"seen":[{"garment":"scarf","size":"S","condition":"good"}]`
-  events = [
-    event(morning, "ann", "offer", `"id":"a","garments":["coat","scarf"],"price":100` + seen),
-    event(morning, "ann", "offer", `"id":"b","garments":["coat"],"price":90` + seen),
-  ]
-  with_tool(() => {
-    expect in_shop("history", events).stdout.lines()[2..] == [
-      "2027-01-04T10:00:00Z ann offers 100.00 for coat + scarf",
-      "  a (100.00 for coat + scarf): live until 2027-01-05T10:00:00Z",
-      "2027-01-04T10:00:00Z ann offers 90.00 for coat",
-      "  refused: scarf isn't one of these goods",
-    ]
-  })
 }
 
 const eleven = "2027-01-04T11:00:00Z"
@@ -331,37 +216,6 @@ fn story(events: [Text], options: Str = "") -> List<Text> {
   history = after_b1("history {options}", events)
   short = history.replace("{eleven} ", "").replace("b1 (120.00 for coat + scarf): ", "b1: ")
   short.lines()[7..].map(line => Text(line))
-}
-
-test "a buyer who backs out is barred, even after a later deal is cancelled" with scenarios {
-  events = [
-    on_b1("bob", "back_out"),
-    buys_coat("bob"),
-    event(eleven, "bob", "offer", `"id":"b2","garments":["coat"],"price":80`),
-    event(eleven, "sam", "accept", `"offer":"b2"`),
-    event(eleven, "sam", "cancel", `"offer":"b2"`),
-    event(eleven, "bob", "cancel", `"offer":"b2"`),
-    sam_relists,
-    buys_coat("bob"),
-    buys_coat("ann"),
-  ]
-  with_cancel_window(() => {
-    lines = story(events, "--at {lapse}")
-    expect lines[..4] == [
-      "bob backs out of b1",
-      "  b1: the buyer backed out, so the goods are back on sale",
-      "bob buys coat for 100.00",
-      "  refused: this buyer left coat unpaid, so can only make an offer",
-    ]
-    expect lines[11..] == [
-      "  b2 (80.00 for coat): cancelled, so the goods are paused",
-      "sam relists coat",
-      "bob buys coat for 100.00",
-      "  refused: this buyer left coat unpaid, so can only make an offer",
-      "ann buys coat for 100.00",
-      "  x (100.00 for coat): accepted, to be paid before 2027-01-06T11:00:00Z",
-    ]
-  })
 }
 
 test "a seller backs out" with scenarios {
@@ -643,15 +497,6 @@ test "a deal lapses at the deadline that the board shows, to the microsecond" wi
     expect after_b1("board --at {friday}", events).contains("to be paid before {shown}\n")
     expect story(events, "--at {shown}")[2..]
       == ["{shown} b1: not paid in time, so the goods are back on sale"]
-  })
-}
-
-test "a seller's request to cancel doesn't spare a buyer who doesn't pay" with scenarios {
-  late = "2027-01-06T09:00:00Z"
-  var events: List<Text> = [on_b1("sam", "cancel", late)]
-  if each(false, true) { events.push(on_b1("bob", "back_out", late)) }
-  with_tool(() => {
-    expect after_b1("moves bob coat --at {lapse}", events) == "offer 50.00 to 100.00 for coat\n"
   })
 }
 

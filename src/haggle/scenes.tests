@@ -26,28 +26,25 @@ pub const ten = "2027-01-04T10:00:00Z"
 pub const eleven = "2027-01-04T11:00:00Z"
 pub const lapse = "2027-01-06T10:00:00Z"  // When a deal that was struck at ten lapses.
 
-// The events that a log starts with, and the time of the later ones that don't give their own.
-pub data Opening { events: List<Event>, now: Text = ten }
+// The lines that a log starts with, and the time of any later event that doesn't give its own.
+pub data Opening { lines: List<Text> = [], now: Text = ten }
 
-pub const empty_shop = Opening { events: [] }
-pub const coat_shop = Opening { events: [lists("sam", "coat", 100).at(nine)] }
-
-pub const shop = Opening {
-  events: coat_shop.events + [lists("sam", "scarf", 20, "S", "good").at(nine)],
+// A longer opening, after which it's `now`.
+pub fn Opening.then(self, events: [Event], now: Str = ten) -> Opening {
+  Opening { lines: @lines + events.map(event => event.line(@now)), now }
 }
+
+pub const empty_shop = Opening {}
+pub const coat_shop = empty_shop.then([lists("sam", "coat", 100).at(nine)])
+pub const shop = coat_shop.then([lists("sam", "scarf", 20, "S", "good").at(nine)])
 
 // Bob's purchase b1 has voided Ann's offer a1, and is due at `lapse`.
-pub const shop_with_deal = Opening {
-  events: shop.events + [
-    offers("ann", "a1", ["coat"], 90).at(ten),
-    buys("bob", "b1", ["coat", "scarf"], 120).at(ten),
-  ],
+pub const shop_with_deal = shop.then(
+  [offers("ann", "a1", ["coat"], 90), buys("bob", "b1", ["coat", "scarf"], 120)],
   now: eleven,
-}
+)
 
-pub fn Opening.log(self, events: [Event]) -> Text {
-  (@events + events).map(event => event.line(@now)).join("\n")
-}
+pub fn Opening.log(self, events: [Event]) -> Text { @then(events).lines.join("\n") }
 
 pub fn Opening.run(self, arguments: Str, events: [Event]) -> CommandResult {
   on_input(arguments, @log(events))
@@ -60,7 +57,8 @@ pub fn Opening.report(self, arguments: Str, events: [Event]) -> Text {
   result.stdout
 }
 
-// The lines that these events add to the opening's own history. Those at `now` lose their time.
+// The lines that these events add to the opening's own history. Those at `now` leave out their
+// time.
 pub fn Opening.story(self, events: [Event], options: Str = "") -> List<Text> {
   history = @report("history {options}", events)
   added = history.strip_prefix(@report("history", [])) else panic("the opening's history changed")
