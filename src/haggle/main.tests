@@ -180,25 +180,11 @@ fn ann_buys_coat(seen: Str) -> Text {
 
 const eleven = "2027-01-04T11:00:00Z"
 
-fn set_cancel_seconds(value: Str) {
-  policy = demo_policy.replace(`"floor_price"`, "\"cancel_seconds\": {value}, \"floor_price\"")
-  scenarios.write_file("policy", policy)
-}
-
-fn with_cancel_window(scene: fn()) {
-  with_tool(() => {
-    set_cancel_seconds("259200")
-    scene()
-  })
-}
-
 fn on_b1(by: Str, kind: Str, at: Str = eleven) -> Text { event(at, by, kind, `"offer":"b1"`) }
 
 fn buys_coat(by: Str) -> Text {
   event(eleven, by, "buy", `"id":"x","garments":["coat"],"price":100`)
 }
-
-const sam_relists = event(eleven, "sam", "relist", `"garment":"coat"`)
 
 // Prints a report on these events, which come after Bob's purchase b1 has voided Ann's offer a1.
 fn after_b1(arguments: Str, events: [Text]) -> Text {
@@ -216,170 +202,6 @@ fn story(events: [Text], options: Str = "") -> List<Text> {
   history = after_b1("history {options}", events)
   short = history.replace("{eleven} ", "").replace("b1 (120.00 for coat + scarf): ", "b1: ")
   short.lines()[7..].map(line => Text(line))
-}
-
-test "a seller backs out" with scenarios {
-  events = [on_b1("sam", "back_out"), sam_relists, on_b1("bob", "pay")]
-  with_cancel_window(() => {
-    expect story(events) == [
-      "sam backs out of b1",
-      "  b1: the seller backed out, so the goods are delisted",
-      "sam relists coat",
-      "  refused: coat isn't paused",
-      "bob pays for b1",
-      "  refused: b1 isn't waiting for payment (the seller backed out)",
-    ]
-    expect after_b1("board", events) == """
-      As of 2027-01-04T11:00:00Z
-
-      Listings
-        coat (M, new) from sam: delisted
-        scarf (S, good) from sam: delisted
-
-      """
-  })
-}
-
-const sam_cancels = on_b1("sam", "cancel")
-const bob_cancels = on_b1("bob", "cancel")
-
-test "a seller asks to cancel" with scenarios {
-  with_cancel_window(() => {
-    expect after_b1("moves bob", []) == "pay for b1\nask to cancel b1\nback out of b1\n"
-    expect story([sam_cancels, sam_cancels, on_b1("ann", "cancel")]) == [
-      "sam wants to cancel b1",
-      "  b1: the seller asks to cancel until 2027-01-04T23:00:00Z",
-      "sam wants to cancel b1",
-      "  refused: this side has already asked to cancel b1",
-      "ann wants to cancel b1",
-      "  refused: that move on b1 is someone else's to make",
-    ]
-    expect after_b1("board", [sam_cancels]).contains(
-      ", accepted, to be paid before {lapse}, and the seller asks to cancel until 2027-01-04T23:00:00Z\n"
-    )
-    expect after_b1("moves bob", [sam_cancels])
-      == "pay for b1\nagree to cancel b1\nkeep b1\nback out of b1\n"
-    expect after_b1("moves sam", [sam_cancels]) == "reschedule b1\nkeep b1\nback out of b1\n"
-  })
-}
-
-test "both sides cancel, which pauses the goods" with scenarios {
-  with_cancel_window(() => {
-    expect story([sam_cancels, bob_cancels, buys_coat("ann")])[2..] == [
-      "bob wants to cancel b1",
-      "  b1: cancelled, so the goods are paused",
-      "ann buys coat for 100.00",
-      "  refused: coat isn't for sale",
-    ]
-    expect after_b1("board", [sam_cancels, bob_cancels]) == """
-      As of 2027-01-04T11:00:00Z
-
-      Listings
-        coat (M, new) from sam: paused at 100.00
-        scarf (S, good) from sam: paused at 20.00
-
-      sam may
-        reprice, revise or delist coat
-        relist coat
-        reprice, revise or delist scarf
-        relist scarf
-
-      """
-  })
-}
-
-test "a seller revises one paused garment and relists it" with scenarios {
-  revision = event(eleven, "sam", "revise", `"garment":"coat","condition":"torn"`)
-  acceptance = event(eleven, "sam", "accept", `"offer":"a1"`)
-  events = [sam_cancels, bob_cancels, revision, sam_relists, acceptance]
-  with_cancel_window(() => {
-    expect after_b1("moves sam", events[..2]).lines() == [
-      "reprice, revise or delist coat",
-      "relist coat",
-      "reprice, revise or delist scarf",
-      "relist scarf",
-    ]
-    expect story(events)[4..] == [
-      "sam revises coat, condition: torn",
-      "sam relists coat",
-      "sam accepts a1",
-      "  refused: a1 is no longer live (voided because coat went to another deal)",
-    ]
-    expect after_b1("moves bob coat", events)
-      == "offer 50.00 to 100.00 for coat\nbuy coat for 100.00\n"
-    expect after_b1("moves bob coat scarf", events) == "no moves\n"
-  })
-}
-
-test "a request ends when the deal is kept, or at the very moment that it runs out" with scenarios {
-  late = on_b1("sam", "cancel", "2027-01-05T11:00:00Z")
-  with_cancel_window(() => {
-    expect story([bob_cancels, on_b1("sam", "keep"), bob_cancels, late]) == [
-      "bob wants to cancel b1",
-      "  b1: the buyer asks to cancel until 2027-01-05T11:00:00Z",
-      "sam keeps b1",
-      "  b1: not cancelled, so the deal stands",
-      "bob wants to cancel b1",
-      "  b1: the buyer asks to cancel until 2027-01-05T11:00:00Z",
-      "2027-01-05T11:00:00Z b1: not cancelled, so the deal stands",
-      "2027-01-05T11:00:00Z sam wants to cancel b1",
-      "  b1: the seller asks to cancel until 2027-01-05T23:00:00Z",
-    ]
-  })
-}
-
-test "only the lapse is reported if a request runs out along with its deal" with scenarios {
-  events = [on_b1("bob", "cancel", "2027-01-05T10:00:00Z"), on_b1("sam", "cancel", lapse)]
-  with_cancel_window(() => {
-    expect story(events)[1..] == [
-      "  b1: the buyer asks to cancel until {lapse}",
-      "{lapse} b1: not paid in time, so the goods are back on sale",
-      "{lapse} sam wants to cancel b1",
-      "  refused: b1 isn't a standing deal (not paid in time)",
-    ]
-  })
-}
-
-const bob_pays = on_b1("bob", "pay")
-
-test "paying ends a request, and a new one that's made in time leads to a refund" with scenarios {
-  agreement = on_b1("sam", "cancel", "2027-01-08T10:00:00Z")
-  asked = [sam_cancels, bob_pays, on_b1("bob", "cancel", "2027-01-07T10:59:59Z")]
-  with_cancel_window(() => {
-    for by in ["sam", "bob"] {
-      expect story([sam_cancels, bob_pays, on_b1(by, "keep"), on_b1(by, "back_out")])[2..] == [
-        "bob pays for b1",
-        "  b1: paid",
-        "{by} keeps b1",
-        "  refused: nobody is asking to cancel b1",
-        "{by} backs out of b1",
-        "  refused: b1 isn't waiting for payment (paid)",
-      ]
-      again = agreement.replace("sam", by)
-      expect story(asked + [agreement, again])[4..] == [
-        "2027-01-07T10:59:59Z bob wants to cancel b1",
-        "  b1: the buyer asks to cancel until 2027-01-08T10:59:59Z",
-        "2027-01-08T10:00:00Z sam wants to cancel b1",
-        "  b1: cancelled, so 120.00 is to be refunded and the goods are paused",
-        "2027-01-08T10:00:00Z {by} wants to cancel b1",
-        "  refused: b1 isn't a standing deal (cancelled)",
-      ]
-    }
-
-    expect after_b1("board", asked)
-      .contains(", paid, and the buyer asks to cancel until 2027-01-08T10:59:59Z\n")
-  })
-}
-
-test "a paid deal is final after `cancel_seconds`, or at once without it" with scenarios {
-  (seconds, at) = each(("259200", "2027-01-07T11:00:00Z"), ("", eleven), ("null", eleven))
-  events = [bob_pays, on_b1("bob", "cancel", at)]
-  with_tool(() => {
-    if seconds != "" { set_cancel_seconds(seconds) }
-    expect story(events)[3..]
-      == ["  refused: b1 has been paid for, and it's too late to ask to cancel"]
-    expect after_b1("moves bob", events) == "no moves\n"
-  })
 }
 
 const friday = "2027-01-08T18:00:00Z"

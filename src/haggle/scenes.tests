@@ -44,6 +44,8 @@ pub const shop_with_deal = shop.then(
   now: eleven,
 )
 
+pub const b1 = "b1 (120.00 for coat + scarf)"  // How the history names that deal.
+
 pub fn Opening.log(self, events: [Event]) -> Text { @then(events).lines.join("\n") }
 
 pub fn Opening.run(self, arguments: Str, events: [Event]) -> CommandResult {

@@ -3,11 +3,11 @@ import server/scenarios
 import ./logs {
   Event, accepts, backs_out, buys, cancels, counters, lists, offers, pays, relists, reprices,
 }
-import ./scenes { lapse, set_cancel_seconds, shop, shop_with_deal, with_tool }
+import ./scenes { b1, lapse, set_cancel_seconds, shop, shop_with_deal, with_tool }
 
 // Bob's purchase of the coat and the scarf lapses just as the next event comes.
 const shop_at_lapse = shop_with_deal.then([], now: lapse)
-const lapse_line = "b1 (120.00 for coat + scarf): not paid in time, so the goods are back on sale"
+const lapse_line = "{b1}: not paid in time, so the goods are back on sale"
 
 test "a buyer who didn't pay can't buy the garment again, though someone else can" with scenarios {
   events = [buys("bob", "b", ["coat"], 100), buys("ann", "c", ["coat"], 100)]
@@ -95,7 +95,7 @@ test "a buyer who backs out is barred, even after a later deal is cancelled" wit
     set_cancel_seconds("259200")
     expect shop_with_deal.story(events, "--at {lapse}") == [
       "bob backs out of b1",
-      "  b1 (120.00 for coat + scarf): the buyer backed out, so the goods are back on sale",
+      "  {b1}: the buyer backed out, so the goods are back on sale",
       "bob buys coat for 100.00",
       "  refused: this buyer left coat unpaid, so can only make an offer",
       "bob offers 80.00 for coat",
