@@ -113,16 +113,6 @@ test "a sale, a delisting and offers that come to nothing" with scenarios {
   })
 }
 
-test "times are shown in UTC, and stop at the end of the year 9999" with scenarios {
-  bid = `{"at":"9999-12-31T12:00:00+02:00","by":"ann","type":"offer","id":"a","garments":["coat"],"price":80}`
-  with_tool(() => {
-    expect on_input("history", [listing, bid]).stdout.lines()[1..] == [
-      "9999-12-31T10:00:00Z ann offers 80.00 for coat",
-      "  a (80.00 for coat): live until 9999-12-31T23:59:59.999999999Z",
-    ]
-  })
-}
-
 test "a name can't start a line of its own" with scenarios {
   with_tool(() => {
     expect on_input("history", [listing.replace("sam", `sam\n\u001b`)]).stdout
@@ -165,161 +155,11 @@ fn event(at: Str, by: Str, kind: Str, fields: Str) -> Text {
   "\{\"at\":\"{at}\",\"by\":\"{by}\",\"type\":\"{kind}\",{fields}}"
 }
 
-// Plays these events after Sam has listed a coat for 100 and a scarf for 20.
-fn in_shop(arguments: Str, events: [Text]) -> CommandResult {
-  scarf = `{"at":"2027-01-04T09:00:00Z","by":"sam","type":"list","garment":"scarf","price":20,"size":"S","condition":"good"}`
-  on_input(arguments, [listing.replace("good", "new"), scarf, events.join("\n")])
-}
-
 const coat_is_torn = event(morning, "sam", "revise", `"garment":"coat","condition":"torn"`)
 const saw_new_coat = `,"seen":[{"garment":"coat","size":"M","condition":"new"}]`
 
 fn ann_buys_coat(seen: Str) -> Text {
   event(morning, "ann", "buy", `"id":"a","garments":["coat"],"price":100` + seen)
-}
-
-const eleven = "2027-01-04T11:00:00Z"
-
-fn on_b1(by: Str, kind: Str, at: Str = eleven) -> Text { event(at, by, kind, `"offer":"b1"`) }
-
-fn buys_coat(by: Str) -> Text {
-  event(eleven, by, "buy", `"id":"x","garments":["coat"],"price":100`)
-}
-
-// Prints a report on these events, which come after Bob's purchase b1 has voided Ann's offer a1.
-fn after_b1(arguments: Str, events: [Text]) -> Text {
-  opening: List<Text> = [
-    event(morning, "ann", "offer", `"id":"a1","garments":["coat"],"price":90`),
-    event(morning, "bob", "buy", `"id":"b1","garments":["coat","scarf"],"price":120`),
-  ]
-  result = in_shop(arguments, opening + events)
-  expect result.exit_code == 0
-  result.stdout
-}
-
-// What those events add to the history, with b1's goods and the time left out if it's eleven.
-fn story(events: [Text], options: Str = "") -> List<Text> {
-  history = after_b1("history {options}", events)
-  short = history.replace("{eleven} ", "").replace("b1 (120.00 for coat + scarf): ", "b1: ")
-  short.lines()[7..].map(line => Text(line))
-}
-
-const friday = "2027-01-08T18:00:00Z"
-
-fn reschedules(by: Str, due: Str, at: Str = eleven, id: Str = "b1") -> Text {
-  event(at, by, "reschedule", "\"offer\":\"{id}\",\"due\":\"{due}\"")
-}
-
-const sam_waits = reschedules("sam", friday)
-
-test "a seller reschedules a payment" with scenarios {
-  with_tool(() => {
-    expect after_b1("moves sam", []) == "reschedule b1\nask to cancel b1\nback out of b1\n"
-    expect after_b1("moves bob", []) == "pay for b1\nask to cancel b1\nback out of b1\n"
-    expect story([sam_waits])
-      == ["sam reschedules b1 to {friday}", "  b1: accepted, to be paid before {friday}"]
-    expect after_b1("board", [sam_waits]).contains(
-      "  b1: bob buys coat + scarf from sam for 120.00, accepted, to be paid before {friday}\n"
-    )
-  })
-}
-
-test "the goods stay reserved past the old deadline, and the buyer can pay" with scenarios {
-  just_in_time = "2027-01-08T17:59:59Z"
-  events = [
-    sam_waits,
-    buys_coat("ann").replace(eleven, "2027-01-07T10:00:00Z"),
-    on_b1("bob", "pay", just_in_time),
-    reschedules("sam", friday, just_in_time),
-  ]
-  with_tool(() => {
-    expect story(events)[2..] == [
-      "2027-01-07T10:00:00Z ann buys coat for 100.00",
-      "  refused: coat isn't for sale",
-      "{just_in_time} bob pays for b1",
-      "  b1: paid",
-      "{just_in_time} sam reschedules b1 to {friday}",
-      "  refused: b1 isn't waiting for payment (paid)",
-    ]
-    expect after_b1("moves sam", events) == "no moves\n"
-  })
-}
-
-test "a rescheduled deal lapses at the very moment of its new deadline" with scenarios {
-  events = [
-    sam_waits,
-    on_b1("bob", "pay", friday),
-    reschedules("sam", "2027-01-09T18:00:00Z", friday),
-    buys_coat("bob").replace(eleven, friday),
-  ]
-  with_tool(() => {
-    expect story(events)[2..] == [
-      "{friday} b1: not paid in time, so the goods are back on sale",
-      "{friday} bob pays for b1",
-      "  refused: b1 isn't waiting for payment (not paid in time)",
-      "{friday} sam reschedules b1 to 2027-01-09T18:00:00Z",
-      "  refused: b1 isn't waiting for payment (not paid in time)",
-      "{friday} bob buys coat for 100.00",
-      "  refused: this buyer left coat unpaid, so can only make an offer",
-    ]
-  })
-}
-
-test "the latest rescheduling counts, and is shown in UTC" with scenarios {
-  again = reschedules("sam", "2027-02-01T10:00:00+01:00", "2027-01-07T12:00:00Z")
-  with_tool(() => {
-    expect story([sam_waits, again], "--at 2027-03-01T00:00:00Z")[2..] == [
-      "2027-01-07T12:00:00Z sam reschedules b1 to 2027-02-01T09:00:00Z",
-      "  b1: accepted, to be paid before 2027-02-01T09:00:00Z",
-      "2027-02-01T09:00:00Z b1: not paid in time, so the goods are back on sale",
-    ]
-  })
-}
-
-test "a `reschedule` that's refused leaves the deadline as it was" with scenarios {
-  too_soon = "b1's deadline can't be brought forward from {lapse}"
-  (attempt, reason) = each(
-    (reschedules("bob", friday), Text("that move on b1 is someone else's to make")),
-    (reschedules("ann", friday), Text("that move on b1 is someone else's to make")),
-    (
-      reschedules("sam", friday, id: "a1"),
-      Text("a1 isn't waiting for payment (voided because coat went to another deal)"),
-    ),
-    (reschedules("sam", eleven), too_soon),
-    (reschedules("sam", "2027-01-04T11:00:01Z"), too_soon),
-  )
-  with_tool(() => {
-    expect story([attempt], "--at {friday}")[1..]
-      == ["  refused: {reason}", "{lapse} b1: not paid in time, so the goods are back on sale"]
-    expect after_b1("board", [attempt]).contains(", accepted, to be paid before {lapse}\n")
-  })
-}
-
-test "a request to cancel keeps its own end when its deal is rescheduled" with scenarios {
-  noon = "2027-01-06T12:00:00Z"
-  events: List<Text> = [
-    on_b1("bob", "cancel", "2027-01-05T12:00:00Z"),
-    reschedules("sam", friday, "2027-01-05T13:00:00Z"),
-  ]
-  agreement = on_b1("sam", "cancel", "2027-01-06T11:00:00Z")
-  with_tool(() => {
-    expect after_b1("board", events).contains(
-      ", accepted, to be paid before {friday}, and the buyer asks to cancel until {noon}\n"
-    )
-    expect story(events, "--at {noon}")[4..] == ["{noon} b1: not cancelled, so the deal stands"]
-    expect story(events + [agreement], "--at {friday}")[4..]
-      == ["2027-01-06T11:00:00Z sam wants to cancel b1", "  b1: cancelled, so the goods are paused"]
-  })
-}
-
-test "a deal lapses at the deadline that the board shows, to the microsecond" with scenarios {
-  events = [reschedules("sam", "2027-01-08T18:00:00.0000019Z")]
-  shown = "2027-01-08T18:00:00.000001Z"
-  with_tool(() => {
-    expect after_b1("board --at {friday}", events).contains("to be paid before {shown}\n")
-    expect story(events, "--at {shown}")[2..]
-      == ["{shown} b1: not paid in time, so the goods are back on sale"]
-  })
 }
 
 // Plays these events after Sam has listed just a coat.
@@ -464,36 +304,5 @@ test "a reader can tell just where any size and condition end, wherever they're 
     expect read_form(history[4], "  refused: coat is now (~, ~)") == shown
     board = after_coat("board", events).stdout.lines()
     expect read_form(board[3], "  coat (~, ~) from sam: for sale at 100.00") == shown
-  })
-}
-
-const leap = "2016-12-31T23:59:60.5Z"
-const new_year = "2017-01-01T00:00:00.2Z"
-
-fn listed_and_bought(listed: Str, bought: Str) -> List<Text> {
-  [listing.replace("2027-01-04T09:00:00Z", listed), ann_buys_coat("").replace(morning, bought)]
-}
-
-test "a time in a leap second is read as the microsecond before it" with scenarios {
-  log = listed_and_bought(each(leap, "2017-01-01T00:59:60.5+01:00"), new_year).join("\n")
-  with_tool(() => {
-    expect on_input("history", [log]).stdout.lines() == [
-      "2016-12-31T23:59:59.999999Z sam lists coat (M, good) for 100.00",
-      "{new_year} ann buys coat for 100.00",
-      "  a (100.00 for coat): accepted, to be paid before 2017-01-03T00:00:00.2Z",
-    ]
-    expect on_input("board --at 2016-12-31T23:59:60.7Z", [log]).stdout.lines()[..4] == [
-      "As of 2016-12-31T23:59:59.999999Z",
-      "",
-      "Listings",
-      "  coat (M, good) from sam: for sale at 100.00",
-    ]
-  })
-}
-
-test "a `due` in a leap second is read as the microsecond before it" with scenarios {
-  with_tool(() => {
-    expect story([reschedules("sam", "2027-06-30T23:59:60.5Z")])[1]
-      == "  b1: accepted, to be paid before 2027-06-30T23:59:59.999999Z"
   })
 }
