@@ -135,77 +135,6 @@ spec fn is_void_for(
     }
 }
 
-// Whether this person's action is a reason for a deal to have gained or lost a request.
-spec fn is_request_caused(
-  policy: Policy,
-  before: Book,
-  person: Person,
-  action: Action,
-  id: OfferId,
-  deal: Offer,
-) -> Bool {
-  before.offers.get(id) is some(was) and match deal.request {
-    some(request) => was.request is none
-      and action == :cancel(Reply { offer: id })
-      and person == deal.terms.topic.person(request.side)
-      and request.expires == before.now + lifetime_for(policy, request.side)
-    none => is_party(deal.terms.topic, person)
-      and (action == :keep(Reply { offer: id }) or deal.status != was.status)
-  }
-}
-
-// The buyer is the one who acts, or is asking to cancel.
-spec fn has_buyers_consent(person: Person, deal: Offer) -> Bool {
-  person == deal.terms.topic.buyer or deal.request?.side == :buyer
-}
-
-spec fn is_newly_cancelled(before: Book, id: OfferId, deal: Offer) -> Bool {
-  deal.status is :cancelled(_) and before.offers.get(id)?.status != deal.status
-}
-
-spec fn is_agreed_and_settled(
-  before: Book,
-  person: Person,
-  action: Action,
-  id: OfferId,
-  deal: Offer,
-) -> Bool {
-  action == :cancel(Reply { offer: id })
-    and before.offers.get(id) is some(was)
-    and was.request is some(request)
-    and before.now < request.expires
-    and person
-      == (if request.side is :buyer { was.terms.topic.seller } else { was.terms.topic.buyer })
-    and match was.status {
-      :accepted(_) => deal.status == :cancelled(none)
-      :paid => deal.status == :cancelled(was.terms.price)
-      else => false
-    }
-}
-
-// The seller is accepting this offer, or it's a live counteroffer of theirs.
-spec fn is_sellers_choice(
-  before: Book,
-  seller: Person,
-  person: Person,
-  action: Action,
-  id: OfferId,
-) -> Bool {
-  action == :accept(Reply { offer: id })
-    and before.offers.get(id) is some(offer)
-    and offer.status is :live
-    and (person == seller or (offer.terms.maker() == seller and offer.terms.answers is not none))
-}
-
-// This offer or deal has the garment that the buyer saw, in that size and condition.
-spec fn gets_as_seen(after: Book, id: OfferId, entry: Seen) -> Bool {
-  after.offers.get(id) is some(offer)
-    and offer.terms.topic.garments.has(entry.garment)
-    and after.listings.get(entry.garment) is some(listing)
-    and listing.description.size == entry.size
-    and listing.description.condition == entry.condition
-}
-
 spec fn is_done(before: Book, after: Book, person: Person, action: Action) -> Bool {
   match action {
     :list(item) => after.is_for_sale(item.garment)
@@ -240,10 +169,6 @@ spec fn is_done(before: Book, after: Book, person: Person, action: Action) -> Bo
       and person == deal.terms.topic.person(side)
       and are_all(after, deal.terms.topic, if side is :buyer { :for_sale } else { :delisted })
   }
-}
-
-spec fn are_all(after: Book, topic: Topic, availability: Availability) -> Bool {
-  every garment in topic.garments { after.listings.get(garment)?.availability == availability }
 }
 
 spec fn lifetime_of(policy: Policy, terms: Terms) -> Duration { lifetime_for(policy, terms.side) }

@@ -1,5 +1,6 @@
 // A Market takes each person's actions in turn, and refuses those that the rules don't allow.
-part checks, moves, forgetting, legal, effects, laws
+part checks, moves, forgetting, effects, laws
+part rules/legal, rules/deals, rules/rescheduling, rules/calling_off
 
 import sorted
 import ./actions { Action, Bid, Counter, NewDeadline, Refusal, Reply, Seen }
@@ -161,127 +162,6 @@ pub fn Market.act(edit self, person: Person, action: Action) -> ignorable List<N
     cases action
   }
 
-  // A deal is only ever struck by the person that its price was offered to.
-  claim every id, offer in @book.offers {
-    if offer.status.is_deal() and not before.is_deal(id) {
-      person == offer.terms.recipient() and person != offer.terms.maker() and match action {
-        :accept(reply) => reply.offer == id and before.offers.get(id)?.status == :live
-        :buy(bid) => bid.id == id and not before.offers.has(id)
-        else => false
-      }
-    }
-  } by {
-    cases action
-  }
-
-  // A garment is only reserved again for a buyer who left it unpaid if its seller chooses that.
-  claim every garment, listing in @book.listings {
-    if listing.availability is :reserved(id)
-        and before.listings.get(garment)?.availability != listing.availability
-        and @book.offers.get(id) is some(deal)
-        and book.has_left_unpaid(before.offers, deal.terms.topic.buyer, garment) {
-      is_sellers_choice(before, listing.seller, person, action, id)
-    }
-  } by {
-    cases action
-  }
-
-  // Nobody's bid or purchase goes through on a garment that isn't as they say they saw it.
-  claim if succeeds and action is :offer(bid) | :buy(bid) {
-    every entry in bid.seen { gets_as_seen(@book, bid.id, entry) }
-  } by {
-    cases action
-  }
-
-  // A seller alone can never end a paid deal, or get a reserved garment back on sale.
-  claim every id, was in before.offers {
-    if was.status is :paid and not has_buyers_consent(person, was) {
-      @book.offers.get(id)?.status == :paid
-    }
-  } by {
-    cases action
-  }
-
-  claim every garment, was in before.listings {
-    if was.availability is :reserved(id) and person == was.seller {
-      @book.listings.get(garment) is some(listing)
-        and (listing == was
-          or listing.availability is :delisted
-          or (listing.availability is :paused
-            and before.offers.get(id) is some(deal)
-            and has_buyers_consent(person, deal)))
-    }
-  } by {
-    cases action
-  }
-
-  // Nor can they do it by way of a lapse, since nobody can cut short a buyer's time to pay. Only
-  // the seller can add to it.
-  claim every id, was in before.offers {
-    if was.status is :accepted(due) and @book.offers.get(id)?.status is some(:accepted(new_due)) {
-      new_due == due or (new_due > due and person == was.terms.topic.seller)
-    }
-  } by {
-    cases action
-  }
-
-  // Rescheduling sets one deadline, says so in one notice, and changes nothing else.
-  claim if succeeds and action is :reschedule(change) {
-    before.offers.get(change.offer) is some(was)
-      and book.sets_only(before.offers, @book.offers, change.offer, Offer {
-        ..was,
-        status: :accepted(change.due),
-      })
-      and identical(@book.listings, before.listings)
-      and result == [Notice { at: before.now, offer: change.offer, status: :accepted(change.due) }]
-  } by {
-    cases action
-  }
-
-  // A deal is cancelled only when one side agrees to the other's live request, and it's refunded
-  // just if it was paid.
-  claim every id, deal in @book.offers {
-    if is_newly_cancelled(before, id, deal) {
-      is_agreed_and_settled(before, person, action, id, deal)
-        and are_all(@book, deal.terms.topic, :paused)
-    }
-  } by {
-    cases action
-  }
-
-  // The site is told of a cancellation, and so of its refund, once.
-  claim if succeeds {
-    if action is :cancel(reply) and before.has_request(reply.offer) {
-      @book.offers.get(reply.offer) is some(deal)
-        and result == [Notice { at: before.now, offer: reply.offer, status: deal.status }]
-    } else {
-      book.has_no_cancellation(result)
-    }
-  } by {
-    cases action
-  }
-
-  // A cancelled deal's garment is never on sale again until its seller relists it.
-  claim every garment, was in before.listings {
-    if was.availability is :paused {
-      @book.listings.get(garment) is some(listing)
-        and (listing.availability is :paused | :delisted
-          or (person == was.seller and action is :relist(item) and item.garment == garment))
-    }
-  } by {
-    cases action
-  }
-
-  // A garment is only paused by the cancelling of its own deal.
-  claim every garment, listing in @book.listings {
-    if listing.availability is :paused and not before.is_paused(garment) {
-      before.listings.get(garment)?.availability is some(:reserved(id) | :sold(id))
-        and @book.offers.get(id)?.status is some(:cancelled(_))
-    }
-  } by {
-    cases action
-  }
-
   // An offer lasts for its side's lifetime, and a new deal is due after the payment window.
   claim every id, offer in @book.offers {
     if not before.offers.has(id) {
@@ -314,16 +194,6 @@ pub fn Market.act(edit self, person: Person, action: Action) -> ignorable List<N
     @book.offers.get(id) is some(offer)
       and (offer == Offer { ..was, request: offer.request }
         or is_caused(before, @book, person, action, id, offer))
-  } by {
-    cases action
-  }
-
-  // A request is only made by the person who acts, and only ends if they keep the deal or move it
-  // on.
-  claim every id, offer in @book.offers {
-    if offer.request != before.offers.get(id)?.request {
-      is_request_caused(old @policy, before, person, action, id, offer)
-    }
   } by {
     cases action
   }
@@ -365,6 +235,24 @@ pub fn Market.act(edit self, person: Person, action: Action) -> ignorable List<N
   } by {
     cases action
   }
+
+  // Deals (rules/deals.stet)
+  claim only_recipient_strikes_deal(before, @book, person, action) by { cases action }
+  claim unpaid_goods_need_sellers_choice(before, @book, person, action) by { cases action }
+  claim if succeeds { goods_are_as_seen(@book, action) } by { cases action }
+
+  // Rescheduling (rules/rescheduling.stet)
+  claim only_seller_extends_deadline(before, @book, person) by { cases action }
+  claim if succeeds { sets_one_deadline(before, @book, action, result) } by { cases action }
+
+  // Calling off a deal (rules/calling_off.stet)
+  claim seller_cannot_end_paid_deal(before, @book, person) by { cases action }
+  claim seller_cannot_reopen_goods(before, @book, person) by { cases action }
+  claim requests_change_for_cause(old @policy, before, @book, person, action) by { cases action }
+  claim cancelling_takes_both_sides(before, @book, person, action) by { cases action }
+  claim if succeeds { reports_cancelling_once(before, @book, action, result) } by { cases action }
+  claim only_cancelling_pauses(before, @book) by { cases action }
+  claim only_relisting_unpauses(before, @book, person, action) by { cases action }
 
   var notices = List<Notice>()
   match action {
