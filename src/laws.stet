@@ -1,25 +1,6 @@
 // Rules that hold of every market, and follow from the claims on its type and its methods.
 part of market
 
-// A buyer has one live offer at most on the same set of garments, counting the seller's
-// counteroffer, whatever order the garments were named in.
-pub proof fn one_live_offer_on_goods(market: Market, id: OfferId, other_id: OfferId) {
-  require market.book.is_live(id), market.book.is_live(other_id)
-
-  spec topic = market.book.offers[id].terms.topic
-  spec other = market.book.offers[other_id].terms.topic
-
-  require topic.buyer == other.buyer
-  require every garment in topic.garments { other.garments.has(garment) }
-  require every garment in other.garments { topic.garments.has(garment) }
-
-  claim id == other_id
-
-  same_members_sorted(topic.garments, other.garments, (a, b) => a < b)
-  prove market.book.listings.get(topic.garments[0])?.seller == topic.seller
-  prove topic == other
-}
-
 spec fn Market.sees_same_goods(
   self,
   buyer: Person,

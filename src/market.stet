@@ -1,6 +1,7 @@
 // A Market takes each person's actions in turn, and refuses those that the rules don't allow.
-part checks, moves, forgetting, effects, laws
-part rules/legal, rules/deals, rules/rescheduling, rules/calling_off
+part checks, moves, forgetting, laws
+part rules/deals, rules/rescheduling, rules/calling_off, rules/listings, rules/offers, rules/time
+part rules/legal, rules/moves
 
 import sorted
 import ./actions { Action, Bid, Counter, NewDeadline, Refusal, Reply, Seen }
@@ -124,117 +125,10 @@ pub fn Market.advance(edit self, to: Moment) -> ignorable List<Notice> fails Tim
 }
 
 // Does what a person asks and returns what that did to offers, or fails with the reason and changes
-// nothing.
+// nothing. Its claims are grouped under the headings of README.md's "What's proved".
 pub fn Market.act(edit self, person: Person, action: Action) -> ignorable List<Notice>
     fails Refusal {
   spec before = old @book
-
-  // The exception is for a map of 2^48 deadlines, which memory couldn't hold.
-  claim never panics except [sorted.SortedMap.count_one_more]
-  claim @book.now == before.now
-
-  // Just the legal actions are allowed, and the others change nothing.
-  claim succeeds == (old self).is_legal(person, action) by { cases action }
-  claim if fails { identical(self, old self) }
-
-  // Only its seller sets a listing's price, size or condition, and to just what they named.
-  claim every garment, listing in @book.listings {
-    if not before.listings.has(garment) {
-      person == listing.seller and is_listed_as_asked(action, garment, listing)
-    }
-  } by {
-    cases action
-  }
-
-  claim every garment, was in before.listings {
-    @book.listings.get(garment) is some(listing)
-      and (is_unedited(was, listing)
-        or is_dropped_by_seller(person, action, was, listing)
-        or (person == was.seller and is_edited_as_asked(action, garment, was, listing)))
-  } by {
-    cases action
-  }
-
-  // An offer is only ever made by the person who acts, at the price that they named.
-  claim every id, offer in @book.offers {
-    if not before.offers.has(id) { is_asked_for(before, person, action, id, offer.terms) }
-  } by {
-    cases action
-  }
-
-  // An offer lasts for its side's lifetime, and a new deal is due after the payment window.
-  claim every id, offer in @book.offers {
-    if not before.offers.has(id) {
-      offer.terms.expires == before.now + lifetime_of(old @policy, offer.terms)
-    }
-  } by {
-    cases action
-  }
-
-  claim every id, offer in @book.offers {
-    if offer.status is :accepted(due) and not before.is_deal(id) {
-      due == before.now + old @policy.payment_window
-    }
-  } by {
-    cases action
-  }
-
-  // A live offer is binding: its recipient can always accept it.
-  claim if action is :accept(reply) and before.offers.get(reply.offer) is some(offer) {
-    if offer.status is :live and offer.terms.recipient() == person {
-      succeeds and @book.is_deal(reply.offer)
-    }
-  } by {
-    cases action
-  }
-
-  // An offer only ends, and a deal is only rescheduled, paid or called off, for the cause that its
-  // new status gives.
-  claim every id, was in before.offers {
-    @book.offers.get(id) is some(offer)
-      and (offer == Offer { ..was, request: offer.request }
-        or is_caused(before, @book, person, action, id, offer))
-  } by {
-    cases action
-  }
-
-  // An action that isn't refused is carried out.
-  claim if succeeds { is_done(before, @book, person, action) } by { cases action }
-
-  // A counteroffer ends the offer it answers.
-  claim if succeeds and action is :counter(counter) {
-    @book.offers.get(counter.offer)?.status == :countered(counter.id)
-      and @book.offers.get(counter.id)?.status == :live
-  } by {
-    cases action
-  }
-
-  // Changing a garment's size or condition voids all open offers containing it.
-  claim every garment, was in before.listings {
-    if @book.listings.get(garment)?.description != was.description {
-      every id, offer in before.offers {
-        if offer.is_live_on(garment) { @book.offers.get(id)?.status == :voided(garment, :changed) }
-      }
-    }
-  } by {
-    cases action
-  }
-
-  // No offer is made below the floor, and every lowball is counted, but nothing else is.
-  claim if succeeds and new_offer(action) is some(id) {
-    @book.offers.get(id) is some(offer) and meets_floor(old @policy, before, offer.terms)
-  } by {
-    cases action
-  }
-
-  claim if succeeds and new_offer(action) is some(id) {
-    @book.offers.get(id) is some(offer)
-      and counts_just_lowballs(old @lowballs, @lowballs, before, offer.terms)
-  } else {
-    identical(@lowballs, old @lowballs)
-  } by {
-    cases action
-  }
 
   // Deals (rules/deals.stet)
   claim only_recipient_strikes_deal(before, @book, person, action) by { cases action }
@@ -253,6 +147,32 @@ pub fn Market.act(edit self, person: Person, action: Action) -> ignorable List<N
   claim if succeeds { reports_cancelling_once(before, @book, action, result) } by { cases action }
   claim only_cancelling_pauses(before, @book) by { cases action }
   claim only_relisting_unpauses(before, @book, person, action) by { cases action }
+
+  // Listings (rules/listings.stet)
+  claim listings_start_as_asked(before, @book, person, action) by { cases action }
+  claim only_seller_edits_listing(before, @book, person, action) by { cases action }
+  claim revising_voids_offers(before, @book) by { cases action }
+
+  // Offers (rules/offers.stet)
+  claim live_offers_bind(before, @book, person, action) by { cases action }
+  claim offers_start_as_asked(before, @book, person, action) by { cases action }
+  claim offers_change_for_cause(before, @book, person, action) by { cases action }
+  claim if succeeds { counteroffer_ends_offer(@book, action) } by { cases action }
+  claim if succeeds { keeps_to_floor(old @policy, before, @book, action) } by { cases action }
+  claim if succeeds { only_lowballs_count(old self, self, action) } by { cases action }
+
+  // Time (rules/time.stet)
+  claim @book.now == before.now
+  claim offers_get_their_lifetime(old @policy, before, @book) by { cases action }
+  claim deals_get_payment_window(old @policy, before, @book) by { cases action }
+
+  // Moves (rules/legal.stet and rules/moves.stet)
+  claim succeeds == (old self).is_legal(person, action) by { cases action }
+  claim if succeeds { is_done(before, @book, person, action) } by { cases action }
+  claim if fails { identical(self, old self) }
+
+  // The exception is for a map of 2^48 deadlines, which memory couldn't hold.
+  claim never panics except [sorted.SortedMap.count_one_more]
 
   var notices = List<Notice>()
   match action {

@@ -1,48 +1,18 @@
-// What an action may do, as the claims on `act` mean it. Like legal.stet, this mustn't call the
-// code that it judges.
+// What `act` claims about offers and counteroffers, and a law that follows for every market.
 part of market
 
-spec fn is_listed_as_asked(action: Action, garment: GarmentId, listing: Listing) -> Bool {
-  action is :list(item)
-    and item.garment == garment
-    and listing.price == item.price
-    and listing.description == Description { size: item.size, condition: item.condition }
-    and listing.availability is :for_sale
+// A live offer is binding, so its recipient can always accept it. A refusal changes nothing, and so
+// would leave it no deal.
+spec fn live_offers_bind(before: Book, after: Book, person: Person, action: Action) -> Bool {
+  if action is :accept(reply) and before.offers.get(reply.offer) is some(offer) {
+    if offer.status is :live and offer.terms.recipient() == person { after.is_deal(reply.offer) }
+  }
 }
 
-spec fn is_unedited(was: Listing, listing: Listing) -> Bool {
-  listing.has_terms_of(was)
-    and (listing.availability is :delisted) == (was.availability is :delisted)
-}
-
-spec fn is_dropped_by_seller(
-  person: Person,
-  action: Action,
-  was: Listing,
-  listing: Listing,
-) -> Bool {
-  person == was.seller
-    and action is :back_out(reply)
-    and was.availability == :reserved(reply.offer)
-    and listing == Listing { ..was, availability: :delisted }
-}
-
-spec fn is_edited_as_asked(
-  action: Action,
-  garment: GarmentId,
-  was: Listing,
-  listing: Listing,
-) -> Bool {
-  was.availability is :for_sale | :paused and match action {
-    :reprice(change) => change.garment == garment
-      and listing == Listing { ..was, price: change.price }
-    :revise(change) => change.garment == garment
-      and listing == Listing { ..was, description: listing.description }
-      and listing.description.size == (change.size else was.description.size)
-      and listing.description.condition == (change.condition else was.description.condition)
-    :delist(removal) => removal.garment == garment
-      and listing == Listing { ..was, availability: :delisted }
-    else => false
+// An offer is only ever made by the person who acts, at the price that they named.
+spec fn offers_start_as_asked(before: Book, after: Book, person: Person, action: Action) -> Bool {
+  every id, offer in after.offers {
+    if not before.offers.has(id) { is_asked_for(before, person, action, id, offer.terms) }
   }
 }
 
@@ -77,6 +47,16 @@ spec fn is_asked_for(
       and is_permutation(terms.topic.garments, bid.garments)
       and terms.price.units == book.asking_cents(before.listings, terms.topic.garments)
     else => false
+  }
+}
+
+// An offer only ends, and a deal is only rescheduled, paid or called off, for the cause that its
+// new status gives.
+spec fn offers_change_for_cause(before: Book, after: Book, person: Person, action: Action) -> Bool {
+  every id, was in before.offers {
+    after.offers.get(id) is some(offer)
+      and (offer == Offer { ..was, request: offer.request }
+        or is_caused(before, after, person, action, id, offer))
   }
 }
 
@@ -135,46 +115,19 @@ spec fn is_void_for(
     }
 }
 
-spec fn is_done(before: Book, after: Book, person: Person, action: Action) -> Bool {
-  match action {
-    :list(item) => after.is_for_sale(item.garment)
-    :reprice(change) => after.listings.get(change.garment)?.price == change.price
-    :revise(change) => after.listings.get(change.garment) is some(listing)
-      and (change.size is none or change.size == listing.description.size)
-      and (change.condition is none or change.condition == listing.description.condition)
-    :delist(removal) => after.listings.get(removal.garment)?.availability == :delisted
-    :relist(item) => after.is_for_sale(item.garment)
-    :offer(bid) => after.offers.get(bid.id)?.status == :live
-    :counter(counter) => after.offers.get(counter.id)?.status == :live
-    :accept(reply) => after.offers.get(reply.offer)?.status is some(:accepted(_))
-    :decline(reply) => after.offers.get(reply.offer)?.status == :declined
-    :withdraw(reply) => after.offers.get(reply.offer)?.status == :withdrawn
-    :buy(bid) => after.offers.get(bid.id)?.status is some(:accepted(_))
-    :reschedule(change) => after.offers.get(change.offer)?.status == :accepted(change.due)
-    :pay(reply) => after.offers.get(reply.offer) is some(deal)
-      and deal.status is :paid
-      and deal.paid_at == before.now
-      and deal.request is none
-    :cancel(reply) => before.offers.get(reply.offer) is some(was)
-      and after.offers.get(reply.offer) is some(deal)
-      and if was.request is none {
-        deal.status == was.status and deal.request is not none
-      } else {
-        deal.status is :cancelled(_)
-      }
-    :keep(reply) => before.offers.get(reply.offer) is some(was)
-      and after.offers.get(reply.offer) == Offer { ..was, request: none }
-    :back_out(reply) => after.offers.get(reply.offer) is some(deal)
-      and deal.status is :backed_out(side)
-      and person == deal.terms.topic.person(side)
-      and are_all(after, deal.terms.topic, if side is :buyer { :for_sale } else { :delisted })
+// A counteroffer ends the offer it answers.
+spec fn counteroffer_ends_offer(after: Book, action: Action) -> Bool {
+  if action is :counter(counter) {
+    after.offers.get(counter.offer)?.status == :countered(counter.id)
+      and after.offers.get(counter.id)?.status == :live
   }
 }
 
-spec fn lifetime_of(policy: Policy, terms: Terms) -> Duration { lifetime_for(policy, terms.side) }
-
-spec fn lifetime_for(policy: Policy, side: Side) -> Duration {
-  if side is :buyer { policy.buyer_offer_lifetime } else { policy.seller_offer_lifetime }
+// No offer is made below the floor.
+spec fn keeps_to_floor(policy: Policy, before: Book, after: Book, action: Action) -> Bool {
+  if new_offer(action) is some(id) {
+    after.offers.get(id) is some(offer) and meets_floor(policy, before, offer.terms)
+  }
 }
 
 spec fn new_offer(action: Action) -> OfferId? {
@@ -193,6 +146,16 @@ spec fn is_below(percent: Int, before: Book, terms: Terms) -> Bool {
   terms.price.units * 100 < book.asking_cents(before.listings, terms.topic.garments) * percent
 }
 
+// Every lowball is counted, and nothing else is.
+spec fn only_lowballs_count(before: Market, after: Market, action: Action) -> Bool {
+  if new_offer(action) is some(id) {
+    after.book.offers.get(id) is some(offer)
+      and counts_just_lowballs(before.lowballs, after.lowballs, before.book, offer.terms)
+  } else {
+    identical(after.lowballs, before.lowballs)
+  }
+}
+
 spec fn counts_just_lowballs(was: Lowballs, after: Lowballs, before: Book, terms: Terms) -> Bool {
   is_lowball = terms.side is :buyer and is_below(was.limit.below_percent, before, terms)
   every pair: (Person, Person) {
@@ -202,4 +165,23 @@ spec fn counts_just_lowballs(was: Lowballs, after: Lowballs, before: Book, terms
       after.times(pair) == was.times(pair)
     }
   }
+}
+
+// A buyer has one live offer at most on the same set of garments, counting the seller's
+// counteroffer, whatever order the garments were named in.
+pub proof fn one_live_offer_on_goods(market: Market, id: OfferId, other_id: OfferId) {
+  require market.book.is_live(id), market.book.is_live(other_id)
+
+  spec topic = market.book.offers[id].terms.topic
+  spec other = market.book.offers[other_id].terms.topic
+
+  require topic.buyer == other.buyer
+  require every garment in topic.garments { other.garments.has(garment) }
+  require every garment in other.garments { topic.garments.has(garment) }
+
+  claim id == other_id
+
+  same_members_sorted(topic.garments, other.garments, (a, b) => a < b)
+  prove market.book.listings.get(topic.garments[0])?.seller == topic.seller
+  prove topic == other
 }
