@@ -27,16 +27,14 @@ spec fn Market.is_on_topic(self, action: Action, topic: Topic) -> Bool {
 // Whatever a person may do next is on a garment or a topic that the index has for them.
 proof fn index_leads_to(market: Market, person: Person, action: Action) {
   require market.is_legal(person, action), market.is_under_way(person, action)
-  claim market.dealings.by_person.get(person) is some(own)
-    and if garment_in(action) is some(garment) {
-      own.garments.has(garment)
-    } else {
-      any position in own.topics {
-        market.is_on_topic(action, market.dealings.latest.key_at(position))
-      }
+  claim if garment_in(action) is some(garment) {
+    market.dealings.has_garment(person, garment)
+  } else {
+    any topic, _ in market.dealings.latest {
+      market.dealings.has_topic(person, topic) and market.is_on_topic(action, topic)
     }
+  }
 
-  if garment_in(action) is some(garment) { prove market.dealings.has_listed(person, garment) }
   prove every _, offer in market.book.offers {
     if person == offer.terms.topic.buyer { market.dealings.has_topic(person, offer.terms.topic) }
   }

@@ -36,11 +36,11 @@ pub type Market {
   // A seller has their own listings and nobody else's, and forgets only what's over for good.
   claim every person: Person {
     every garment: GarmentId {
-      if @dealings.has_listed(person, garment) { @book.listings.get(garment)?.seller == person }
+      if @dealings.has_garment(person, garment) { @book.listings.get(garment)?.seller == person }
     }
   }
   claim every garment, listing in @book.listings {
-    @dealings.has_listed(listing.seller, garment) or is_gone(@policy, @book, listing)
+    @dealings.has_garment(listing.seller, garment) or is_gone(@policy, @book, listing)
   }
   claim every _, offer in @book.offers {
     @dealings.has_topic(offer.terms.topic.seller, offer.terms.topic)
@@ -180,7 +180,7 @@ pub fn Market.act(edit self, person: Person, action: Action) -> ignorable List<N
       if @book.listings.has(item.garment) { fail :garment_id_taken(item.garment) }
       description = Description { size: item.size, condition: item.condition }
       @book.list(item.garment, person, item.price, description)
-      @dealings.add_listing(person, item.garment, @book.listings.size - 1)
+      @dealings.add_listing(person, item.garment, @book)
     }
     :reprice(change) => {
       @check_may_edit(person, change.garment)
@@ -272,7 +272,7 @@ pub fn Market.act(edit self, person: Person, action: Action) -> ignorable List<N
   prove every topic, id in @dealings.latest { @book.offers.get(id)?.terms.topic == topic }
   prove every who: Person {
     every garment: GarmentId {
-      if @dealings.has_listed(who, garment) { @book.listings.get(garment)?.seller == who }
+      if @dealings.has_garment(who, garment) { @book.listings.get(garment)?.seller == who }
     }
   }
 

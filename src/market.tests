@@ -490,12 +490,11 @@ test "a seller's interests have nothing that's gone for good, and no past haggli
       item => item.is_listed and not sold.any(deal => deal.garments.has(item.id))
     )
     for person in people {
-      own = market.dealings.by_person.get(person) else continue
-      expect own.garments.size == left.count(item => item.seller == person)
+      expect market.dealings.garments_of(person).size == left.count(item => item.seller == person)
       offers = model.offers.filter(made => person == made.from or person == made.to)
       kept = offers.filter(made => person == made.buyer or has_a_move_left(model, made))
       topics = Set.of(kept.map(made => (made.buyer, made.garments.keys().sorted())))
-      expect own.topics.size == topics.size
+      expect market.dealings.haggling_of(person).size == topics.size
     }
   })
 }

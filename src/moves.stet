@@ -43,7 +43,7 @@ fn range_text(range: PriceRange) -> Text {
 }
 
 // Everyone who has listed a garment or made an offer, in the order that they first did.
-pub fn Market.people(self) -> List<Person> { @dealings.by_person.keys() }
+pub fn Market.people(self) -> List<Person> { @dealings.people() }
 
 // A person's moves on their own listings, and on all the goods that they've haggled over. Anyone
 // may also list a garment, or start on other goods, for which there's `moves_on_goods`.
@@ -56,15 +56,14 @@ pub fn Market.moves(self, person: Person) -> List<Move> {
     index_leads_to(self, person, action)
   }
 
-  own = @dealings.by_person.get(person) else return []
-  garments = own.garments_in_order()
-  topics = own.topics.keys().sorted()
+  garments = @dealings.garments_of(person)
+  topics = @dealings.haggling_of(person)
   var moves = List<Move>()
   for index, garment in garments {
     invariant every move in moves { @is_legal_move(person, move) }
     invariant every done in garments[..index] { @shows_listing(moves, done) }
 
-    prove @dealings.has_listed(person, garment)
+    prove @dealings.has_garment(person, garment)
     match @book.listings[garment].availability {
       :for_sale => moves.push(:edit_listing(garment))
       :paused => moves.append([:edit_listing(garment), :relist(garment)])
@@ -72,20 +71,18 @@ pub fn Market.moves(self, person: Person) -> List<Move> {
     }
   }
 
-  for index, position in topics {
+  for index, haggling in topics {
     invariant every move in moves { @is_legal_move(person, move) }
     invariant every garment in garments { @shows_listing(moves, garment) }
 
     invariant every done in topics[..index] {
       every action: Action {
-        if @is_on_topic(action, @dealings.latest.key_at(done)) and @is_legal(person, action) {
-          shows(moves, action)
-        }
+        if @is_on_topic(action, done.topic) and @is_legal(person, action) { shows(moves, action) }
       }
     }
 
-    moves.append(@moves_on_offer(person, @dealings.latest.value_at(position)))
-    moves.append(@moves_on_goods(person, @dealings.latest.key_at(position).garments))
+    moves.append(@moves_on_offer(person, haggling.latest))
+    moves.append(@moves_on_goods(person, haggling.topic.garments))
   }
 
   moves
