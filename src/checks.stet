@@ -167,16 +167,6 @@ fn Market.check_seen(self, topic: Topic, seen: [Seen]) fails Refusal {
   }
 }
 
-spec fn Market.is_topic_of(self, topic: Topic, buyer: Person, named: [GarmentId]) -> Bool {
-  topic.is_tidy()
-    and topic.buyer == buyer
-    and topic.seller == @seller_of(named)
-    and is_permutation(topic.garments, named)
-    and book.asking_cents(@book.listings, topic.garments)
-      == book.asking_cents(@book.listings, named)
-    and every garment in topic.garments { @has_for_sale(topic.seller, garment) }
-}
-
 // Checks that these garments are ones that this person could buy together.
 fn Market.topic_for(self, buyer: Person, named: [GarmentId]) -> Topic fails Refusal {
   claim succeeds == @may_shop(buyer, named)
@@ -205,34 +195,10 @@ fn Market.topic_for(self, buyer: Person, named: [GarmentId]) -> Topic fails Refu
   Topic { buyer, seller, garments }
 }
 
-spec fn Market.has_listings(self, topic: Topic) -> Bool {
-  every garment in topic.garments { @book.listings.has(garment) }
-}
-
 fn Market.asking_price(self, topic: Topic) -> Price fails Refusal {
   proved require @has_listings(topic)
 
   book.asking_price(@book.listings, topic.garments) else fail :total_too_large
-}
-
-spec fn Market.has_live_offer(self, topic: Topic) -> Bool {
-  @dealings.latest.get(topic) is some(id) and @book.is_live(id)
-}
-
-// Looking up a topic finds any live offer on the same goods, whatever order they were named in.
-proof fn index_finds_haggling(market: Market, topic: Topic, named: [GarmentId]) {
-  require market.is_topic_of(topic, topic.buyer, named)
-  claim market.has_live_offer(topic) == market.is_haggling(topic.buyer, named)
-
-  prove every _, offer in market.book.offers {
-    if offer.terms.topic.buyer == topic.buyer
-        and is_permutation(offer.terms.topic.garments, named) {
-      offer.terms.topic == topic
-    }
-  } by {
-    permutation_sorted(offer.terms.topic.garments, topic.garments, (a, b) => a < b)
-    prove market.book.listings.get(topic.garments[0])?.seller == topic.seller
-  }
 }
 
 // The prices that a buyer may open with. While an offer is live they have to answer or withdraw it,

@@ -1,7 +1,8 @@
 // A Market takes each person's actions in turn, and refuses those that the rules don't allow.
-part checks, moves, forgetting, laws
+part checks, moves, forgetting
 part rules/deals, rules/rescheduling, rules/calling_off, rules/listings, rules/offers, rules/time
 part rules/legal, rules/moves
+part proofs/checks, proofs/moves
 
 import sorted
 import ./actions { Action, Bid, Counter, NewDeadline, Refusal, Reply, Seen }
@@ -286,22 +287,6 @@ pub fn Market.act(edit self, person: Person, action: Action) -> ignorable List<N
 
   @forget_what_is_over(notices)
   notices
-}
-
-// Whether the only live offer on this topic, if there is one, is the one that these terms answer.
-spec fn Market.is_only_offer(self, terms: Terms) -> Bool {
-  every id, offer in @book.offers {
-    if offer.status is :live and offer.terms.topic == terms.topic { id == terms.answers }
-  }
-}
-
-// What opening an offer would otherwise panic for.
-spec fn Market.is_ready(self, id: OfferId, terms: Terms) -> Bool {
-  asking = book.asking_cents(@book.listings, terms.topic.garments)
-  not @book.offers.has(id)
-    and terms.expires > @book.now
-    and (if terms.answers is some(answered) { @book.is_live(answered) })
-    and @may_name(terms.topic.buyer, terms.topic.seller, terms.side, asking, terms.price)
 }
 
 fn Market.open(edit self, id: OfferId, terms: Terms, edit notices: List<Notice>) {

@@ -1,5 +1,6 @@
 // Which actions are legal, as the claims on `act` and the lists of moves mean it. This is written
-// from NOTES.md, and mustn't call the checks that it judges or read their index.
+// from README.md and NOTES.md, and mustn't call the checks that it judges or read their
+// index.
 part of market
 
 pub spec fn Market.is_legal(self, person: Person, action: Action) -> Bool {

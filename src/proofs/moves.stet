@@ -1,4 +1,4 @@
-// Rules that hold of every market, and follow from the claims on its type and its methods.
+// Helpers for the proofs of moves.stet. No rule is stated here.
 part of market
 
 spec fn Market.sees_same_goods(
