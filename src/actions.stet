@@ -1,8 +1,7 @@
 // What people ask the market to do, and why it may refuse.
 import json { Json }
-import ./terms {
-  Description, GarmentId, OfferId, Price, PriceRange, Status, description_text, time_text,
-}
+import ./terms { Description, GarmentId, OfferId, Price, PriceRange, Status }
+import ./wording { description_text, time_text }
 
 pub type Action =
   | list(NewListing)

@@ -1,8 +1,7 @@
 // Words the state of a market for people to read.
 import ./market { Market, Move }
-import ./terms {
-  GarmentId, Listing, Offer, OfferId, Terms, description_text, goods_text, time_text,
-}
+import ./terms { GarmentId, Listing, Offer, OfferId, Terms }
+import ./wording { description_text, goods_text, time_text }
 
 // The listings, the prices that are still binding, and everyone's moves.
 pub fn board_lines(market: Market) -> List<Text> {

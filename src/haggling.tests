@@ -10,7 +10,8 @@ import ./helpers {
 import ./market { Market, Move }
 import ./model { Model, Proposal }
 import ./policy { LowballLimit, Policy }
-import ./terms { GarmentId, Money, Notice, OfferId, Person, Price, Request, Status, time_text }
+import ./terms { GarmentId, Money, Notice, OfferId, Person, Price, Request, Status }
+import ./wording { time_text }
 
 pub const people: List<Person> = ["sam", "ann", "bob"]
 const max_cents = 8

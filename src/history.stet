@@ -2,7 +2,8 @@
 import ./actions { Action }
 import ./book { Book }
 import ./replay { Step }
-import ./terms { Notice, Status, Terms, description_text, goods_text, time_text, words_text }
+import ./terms { Notice, Status, Terms }
+import ./wording { description_text, goods_text, time_text, words_text }
 
 // One line for each thing that happened, with what an event caused indented below it.
 pub fn step_lines(book: Book, step: Step) -> List<Text> {

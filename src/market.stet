@@ -12,8 +12,9 @@ import ./lowballs { Lowballs }
 import ./policy { Policy }
 import ./terms {
   Availability, Cause, Description, GarmentId, Listing, Money, Notice, Offer, OfferId, Person,
-  Price, PriceRange, Request, Side, Terms, Topic, goods_text, time_text,
+  Price, PriceRange, Request, Side, Terms, Topic,
 }
+import ./wording { goods_text, time_text }
 
 pub type Market {
   pub readonly policy: Policy,

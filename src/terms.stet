@@ -1,6 +1,6 @@
-// The names and amounts that the rest of the library is written in.
-
-import time
+// The names, amounts and records that the rest of the library is written in. A status or a request
+// says here how it's shown, since only its own module can.
+import ./wording { time_text }
 
 pub type Person = distinct Text where not Str(it).is_empty(), "can't be empty"
 pub type GarmentId = distinct Text where not Str(it).is_empty(), "can't be empty"
@@ -150,23 +150,3 @@ pub type RequestNews = made(Request) | dropped
 pub data PriceRange { low: Price, high: Price }
 
 pub fn PriceRange.has(self, price: Price) -> Bool { @low <= price <= @high }
-
-pub fn goods_text(garments: [GarmentId]) -> Text {
-  garments.map(garment => Text(garment)).join(" + ")
-}
-
-pub fn description_text(size: Str, condition: Str) -> Text {
-  "({words_text(size)}, {words_text(condition)})"
-}
-
-const punctuation = ascii_set(`(),"`)
-
-// A size or a condition, which is quoted if a reader could otherwise mistake where it ends.
-pub fn words_text(words: Str) -> Text {
-  if words.find_in(punctuation) is none { return words }
-  escaped = words.replace(`\`, `\\`).replace(`"`, `\"`)
-  "\"{escaped}\""
-}
-
-// RFC 3339 in UTC, with a fraction of a second only if there is one.
-pub fn time_text(moment: Moment) -> Text { time.Timestamp.of(moment).text() }

@@ -10,7 +10,8 @@ import ../events { without_leap_second }
 import ../history
 import ../policy { Policy }
 import ../replay { Replay, Step }
-import ../terms { GarmentId, Person, time_text }
+import ../terms { GarmentId, Person }
+import ../wording { time_text }
 
 // Replays haggling over secondhand clothes.
 data Options {
