@@ -1,10 +1,6 @@
 #!/bin/sh
-# Replays a large log through each command. It has the shapes that would be slow without the indexes:
-# one garment with a crowd of bidders, one seller with many garments, and one huge bundle. A second
-# log has a huge bundle that's all in `seen`, and is then left unpaid. A third calls off a huge
-# bundle, a crowd of small deals, and deal after deal on one garment. A fourth reschedules a huge
-# bundle again and again, and then a crowd of small deals. A fifth is all in a leap second, with
-# half an emoji in each entry of a huge `seen`, and a huge condition that has to be quoted.
+# Replays large logs through each command. Each function at the end of this file writes one log, of
+# a shape that would be slow without the indexes, and counts lines in what the commands print.
 set -eu
 folder=$(mktemp -d)
 trap 'rm -rf "$folder"' EXIT
@@ -17,195 +13,216 @@ cat > policy.json <<'END'
  "lowballs": {"below_percent": 70, "max_bids": 2, "window_seconds": 86400}}
 END
 
-awk -v count="$count" '
-function event(hour, by, type, rest) {
-  printf "{\"at\":\"2027-01-04T%s:00:00Z\",\"by\":\"%s\",\"type\":\"%s\",%s}\n", hour, by, type, rest
-}
-function list(garment) {
-  event("09", "sam", "list", "\"garment\":\"" garment "\",\"price\":10,\"size\":\"M\",\"condition\":\"good\"")
-}
-BEGIN {
-  list("hot")
-  for (i = 0; i < count; i++) {
-    list("g" i)
-    event("09", "p" i, "offer", "\"id\":\"a" i "\",\"garments\":[\"hot\",\"g" i "\"],\"price\":12")
-    event("09", "sam", "counter", "\"id\":\"b" i "\",\"offer\":\"a" i "\",\"price\":18")
-    event("09", "p" i, "offer", "\"id\":\"c" i "\",\"garments\":[\"g" i "\"],\"price\":8")
-  }
-  event("10", "p0", "accept", "\"offer\":\"b0\"")
-  printf "{\"at\":\"2027-01-04T12:00:00Z\",\"by\":\"ann\",\"type\":\"offer\",\"id\":\"all\",\"garments\":[\"hot\""
-  for (i = 0; i < count; i++) printf ",\"g%d\"", i
-  printf "],\"price\":%d}\n", count * 9
-}' > events.jsonl
+# The awk functions that each log is written with. Events happen at `now`, and Sam lists every
+# garment for 10. The huge bundle is the garments g0 to g(count - 1).
+cat > events.awk <<'END'
+BEGIN { at_hour("09"); description = described("M", "good") }
 
-haggle() { "$PROGRAM" "$@" --policy policy.json --events events.jsonl > out; }
+function at_hour(hour) { now = "2027-01-04T" hour ":00:00Z" }
+function quoted(text) { return "\"" text "\"" }
+function field(name, text) { return quoted(name) ":" quoted(text) }
+function described(size, condition) { return field("size", size) "," field("condition", condition) }
+
+# Joins the items first to last, each of which is `before`, its number and `after`. It works by
+# halves, since adding one item at a time takes too long in some awks.
+function numbered(before, first, last, after,  middle) {
+  if (first == last) return before first after
+  middle = int((first + last) / 2)
+  return numbered(before, first, middle, after) "," numbered(before, middle + 1, last, after)
+}
+
+function repeated(text, times,  half) {
+  if (times == 0) return ""
+  half = repeated(text, int(times / 2))
+  return half half (times % 2 ? text : "")
+}
+
+function huge_bundle() { return numbered("\"g", 0, count - 1, "\"") }
+
+# The entries of a `seen` for the huge bundle, from this garment on.
+function entries_from(first) {
+  return numbered("{\"garment\":\"g", first, count - 1, "\"," description "}")
+}
+
+function event(by, type, fields) {
+  print "{" field("at", now) "," field("by", by) "," field("type", type) "," fields "}"
+}
+
+function bid(by, type, id, garments, price, entries,  seen) {
+  if (entries != "") seen = ",\"seen\":[" entries "]"
+  event(by, type, field("id", id) ",\"garments\":[" garments "],\"price\":" price seen)
+}
+
+function list(garment) { event("sam", "list", field("garment", garment) ",\"price\":10," description) }
+function list_huge_bundle(  i) { for (i = 0; i < count; i++) list("g" i) }
+function relist(garment) { event("sam", "relist", field("garment", garment)) }
+function offer(by, id, garments, price) { bid(by, "offer", id, garments, price) }
+function buy(by, id, garment) { bid(by, "buy", id, quoted(garment), 10) }
+function buy_huge_bundle(by, id, entries) { bid(by, "buy", id, huge_bundle(), count * 10, entries) }
+function reply(by, type, id) { event(by, type, field("offer", id)) }
+
+function counter(id, answered, price) {
+  event("sam", "counter", field("id", id) "," field("offer", answered) ",\"price\":" price)
+}
+
+function reschedule(id, micros,  due) {
+  due = sprintf("2027-01-08T18:00:00.%06dZ", micros)
+  event("sam", "reschedule", field("offer", id) "," field("due", due))
+}
+END
+
+# Writes the log, by the awk statements on standard input.
+write_log() {
+  { echo 'BEGIN {'; cat; echo '}'; } > log.awk
+  awk -v count="$count" -f events.awk -f log.awk > events.jsonl
+}
+
+fail() { echo "$log: haggle $arguments: $1"; exit 1; }
+
+haggle() {
+  arguments=$*
+  "$PROGRAM" "$@" --policy policy.json --events events.jsonl > out || fail "it exited with $?"
+}
+
 expect_lines() {
   found=$(grep -c -- "$2" out || true)
-  [ "$found" = "$1" ] || { echo "expected $1 lines with '$2', but found $found"; exit 1; }
+  [ "$found" = "$1" ] || fail "expected $1 lines with '$2', but found $found"
 }
 
-haggle history --at 2027-02-01T00:00:00Z
-expect_lines 0 refused
-expect_lines "$count" 'went to another deal'
-expect_lines 1 'back on sale'
-expect_lines "$count" ': expired$'
+# One garment has a crowd of bidders, its seller has many others, and Ann bids on them all.
+crowd_of_bidders() {
+  write_log <<'END'
+    list("hot")
+    for (i = 0; i < count; i++) {
+      list("g" i)
+      offer("p" i, "a" i, quoted("hot") "," quoted("g" i), 12)
+      counter("b" i, "a" i, 18)
+      offer("p" i, "c" i, quoted("g" i), 8)
+    }
+    at_hour("10"); reply("p0", "accept", "b0")
+    at_hour("12"); offer("ann", "all", quoted("hot") "," huge_bundle(), count * 9)
+END
 
-haggle board
-expect_lines "$count" ' offers sam '
-expect_lines $((count + 1)) 'for sale at'
-expect_lines $((count + 2)) ' may$'
+  haggle history --at 2027-02-01T00:00:00Z
+  expect_lines 0 refused
+  expect_lines "$count" 'went to another deal'
+  expect_lines 1 'back on sale'
+  expect_lines "$count" ': expired$'
 
-haggle moves sam
-expect_lines "$count" '^accept '
+  haggle board
+  expect_lines "$count" ' offers sam '
+  expect_lines $((count + 1)) 'for sale at'
+  expect_lines $((count + 2)) ' may$'
 
-awk -v count="$count" '
-function buy(hour, by, id, garments, price) {
-  printf "{\"at\":\"2027-01-04T%s:00:00Z\",\"by\":\"%s\",\"type\":\"buy\",\"id\":\"%s\",", hour, by, id
-  printf "\"price\":%d,\"garments\":[%s", price, garments
+  haggle moves sam
+  expect_lines "$count" '^accept '
 }
-function buy_all(hour, by, id, last_condition) {
-  buy(hour, by, id, "\"g0\"", count * 10)
-  for (i = 1; i < count; i++) printf ",\"g%d\"", i
-  printf "],\"seen\":["
-  for (i = 1; i < count; i++) printf "{\"garment\":\"g%d\",\"size\":\"M\",\"condition\":\"good\"},", i
-  printf "{\"garment\":\"g0\",\"size\":\"M\",\"condition\":\"%s\"}]}\n", last_condition
+
+# A huge bundle is all in `seen`, at first with a wrong last entry, and is then left unpaid.
+seen_and_unpaid() {
+  write_log <<'END'
+    list_huge_bundle()
+    at_hour("10")
+    wrong = "{" field("garment", "g0") "," described("M", "new") "}"
+    buy_huge_bundle("bob", "all", entries_from(1) "," wrong)
+    buy_huge_bundle("bob", "all", entries_from(0))
+    at_hour("11")
+    for (i = 0; i < count; i++) { buy("bob", "b" i, "g" i); buy("ann", "a" i, "g" i) }
+END
+
+  haggle history
+  expect_lines 1 'refused: g0 is now (M, good)'
+  expect_lines "$count" 'refused: this buyer left g[0-9]* unpaid'
+  expect_lines $((count + 1)) 'accepted, to be paid'
+
+  haggle board --at 2027-02-01T00:00:00Z
+  expect_lines $((count + 1)) '^  offer '
+  expect_lines 0 '^  buy '
+
+  haggle moves ann --at 2027-02-01T00:00:00Z
+  expect_lines "$count" '^offer '
+  expect_lines 0 '^buy '
 }
-BEGIN {
-  for (i = 0; i < count; i++) {
-    printf "{\"at\":\"2027-01-04T09:00:00Z\",\"by\":\"sam\",\"type\":\"list\",\"garment\":\"g%d\",", i
-    print "\"price\":10,\"size\":\"M\",\"condition\":\"good\"}"
-  }
-  buy_all("10", "bob", "all", "new")
-  buy_all("10", "bob", "all", "good")
-  for (i = 0; i < count; i++) {
-    buy("11", "bob", "b" i, "\"g" i "\"]}\n", 10)
-    buy("11", "ann", "a" i, "\"g" i "\"]}\n", 10)
-  }
-}' > events.jsonl
 
-haggle history
-expect_lines 1 'refused: g0 is now (M, good)'
-expect_lines "$count" 'refused: this buyer left g[0-9]* unpaid'
-expect_lines $((count + 1)) 'accepted, to be paid'
+# Calls off a huge bundle in both ways, deal after deal on one garment, and a crowd of small deals.
+calling_off() {
+  write_log <<'END'
+    list_huge_bundle()
+    buy_huge_bundle("bob", "dropped"); reply("bob", "back_out", "dropped")
+    buy_huge_bundle("ann", "all"); reply("ann", "pay", "all")
+    reply("sam", "cancel", "all"); reply("ann", "cancel", "all")
+    for (i = 0; i < count; i++) {
+      relist("g0"); buy("ann", "a" i, "g0")
+      reply("ann", "cancel", "a" i); reply("sam", "cancel", "a" i)
+    }
+    for (i = 0; i < count; i++) {
+      relist("g" i); buy("p" i, "b" i, "g" i); reply("p" i, "pay", "b" i)
+      reply("sam", "cancel", "b" i); reply("p" i, "keep", "b" i); reply("p" i, "cancel", "b" i)
+    }
+END
 
-haggle board --at 2027-02-01T00:00:00Z
-expect_lines $((count + 1)) '^  offer '
-expect_lines 0 '^  buy '
+  haggle history --at 2027-02-01T00:00:00Z
+  expect_lines 0 refused
+  expect_lines 1 'the buyer backed out'
+  expect_lines 1 "cancelled, so $((count * 10)).00 is to be refunded"
+  expect_lines "$count" 'cancelled, so the goods are paused'
+  expect_lines $((count * 2)) 'not cancelled'
 
-haggle moves ann --at 2027-02-01T00:00:00Z
-expect_lines "$count" '^offer '
-expect_lines 0 '^buy '
+  haggle board
+  expect_lines "$count" 'paid, and the buyer asks to cancel'
+  expect_lines $((count * 2)) '^  keep '
 
-awk -v count="$count" '
-function start(by, type) {
-  printf "{\"at\":\"2027-01-04T09:00:00Z\",\"by\":\"%s\",\"type\":\"%s\",", by, type
+  haggle moves sam
+  expect_lines "$count" '^agree to cancel '
 }
-function on_deal(by, type, id) { start(by, type); print "\"offer\":\"" id "\"}" }
-function relist(garment) { start("sam", "relist"); print "\"garment\":\"" garment "\"}" }
-function buy(by, id, first, end,  i) {
-  start(by, "buy")
-  printf "\"id\":\"%s\",\"price\":%d,\"garments\":[\"g%d\"", id, (end - first) * 10, first
-  for (i = first + 1; i < end; i++) printf ",\"g%d\"", i
-  print "]}"
+
+# Reschedules a huge bundle again and again, and then a crowd of small deals.
+rescheduling() {
+  write_log <<'END'
+    for (i = 0; i < count; i++) { list("g" i); list("h" i) }
+    buy_huge_bundle("bob", "all")
+    for (i = 0; i < count; i++) reschedule("all", i)
+    for (i = 0; i < count; i++) { buy("p" i, "b" i, "h" i); reschedule("b" i, 0); reschedule("b" i, 0) }
+END
+
+  haggle board --at 2027-01-08T00:00:00Z
+  expect_lines $((count + 1)) 'to be paid before 2027-01-08T18'
+
+  haggle moves sam --at 2027-01-08T18:00:00Z
+  expect_lines 1 '^reschedule '
+  expect_lines "$count" '^reprice, revise or delist h'
+
+  # Each of the bundle's notices names all of its garments, so the history gets just ten of them.
+  awk '!/"offer":"all"/ || kept++ < 10' events.jsonl > fewer && mv fewer events.jsonl
+  haggle history --at 2027-02-01T00:00:00Z
+  expect_lines 0 refused
+  expect_lines $((count + 1)) 'not paid in time'
+  expect_lines $((count + 1)) '^2027-01-08T18.*not paid in time'
 }
-BEGIN {
-  for (i = 0; i < count; i++) {
-    start("sam", "list")
-    print "\"garment\":\"g" i "\",\"price\":10,\"size\":\"M\",\"condition\":\"good\"}"
-  }
-  buy("bob", "dropped", 0, count); on_deal("bob", "back_out", "dropped")
-  buy("ann", "all", 0, count); on_deal("ann", "pay", "all")
-  on_deal("sam", "cancel", "all"); on_deal("ann", "cancel", "all")
-  for (i = 0; i < count; i++) {
-    relist("g0"); buy("ann", "a" i, 0, 1)
-    on_deal("ann", "cancel", "a" i); on_deal("sam", "cancel", "a" i)
-  }
-  for (i = 0; i < count; i++) {
-    relist("g" i); buy("p" i, "b" i, i, i + 1); on_deal("p" i, "pay", "b" i)
-    on_deal("sam", "cancel", "b" i); on_deal("p" i, "keep", "b" i); on_deal("p" i, "cancel", "b" i)
-  }
-}' > events.jsonl
 
-haggle history --at 2027-02-01T00:00:00Z
-expect_lines 0 refused
-expect_lines 1 'the buyer backed out'
-expect_lines 1 "cancelled, so $((count * 10)).00 is to be refunded"
-expect_lines "$count" 'cancelled, so the goods are paused'
-expect_lines $((count * 2)) 'not cancelled'
+# Each entry of a huge `seen` has half an emoji, and then a huge condition has to be quoted.
+odd_text_in_a_leap_second() {
+  write_log <<'END'
+    now = "2016-12-31T23:59:60.5Z"
+    description = described("M, L", "good \\ud83d")
+    list_huge_bundle()
+    buy_huge_bundle("ann", "all", entries_from(0)); reply("ann", "pay", "all")
+    description = described("M", repeated("\\\"\\ud83d", count * 10))
+    list("wordy")
+END
 
-haggle board
-expect_lines "$count" 'paid, and the buyer asks to cancel'
-expect_lines $((count * 2)) '^  keep '
+  haggle history
+  expect_lines 0 refused
+  expect_lines "$count" '^2016-12-31T23:59:59.999999Z sam lists g[0-9]* ("M, L", good '
 
-haggle moves sam
-expect_lines "$count" '^agree to cancel '
+  haggle board
+  expect_lines "$count" 'from sam: sold in all$'
+  expect_lines 1 '") from sam: for sale at 10.00$'
 
-awk -v count="$count" '
-function start(by, type) {
-  printf "{\"at\":\"2027-01-04T09:00:00Z\",\"by\":\"%s\",\"type\":\"%s\",", by, type
+  haggle moves sam --at 2017-01-01T01:00:00Z
+  [ "$(cat out)" = 'reprice, revise or delist wordy' ] || fail "expected just the move on wordy"
 }
-function list(garment) {
-  start("sam", "list")
-  print "\"garment\":\"" garment "\",\"price\":10,\"size\":\"M\",\"condition\":\"good\"}"
-}
-function reschedule(id, micros) {
-  start("sam", "reschedule")
-  printf "\"offer\":\"%s\",\"due\":\"2027-01-08T18:00:00.%06dZ\"}\n", id, micros
-}
-BEGIN {
-  for (i = 0; i < count; i++) { list("g" i); list("h" i) }
-  start("bob", "buy")
-  printf "\"id\":\"all\",\"price\":%d,\"garments\":[\"g0\"", count * 10
-  for (i = 1; i < count; i++) printf ",\"g%d\"", i
-  print "]}"
-  for (i = 0; i < count; i++) reschedule("all", i)
-  for (i = 0; i < count; i++) {
-    start("p" i, "buy"); print "\"id\":\"b" i "\",\"price\":10,\"garments\":[\"h" i "\"]}"
-    reschedule("b" i, 0); reschedule("b" i, 0)
-  }
-}' > events.jsonl
 
-haggle board --at 2027-01-08T00:00:00Z
-expect_lines $((count + 1)) 'to be paid before 2027-01-08T18'
-
-haggle moves sam --at 2027-01-08T18:00:00Z
-expect_lines 1 '^reschedule '
-expect_lines "$count" '^reprice, revise or delist h'
-
-# Each of the bundle's notices names all of its garments, so the history gets just ten of them.
-awk '!/"offer":"all"/ || kept++ < 10' events.jsonl > fewer && mv fewer events.jsonl
-haggle history --at 2027-02-01T00:00:00Z
-expect_lines 0 refused
-expect_lines $((count + 1)) 'not paid in time'
-expect_lines $((count + 1)) '^2027-01-08T18.*not paid in time'
-
-awk -v count="$count" '
-function start(by, type) {
-  printf "{\"at\":\"2016-12-31T23:59:60.5Z\",\"by\":\"%s\",\"type\":\"%s\",", by, type
-}
-BEGIN {
-  words = "\"size\":\"M, L\",\"condition\":\"good \\ud83d\""
-  for (i = 0; i < count; i++) { start("sam", "list"); print "\"garment\":\"g" i "\",\"price\":10," words "}" }
-  start("ann", "buy")
-  printf "\"id\":\"all\",\"price\":%d,\"garments\":[\"g0\"", count * 10
-  for (i = 1; i < count; i++) printf ",\"g%d\"", i
-  printf "],\"seen\":[{\"garment\":\"g0\",%s}", words
-  for (i = 1; i < count; i++) printf ",{\"garment\":\"g%d\",%s}", i, words
-  print "]}"
-  start("ann", "pay"); print "\"offer\":\"all\"}"
-  start("sam", "list")
-  printf "\"garment\":\"wordy\",\"price\":10,\"size\":\"M\",\"condition\":\""
-  for (i = 0; i < count * 10; i++) printf "\\\"\\ud83d"
-  print "\"}"
-}' > events.jsonl
-
-haggle history
-expect_lines 0 refused
-expect_lines "$count" '^2016-12-31T23:59:59.999999Z sam lists g[0-9]* ("M, L", good '
-
-haggle board
-expect_lines "$count" 'from sam: sold in all$'
-expect_lines 1 '") from sam: for sale at 10.00$'
-
-haggle moves sam --at 2017-01-01T01:00:00Z
-[ "$(cat out)" = 'reprice, revise or delist wordy' ]
+for log in crowd_of_bidders seen_and_unpaid calling_off rescheduling odd_text_in_a_leap_second; do
+  "$log"
+done
