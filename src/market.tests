@@ -1,11 +1,11 @@
-import ./haggling { haggle, people }
 import ./helpers {
   accept, hour, lenient, notice, availability, buy, pay, between, busy_shop, live_ids, counter,
-  back_out, cancel, keep, decline, delist, list, offer, reprice, revise, saw, shop, status, strict,
-  withdraw,
+  decline, delist, list, offer, reprice, revise, saw, shop, status, strict, withdraw,
 }
-import ./model { Model, Proposal }
 import ./terms { Money }
+
+// The index is private, and random/same_moves.tests has to see what it holds.
+pub fn dealings_of(market: Market) -> read Dealings { market.dealings }
 
 test "a seller changes a listing's price, size and condition one at a time" {
   var market = shop()
@@ -474,27 +474,4 @@ test "a newcomer's moves on any bundle" {
     == [:offer(["coat", "scarf"], between(60, 120)), :buy(["coat", "scarf"], 120)]
   expect market.moves_on_goods("dee", ["boots", "coat"]) == []
   expect market.moves_on_goods("sam", ["coat"]) == []
-}
-
-fn has_a_move_left(model: Model, made: Proposal) -> Bool {
-  model.is_open(made)
-    or model.allows(made.buyer, cancel(made.id))
-    or model.allows(made.buyer, keep(made.id))
-}
-
-// `moves` looks at just a person's interests, so these are what it costs.
-test "a seller's interests have nothing that's gone for good, and no past haggling" (seed: Int) {
-  haggle(seed, 300, (market, model, _) => {
-    sold = model.offers.filter(made => made.fate is :paid(_) and not has_a_move_left(model, made))
-    left = model.items.filter(
-      item => item.is_listed and not sold.any(deal => deal.garments.has(item.id))
-    )
-    for person in people {
-      expect market.dealings.garments_of(person).size == left.count(item => item.seller == person)
-      offers = model.offers.filter(made => person == made.from or person == made.to)
-      kept = offers.filter(made => person == made.buyer or has_a_move_left(model, made))
-      topics = Set.of(kept.map(made => (made.buyer, made.garments.keys().sorted())))
-      expect market.dealings.haggling_of(person).size == topics.size
-    }
-  })
 }

@@ -1,9 +1,9 @@
 // A slow and obvious market, written from SPEC.md, README.md and NOTES.md, which the real one is
 // compared with. It has no indexes and no timers, works everything out from its list of offers, and
 // shares only types with the library. Prices are in cents.
-import ./actions { Action, Bid }
-import ./policy { Policy }
-import ./terms { GarmentId, OfferId, Person }
+import ../actions { Action, Bid }
+import ../policy { Policy }
+import ../terms { GarmentId, OfferId, Person }
 
 pub data Item {
   id: GarmentId,
