@@ -1,18 +1,11 @@
 // Ending a deal that has been struck.
 import ./helpers {
   accept, availability, back_out, busy_shop, buy, cancel, delist, hour, keep, lenient, list,
-  live_ids, notice, offer, pay, relist, reprice, revise, shop, strict,
+  live_ids, notice, offer, pay, relist, reprice, revise, shop, shop_with_deal, strict,
 }
 import ./market { Market }
 import ./policy { Policy }
 import ./terms { Notice, Person, Request, RequestNews }
-
-// Sam has accepted Bob's 90 for the coat and the scarf, which voided two other offers.
-fn shop_with_deal() -> Market {
-  var market = busy_shop()
-  market.act("sam", accept("both"))
-  market
-}
 
 test "a buyer who backs out reopens the goods, and has left each of them unpaid" {
   var market = shop_with_deal()

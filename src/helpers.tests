@@ -97,6 +97,14 @@ pub fn busy_shop() -> Market {
   market
 }
 
+// Sam has accepted Bob's 90 for the coat and the scarf, which is due at hour 48 and voided the
+// two other offers.
+pub fn shop_with_deal() -> Market {
+  var market = busy_shop()
+  market.act("sam", accept("both"))
+  market
+}
+
 pub fn live_ids(market: Market) -> List<OfferId> {
   market.book.offers.filter_map((id, offer) => if offer.status is :live { id } else { none })
 }

@@ -1,17 +1,9 @@
 // Moving a deal's payment deadline.
 import ./helpers {
-  accept, availability, back_out, busy_shop, buy, cancel, counter, hour, notice, offer, pay,
-  reschedule, shop,
+  accept, availability, back_out, buy, cancel, counter, hour, notice, offer, pay, reschedule, shop,
+  shop_with_deal,
 }
-import ./market { Market }
 import ./terms { Notice, Offer, Person }
-
-// Sam has accepted Bob's 90 for the coat and the scarf, which is due at hour 48.
-fn shop_with_deal() -> Market {
-  var market = busy_shop()
-  market.act("sam", accept("both"))
-  market
-}
 
 test "a rescheduled deal lapses at its latest deadline, and at no other" {
   var market = shop_with_deal()
